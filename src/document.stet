@@ -1,0 +1,54 @@
+// A text that's being edited, a line at a time. It knows nothing about verse.
+import extra/tui { Editor, Event }
+
+const page_lines = 8
+
+pub type Document { editor: Editor }
+
+// The cursor starts at the top.
+pub fn Document.new(text: Str) -> Document {
+  var editor = Editor.with_text(text, [])
+  editor.set_cursor(0)
+  Document { editor }
+}
+
+pub fn Document.text(self) -> Text { @editor.text() }
+
+// There's always at least one line. The CR of a CR LF stays in the text, but isn't part of a line.
+pub fn Document.lines(self) -> List<Text> {
+  @text().split('\n').map(line => "{line.trim_suffix("\r")}")
+}
+
+// The index of the cursor's line.
+pub fn Document.line_index(self) -> Size { @editor.before_cursor.count("\n") }
+
+// The part of the cursor's line that comes before the cursor.
+pub fn Document.line_head(self) -> Str {
+  (all, after_break) = @editor.before_cursor.cut_last('\n')
+  after_break else all
+}
+
+// Moves to a line, or the closest one that exists, and keeps the column if that line has it.
+pub fn Document.go_to_line(edit self, index: Int) {
+  text = @text()
+  lines = text.split('\n').list()
+  target = index.clamp(0, lines.size - 1)
+  start = lines[..target].sum(line => line.size + 1)
+  @editor.set_cursor(start + min(@line_head().size, lines[target].size))
+}
+
+// Returns false if the event isn't one for editing or moving.
+pub fn Document.handle(edit self, event: Event) -> Bool {
+  match event {
+    :key(:enter, :plain) => return @editor.handle_event(:key(:char('j'), :ctrl))
+    :key(:up, :plain) => @go_to_line(@line_index() - 1)
+    :key(:down, :plain) => @go_to_line(@line_index() + 1)
+    :key(:page_up, :plain) => @go_to_line(@line_index() - page_lines)
+    :key(:page_down, :plain) => @go_to_line(@line_index() + page_lines)
+    :key(:char('z'), :ctrl) => _ = @editor.undo()
+    :key(:char('r'), :ctrl) => _ = @editor.redo()
+    else => return @editor.handle_event(event)
+  }
+
+  true
+}

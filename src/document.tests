@@ -1,0 +1,37 @@
+import extra/tui { Key }
+
+fn after_keys(text: Str, keys: [Key]) -> Document {
+  var document = Document.new(text)
+  for key in keys { _ = document.handle(:key(key, :plain)) }
+  document
+}
+
+test "Enter splits a line, and Backspace joins it again" {
+  expect after_keys("ab", [:right, :enter]).lines() == ["a", "b"]
+  expect after_keys("ab", [:right, :enter, :backspace]).lines() == ["ab"]
+}
+
+test "Home and End stay in the line" {
+  expect after_keys("ab\ncd\nef", [:down, :end, :char('!'), :home, :char('?')]).text()
+    == "ab\n?cd!\nef"
+}
+
+test "Up and Down keep the column where they can, and stop at the ends" {
+  expect after_keys("abc\nd\nefg", [:end, :down]).line_head() == "d"
+  expect after_keys("abc\ndef", [:right, :down, :down]).line_head() == "d"
+  expect after_keys("abc\ndef", [:right, :page_down, :up, :up]).line_head() == "a"
+}
+
+test "the cursor never lands inside a character or a CR LF" {
+  expect after_keys("a\né", [:end, :down, :char('x')]).text() == "a\nxé"
+  expect after_keys("abc\r\nd\r\n", [:end, :down, :char('x')]).text() == "abc\r\ndx\r\n"
+  expect Document.new("a\r\nb").lines() == ["a", "b"]
+}
+
+test "a deletion can be undone and redone" {
+  var document = after_keys("ab", [:delete])
+  _ = document.handle(:key(:char('z'), :ctrl))
+  expect document.text() == "ab"
+  _ = document.handle(:key(:char('r'), :ctrl))
+  expect document.text() == "b"
+}
