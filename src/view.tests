@@ -35,3 +35,8 @@ test "a long line scrolls sideways to show the cursor" {
   (column, row) = frame.cursor else panic("there's no cursor")
   expect frame.text().lines()[row].char_list()[column - 2..column] == ['m', 'i']
 }
+
+test "each key updates the syllables and the marks under them" {
+  expect screen_after("qifaa nab").contains("qi faa nab\n    u  -   -")
+  expect screen_after("qifaa naba").contains("qi faa na ba\n    u  -   u  -")
+}

@@ -1,0 +1,76 @@
+fn split(text: Str) -> Text {
+  scan(text).syllables.map(syllable => syllable.text).join(".")
+}
+
+fn marks_of(text: Str) -> Text { marks(scan(text).weights()) }
+
+fn slip_in(text: Str) -> (SlipKind, Text)? {
+  slip = try scan(text).slip
+  (slip.kind, "{text[slip.start..slip.end]}")
+}
+
+test "syllables run across words" {
+  line = "bi-siqTi l-liwaa bayna d-dakhuuli fa-Hawmali"
+  expect split(line) == "bi.siq.Til.li.waa.bay.nad.da.khuu.li.fa.Haw.ma.li"
+  expect marks_of(line) == "u--u---u-uu-u-"
+}
+
+test "the final syllable is long, whatever it has" {
+  expect marks_of(each("kataba", "katabaa", "katabat", "katabakt", "katabaan", "kataba! ")) == "uu-"
+}
+
+test "a pair of letters is one consonant, unless something comes between them" {
+  expect split("'ashalu") == "'a.sha.lu" and split("'as-halu") == "'as.ha.lu"
+  expect split("qad hamma") == "qad.ham.ma" and split("fatHun") == "fat.Hun"
+  expect split("yadhhabu") == "yadh.ha.bu" and split("ash-shi`ru") == "ash.shi`.ru"
+}
+
+expect marks_of("Daalliina") == "---"
+expect marks_of("3alima") == marks_of("`alima")
+expect scan(each("", "  ", "...")) == Scan { syllables: [] }
+
+test "a spelling that can't be recited is pointed out" {
+  expect slip_in("qifaa nebki") == (:unknown_letter, "e")
+  expect slip_in("qifā") == (:unknown_letter, "ā")
+  expect slip_in(each("min ajli", "al-arDi", "wa-ana")) == (:bare_vowel, "a")
+  expect slip_in("baina") == (:vowels_meet, "i")
+  expect slip_in("laaa") == (:vowels_meet, "a")
+  expect slip_in("l-khaylu") == (:opening_cluster, "l-kh")
+  expect slip_in("min l-bayti") == (:three_consonants, "n l-b")
+  expect slip_in("sh") == (:no_vowel, "sh")
+}
+
+test "only the syllables that a slip can't change are weighed, and none of them is final" {
+  expect split("katabe") == "ka" and marks_of("katabe") == "u"
+}
+
+const consonant_spellings = "' b t th j H kh d dh r z s sh S D T Z ` 3 gh f q k l m n h w y"
+const vowel_spellings = ["a", "i", "u", "aa", "ii", "uu"]
+const gaps = ["", " ", "-", ", "]
+
+data Drawn { onset: u8, vowel: u8, coda: u8?, gap_before: u8, gap_inside: u8 }
+
+test "syllables that are written out are read back, wherever the words divide" (drawn: [Drawn]) {
+  consonants = consonant_spellings.words().list()
+  var text = "", expected = List<Text>(), expected_marks = ""
+  for at, part in drawn {
+    onset = consonants[Int(part.onset) % consonants.size]
+    vowel = vowel_spellings[part.vowel % 6]
+    coda = if part.coda is some(choice) { consonants[Int(choice) % consonants.size] } else { "" }
+    gap = if onset == "h" { "-" } else { gaps[part.gap_before % 4] }
+    text.add("{gap}{onset}{vowel}{gaps[part.gap_inside % 4]}{coda}")
+    expected.push("{onset}{vowel}{coda}")
+    is_short = vowel.size == 1 and coda == "" and at < drawn.size - 1
+    expected_marks.add(if is_short { "u" } else { "-" })
+  }
+
+  expect scan(text).slip is none
+  expect split(text) == expected.join(".") and marks_of(text) == expected_marks
+}
+
+test "any text either has a slip or keeps all of its letters" (text: Text) {
+  if slip_in(text) is none {
+    typed = text.chars.filter(char => char is 'a'..='z' | 'A'..='Z' | '\'' | '`' | '3')
+    expect split(text).replace(".", "").char_list() == typed
+  }
+}
