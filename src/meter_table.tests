@@ -1,0 +1,103 @@
+import ./helpers { weights_of }
+
+test "a row permits its form in just the feet that it lists" {
+  [meter] = parse("# note\r\n\r\nmeter short one\r\n 1 3|u - -|a|b c\r\n2 3 | -- | d | e\r\n")
+    else panic("there's one meter")
+  first = Form { pattern: weights_of("u--"), name: "a", explanation: "b c" }
+  second = Form { pattern: weights_of("--"), name: "d", explanation: "e" }
+  expect meter == Meter { name: "short one", feet: [[first], [second], [first, second]] }
+}
+
+fn mistake_in(text: Str) -> (Size, MistakeKind)? {
+  _ = parse(text) catch mistake { return (mistake.line_index, mistake.kind) }
+  none
+}
+
+test "a mistake is reported with its line" {
+  expect mistake_in("\nmeter ") == (1, :bad_heading)
+  expect mistake_in("meter a\n1|-|x|y\nmeter a") == (2, :repeated_meter)
+  expect mistake_in("1|-|x|y") == (0, :no_heading)
+  expect mistake_in("meter a\n" + each("1|-|x", "1|-|x|", "1|-||y", "1|-|x|y|z")) == (1, :bad_row)
+  expect mistake_in("meter a\n" + each("", "0", "-1", "1,2", "x") + "|-|x|y") == (1, :bad_feet)
+  expect mistake_in("meter a\n1|" + each("", "u?-", "–") + "|x|y") == (1, :bad_pattern)
+  expect mistake_in("meter a\n" + each("", "2|-|x|y", "1 9000000000|-|x|y")) == (0, :missing_foot)
+  expect mistake_in("meter a\n1 2|-u|x|y") == (1, :short_ending)
+}
+
+test "a damaged table is refused, or has a form for every foot" (
+  at: u16,
+  removed: u8,
+  added: Text,
+) {
+  text = starter_text()
+  start = Int(at) % text.size
+  found = parse(text[..start] + added + text[min(start + removed, text.size)..]) catch _ { return }
+  expect found.all(meter => meter.feet.size > 0 and meter.feet.all(forms => forms.size > 0))
+}
+
+fn meters_for(text: Str) -> Text {
+  scanned = syllables.scan(text)
+  expect scanned.slip is none
+  fitting = parse(starter_text()).filter(meter => meter.fit(scanned.weights()) is not none)
+  fitting.map(meter => meter.name).join(" ")
+}
+
+// These are verses whose meters are known, so they check the table as well as the code.
+test "tawil, from Imru' al-Qays and Abu Firas" {
+  expect meters_for(
+    each(
+      "qifaa nabki min dhikraa Habiibin wa-manzili",
+      "bi-siqTi l-liwaa bayna d-dakhuuli fa-Hawmali",
+      "'alaa rubba yawmin laka minhunna SaaliHin",
+      "wa-yawma `aqartu lil-`adhaaraa maTiyyatii",
+      "'araaka `aSiyya d-dam`i shiimatuka S-Sabru",
+      "'ajaaratanaa 'inna l-khuTuuba tanuubu",
+    )
+  ) == "tawil"
+}
+
+test "kamil, from Labid, Antara, al-Mutanabbi and Zuhayr" {
+  expect meters_for(
+    each(
+      "`afati d-diyaaru maHalluhaa fa-muqaamuhaa",
+      "hal ghaadara sh-shu`araa'u min mutaraddami",
+      "'aqfarti 'anti wa-hunna minki 'awaahilu",
+      "'ar-ra'yu qabla shajaa`ati sh-shuj`aani",
+      "li-mani d-diyaaru bi-qunnati l-Hijri",
+    )
+  ) == "kamil"
+}
+
+test "wafir, from Amr ibn Kulthum" {
+  expect meters_for(
+    each("'alaa hubbii bi-SaHniki fa-SbaHiinaa", "wa-laa tubqii khumuura l-'andariinaa")
+  ) == "wafir"
+}
+
+test "basit, from al-Mutanabbi and Ka`b ibn Zuhayr" {
+  expect meters_for(
+    each(
+      "al-khaylu wa-l-laylu wa-l-baydaa'u ta`rifunii",
+      "'ana lladhii naZara l-'a`maa 'ilaa 'adabii",
+      "baanat su`aadu fa-qalbi l-yawma matbuulu",
+    )
+  ) == "basit"
+}
+
+test "rajaz, from Ibn Malik and al-Ajjaj" {
+  expect meters_for(
+    each(
+      "qaala muHammadun huwa bnu maaliki",
+      "kalaamunaa lafZun mufiidun ka-staqim",
+      "qad jabara d-diina l-'ilaahu fa-jabar",
+    )
+  ) == "rajaz"
+}
+
+test "kamil with every foot merged is also rajaz" {
+  expect meters_for("'inni mru'un min khayri `absin manSiban") == "kamil rajaz"
+}
+
+test "khafif isn't in the table" {
+  expect meters_for("ghayru mujdin fii millatii wa-`tiqaadii") == ""
+}
