@@ -1,3 +1,4 @@
+import ./meter_table
 import ./meters { Form, Meter }
 import ./syllables { Weight }
 
@@ -15,3 +16,10 @@ pub fn meter_of(name: Str, feet: [Str]) -> Meter {
     }),
   }
 }
+
+pub fn starter_meters() -> List<Meter> { meter_table.parse(meter_table.starter_text()) }
+
+pub const tawil_line = "qifaa nabki min dhikraa Habiibin wa-manzili"
+pub const kamil_line = "hal ghaadara sh-shu`araa'u min mutaraddami"
+pub const rajaz_line = "qaala muHammadun huwa bnu maaliki"
+pub const kamil_or_rajaz_line = "'inni mru'un min khayri `absin manSiban"

@@ -1,64 +1,75 @@
-// Draws a document, in which each line may have more rows below it.
+// Draws a document, in which each line may have more rows below it and beside it.
 import extra/tui { Frame, Run, Style }
 import ./document { Document }
 
 pub type Row = List<Run>
 
+// What's drawn with a line. `beside` goes in a column on the right, and starts level with the line.
+pub data Block { below: List<Row> = [], beside: List<Row> = [] }
+
 pub const muted = Style { dim: true }
+
+pub fn row(text: Str, style: Style) -> Row { [Run { text, style }] }
+
+fn Block.height(self) -> Int { max(1 + @below.size, @beside.size) }
 
 // The columns that the line numbers take.
 pub fn gutter_width(line_count: Size) -> Size { max("{line_count}".size, 2) + 2 }
 
-// Keeps the cursor's line near the middle. `rows_of` is given a line's index and text, and returns
-// what goes below that line. It's only asked about lines near the cursor.
-pub fn draw(edit frame: Frame, document: Document, rows_of: fn(Size, Str) -> List<Row>) {
+// Keeps the cursor's line near the middle. `side` is the width of the column on the right.
+// `block_of` is given a line's index and text, and is only asked about lines near the cursor.
+pub fn draw(edit frame: Frame, document: Document, side: Size, block_of: fn(Size, Str) -> Block) {
   lines = document.lines()
   current = document.line_index()
-  gutter = gutter_width(lines.size)
 
-  var blocks: List<List<Row>> = [rows_of(current, lines[current])]
-  spare = frame.rows - 1 - blocks[0].size
+  var blocks: List<Block> = [block_of(current, lines[current])]
+  spare = frame.rows - blocks[0].height()
   var rows_after = 0
   for index in current + 1..lines.size {
     if rows_after >= spare { break }
-    below = rows_of(index, lines[index])
-    rows_after += 1 + below.size
-    blocks.push(below)
+    block = block_of(index, lines[index])
+    rows_after += block.height()
+    blocks.push(block)
   }
 
   var first = current, room_before = max(spare / 2, spare - rows_after)
   while first > 0 {
-    below = rows_of(first - 1, lines[first - 1])
-    room_before -= 1 + below.size
+    block = block_of(first - 1, lines[first - 1])
+    room_before -= block.height()
     if room_before < 0 { break }
-    blocks.insert(0, below)
+    blocks.insert(0, block)
     first -= 1
   }
 
-  var top = 0
-  for offset, below in blocks {
+  gutter = gutter_width(lines.size)
+  var left = Frame.new((frame.columns - side, frame.rows)), top = 0
+  for offset, block in blocks {
     index = first + offset
     head = if index == current { document.line_head() } else { none }
-    draw_line(edit frame, top, gutter, index + 1, lines[index], head)
-    for at, row in below { frame.put_row(gutter, top + 1 + at, row) }
-    top += 1 + below.size
+    draw_line(edit left, top, gutter, index + 1, lines[index], head)
+    for at, runs in block.below { left.put_row(gutter, top + 1 + at, runs) }
+    for at, runs in block.beside { frame.put_row(left.columns + 1, top + at, runs) }
+    top += block.height()
   }
+
+  frame.put_frame(0, 0, left)
+  frame.cursor = left.cursor
 }
 
 // `head` is the text before the cursor, if that's on this line, which scrolls sideways to show it.
-fn draw_line(edit frame: Frame, row: Int, gutter: Size, number: Size, text: Str, head: Str?) {
+fn draw_line(edit frame: Frame, top: Int, gutter: Size, number: Size, text: Str, head: Str?) {
   var start: Int = gutter
   if head is some(before) {
     column = tui.display_width(before)
     start = min(gutter, frame.columns - 2 - column)
-    frame.cursor = (start + column, row)
+    frame.cursor = (start + column, top)
   }
 
-  frame.put(start, row, text, Style { bold: head is not none })
+  frame.put(start, top, text, Style { bold: head is not none })
   if start + tui.display_width(text) > frame.columns {
-    frame.put(frame.columns - 1, row, "…", muted)
+    frame.put(frame.columns - 1, top, "…", muted)
   }
 
   label = "{number}".pad_start(gutter - 1) + if start < gutter { "…" } else { " " }
-  frame.put(0, row, label, muted)
+  frame.put(0, top, label, muted)
 }

@@ -1,5 +1,6 @@
 // A Session runs the view with no terminal.
 import extra/tui { Frame }
+import ./helpers { kamil_line, kamil_or_rajaz_line }
 
 const down = "\x1b[B"
 
@@ -40,3 +41,14 @@ test "each key updates the syllables and the marks under them" {
   expect screen_after("qifaa nab").contains("qi faa nab\n    u  -   -")
   expect screen_after("qifaa naba").contains("qi faa na ba\n    u  -   u  -")
 }
+
+test "every meter that fits is alongside, and another line narrows the choice" {
+  alone = screen_after(kamil_or_rajaz_line)
+  expect alone.lines()[1].ends_with(" kamil") and alone.lines()[2].ends_with(" rajaz")
+
+  narrowed = screen_after("{kamil_or_rajaz_line}\r{kamil_line}")
+  expect narrowed.lines()[1].ends_with(" kamil") and narrowed.lines()[2].ends_with(" (rajaz)")
+  expect narrowed.contains("2 half-lines fit kamil")
+}
+
+expect screen_after(each("", kamil_line)).contains("The meter table is partial")

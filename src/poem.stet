@@ -1,0 +1,74 @@
+// Which meters each half-line of a poem fits, and how the others narrow that choice. A meter is
+// named by its index in the table.
+import ./meters { Meter }
+import ./syllables { Scan }
+
+// Remembers what each line fits, so that a key costs little in a long poem.
+pub type Poem {
+  pub readonly meters: List<Meter>,
+  pub readonly fits: List<List<Size>> = [],
+  texts: List<Text> = [],
+}
+
+pub fn Poem.new(take table: List<Meter>, lines: [Text]) -> Poem {
+  var poem = Poem { meters: table }
+  poem.update(lines)
+  poem
+}
+
+pub fn Poem.update(edit self, lines: [Text]) {
+  var known = Map<Text, List<Size>>()
+  for at, text in @texts { known[text] = @fits[at] }
+  @fits = lines.map(text => known.get(text) else fitting(@meters, scan_line(text)))
+  @texts = copy lines
+}
+
+// A line that begins with # is a title or a note, and has no syllables.
+pub fn scan_line(text: Str) -> Scan {
+  is_note = text.trim_prefix("\u{feff}").trim_start().starts_with("#")
+  if is_note { Scan { syllables: [] } } else { syllables.scan(text) }
+}
+
+fn fitting(table: [Meter], scanned: Scan) -> List<Size> {
+  if scanned.slip is not none { return [] }
+  weights = scanned.weights()
+  var found = List<Size>()
+  for index, meter in table {
+    if meter.fit(weights) is not none { found.push(index) }
+  }
+
+  found
+}
+
+// How many half-lines fit a meter.
+pub fn Poem.support(self, meter: Size) -> Size { @fits.count(line => line.has(meter)) }
+
+// Keeps those of the candidates that the most half-lines fit.
+pub fn Poem.narrow(self, candidates: [Size]) -> List<Size> {
+  claim every meter: Size {
+    result.has(meter)
+      == (candidates.has(meter)
+        and every other in candidates { @support(other) <= @support(meter) })
+  }
+
+  // The student is never left with no meter, nor loses one that the whole poem agrees with.
+  claim result.is_empty() == candidates.is_empty()
+  claim every meter in candidates {
+    if every line in @fits { line.is_empty() or line.has(meter) } { result.has(meter) }
+  }
+
+  best = candidates.max_by(meter => @support(meter)) else return []
+  most = @support(best)
+  candidates.filter(meter => @support(meter) == most)
+}
+
+// The meters that the most half-lines fit, or none if no half-line fits any.
+pub fn Poem.leading(self) -> List<Size> {
+  @narrow(@meter_indexes()).filter(meter => @support(meter) > 0)
+}
+
+pub fn Poem.meter_indexes(self) -> List<Size> { List.filled_by(@meters.size, index => index) }
+
+pub fn Poem.names(self, indexes: [Size]) -> Text {
+  indexes.map(index => @meters[index].name).join(" or ")
+}

@@ -1,0 +1,38 @@
+import ./helpers { kamil_line, kamil_or_rajaz_line, rajaz_line, starter_meters, tawil_line }
+
+// The meters that are left for the first line.
+fn choice(lines: [Text]) -> Text {
+  poem = Poem.new(starter_meters(), lines)
+  poem.names(poem.narrow(poem.fits[0]))
+}
+
+test "other lines narrow the choice" {
+  expect choice([kamil_or_rajaz_line]) == "kamil or rajaz"
+  expect choice([kamil_or_rajaz_line, kamil_line]) == "kamil"
+  expect choice([kamil_or_rajaz_line, rajaz_line]) == "rajaz"
+}
+
+test "a line that fits neither meter, or a tie, leaves the choice open" {
+  expect choice([kamil_or_rajaz_line, each("", "laa", "xyz", tawil_line)]) == "kamil or rajaz"
+  expect choice([kamil_or_rajaz_line, kamil_line, rajaz_line]) == "kamil or rajaz"
+}
+
+test "one stray line doesn't outweigh the rest, and keeps its own meter" {
+  expect choice([kamil_or_rajaz_line, kamil_line, rajaz_line, kamil_line]) == "kamil"
+  expect choice([rajaz_line, kamil_line, kamil_line]) == "rajaz"
+}
+
+test "a note or a line with a slip fits nothing, even if its start would" {
+  expect choice([each("# {tawil_line}", "{tawil_line} lae")]) == ""
+  expect Poem.new(starter_meters(), ["laa"]).leading().is_empty()
+}
+
+test "what's remembered is what a fresh look would find" (versions: List<List<u8>>) {
+  samples = ["", "laa", kamil_line, kamil_or_rajaz_line, rajaz_line, tawil_line]
+  var poem = Poem.new(starter_meters(), [])
+  for version in versions {
+    lines = version.map(pick => "{samples[pick % 6]}")
+    poem.update(lines)
+    expect poem.fits == lines.map(text => fitting(poem.meters, scan_line(text)))
+  }
+}
