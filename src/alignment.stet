@@ -1,0 +1,124 @@
+// Lines a half-line up with a meter, with as few breaks as there can be.
+import ./meters { Form, Meter }
+import ./syllables { Weight }
+
+// Stopping early costs more than one break and less than two, however much is left. So a line
+// that's still being typed is nearest to a meter that it begins, and not just to the shortest.
+pub const break_cost = 2
+pub const stop_cost = 3
+
+pub type Step =
+  | kept             // a syllable that the form accepts
+  | swapped          // a syllable of the wrong weight
+  | extra            // a syllable that the form has no place for
+  | missing(Weight)  // a place in the form that has no syllable
+  | stop             // the half-line ends here, before the meter does
+
+pub fn Step.takes_syllable(self) -> Bool { self is :kept | :swapped | :extra }
+
+pub data Foot { form: Form, steps: List<Step> }
+
+pub fn Foot.is_sound(self) -> Bool { @steps.all(step => step is :kept) }
+
+// `feet` ends early if one of them has a `:stop`.
+pub data Alignment { feet: List<Foot>, cost: Int }
+
+// The alignment of a half-line that `Meter.fit` found these forms for.
+pub fn exact(forms: [Form]) -> Alignment {
+  feet = forms.map(form => Foot { form, steps: List.filled(form.pattern.size, Step.kept) })
+  Alignment { feet, cost: 0 }
+}
+
+// For each place in the half-line, the least that it costs to go on from there.
+type Costs = List<Int>
+
+pub fn nearest(meter: Meter, weights: [Weight]) -> Alignment {
+  require meter.feet.size > 0 and meter.feet.all(forms => forms.size > 0)
+
+  // from_foot[n] has the costs at the start of foot n. After the last foot, all is extra.
+  var from_foot: List<Costs> = [
+    List.filled_by(weights.size + 1, at => (weights.size - at) * break_cost),
+  ]
+  for forms in reverse meter.feet {
+    var best = List.filled(weights.size + 1, Int.max_value())
+    for form in forms {
+      for at, cost in form_costs(form, weights, from_foot[0])[0] { best[at] = min(best[at], cost) }
+    }
+
+    from_foot.insert(0, best)
+  }
+
+  var feet = List<Foot>(), at = 0
+  for index, forms in meter.feet {
+    foot = best_foot(forms, weights, at, from_foot[index][at], from_foot[index + 1])
+    at += foot.steps.count(step => step.takes_syllable())
+    feet.push(foot)
+    if foot.steps.has(:stop) { break }
+  }
+
+  feet[feet.size - 1].steps.grow_by(weights.size - at, :extra)
+  Alignment { feet, cost: from_foot[0][0] }
+}
+
+// Returns the costs at each place in the form, and last of all `rest`, which are those after it.
+fn form_costs(form: Form, weights: [Weight], rest: Costs) -> List<Costs> {
+  var rows: List<Costs> = [rest]
+  for wanted in reverse form.pattern {
+    next = rows[0]
+    var row = next.map(cost => cost + break_cost)  // The syllable is missing.
+    for at in reverse 0..weights.size {
+      as_placed = next[at + 1] + if weights[at] == wanted { 0 } else { break_cost }
+      as_extra = row[at + 1] + break_cost
+      row[at] = min(row[at], min(as_placed, as_extra))
+
+      // A line that stops may do so at either weight, since its last is only long for being last.
+      if at == weights.size - 1 { row[at] = min(row[at], stop_cost) }
+    }
+
+    rows.insert(0, row)
+  }
+
+  rows
+}
+
+// Of the forms that lead to the least cost, chooses the one that breaks latest, if at all.
+fn best_foot(forms: [Form], weights: [Weight], at: Int, cost: Int, rest: Costs) -> Foot {
+  candidates = forms.filter_map(form => {
+    rows = form_costs(form, weights, rest)
+    if rows[0][at] == cost {
+      Foot { form, steps: cheapest_steps(form, weights, at, rows) }
+    } else {
+      none
+    }
+  })
+
+  candidates.min_by(
+    foot => -(foot.steps.find_where(step => step is not :kept) else weights.size + 1)
+  ) else panic("the least cost came from one of these forms")
+}
+
+fn cheapest_steps(form: Form, weights: [Weight], start: Int, rows: [Costs]) -> List<Step> {
+  var steps = List<Step>(), place = 0, at = start
+  while place < form.pattern.size {
+    cost = rows[place][at]
+    wanted = form.pattern[place]
+    found = weights.get(at)
+    if at == weights.size - 1 and cost == stop_cost { return steps + [Step.kept, Step.stop] }
+
+    step: Step = if found == wanted and cost == rows[place + 1][at + 1] {
+      :kept
+    } else if found is not none and cost == rows[place + 1][at + 1] + break_cost {
+      :swapped
+    } else if cost == rows[place + 1][at] + break_cost {
+      :missing(wanted)
+    } else {
+      :extra
+    }
+
+    if step.takes_syllable() { at += 1 }
+    if step is not :extra { place += 1 }
+    steps.push(step)
+  }
+
+  steps
+}

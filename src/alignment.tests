@@ -1,0 +1,127 @@
+import ./helpers { meter_of, starter_meters, weights_of }
+
+// Writes a foot's steps as . kept, x swapped, + extra, _ missing and ! stop.
+fn steps_for(feet: [Str], marks: Str) -> Text {
+  aligned = nearest(meter_of("test", feet), weights_of(marks))
+  aligned.feet
+    .map(foot => {
+      foot.steps
+        .map(step => match step {
+          :kept => "."
+          :swapped => "x"
+          :extra => "+"
+          :missing(_) => "_"
+          :stop => "!"
+        })
+        .join("")
+    })
+    .join(" ")
+}
+
+const three_feet = ["u-- u-u", "u---", "u-u-"]
+
+test "each kind of break is found where it is" {
+  expect steps_for(three_feet, "u-u u--- u-u-") == "... .... ...."
+  expect steps_for(three_feet, "u-- u-u- u-u-") == "... ..x. ...."
+  expect steps_for(three_feet, "u-- uu--- u-u-") == "... .+... ...."
+  expect steps_for(three_feet, "u-- u--- -u-") == "... .... _..."
+  expect steps_for(three_feet, "u-- u--- u-u- --") == "... .... ....++"
+}
+
+test "a line that stops early is sound so far, though its last syllable counts as long" {
+  expect steps_for(three_feet, "u-- -") == "... .!"
+  expect steps_for(three_feet, "u-- u--") == "... ...!"
+}
+
+// The slow model: try every way to choose the forms, and count the differences from each.
+fn every_pattern(meter: Meter) -> List<List<Weight>> {
+  var patterns: List<List<Weight>> = [[]]
+  for forms in meter.feet {
+    patterns = patterns.flat_map(start => forms.map(form => start + form.pattern))
+  }
+
+  patterns
+}
+
+fn differences(a: [Weight], b: [Weight]) -> Int {
+  var row = List.filled_by(b.size + 1, count => Int(count))
+  for i, left in a {
+    var next: List<Int> = [i + 1]
+    for j, right in b {
+      next.push(min(row[j] + if left == right { 0 } else { 1 }, min(row[j + 1], next[j]) + 1))
+    }
+
+    row = next
+  }
+
+  row[b.size]
+}
+
+fn model_cost(meter: Meter, weights: [Weight]) -> Int? {
+  every_pattern(meter)
+    .flat_map(pattern => {
+      stopping = List.filled_by(pattern.size, size => {
+        2 * differences(weights[..weights.size - 1], pattern[..size]) + 3
+      })
+
+      stopping + [2 * differences(weights, pattern)]
+    })
+    .min()
+}
+
+// Follows the steps, checking each against the line and the form, and adds up what they cost.
+fn replayed_cost(meter: Meter, weights: [Weight], aligned: Alignment) -> Int {
+  var at = 0, cost = 0
+  for index, foot in aligned.feet {
+    expect meter.feet[index].has(foot.form)
+    var place = 0
+    for step in foot.steps {
+      match step {
+        :kept => expect weights[at] == foot.form.pattern[place]
+          or (at == weights.size - 1 and foot.steps.has(:stop))
+        :swapped => expect weights[at] != foot.form.pattern[place]
+        :missing(weight) => expect weight == foot.form.pattern[place]
+        :extra => {}
+        :stop => {
+          expect at == weights.size and index == aligned.feet.size - 1
+          return cost + 3
+        }
+      }
+
+      if step is not :kept { cost += 2 }
+      if step is not :missing(_) { at += 1 }
+      if step is not :extra { place += 1 }
+    }
+
+    expect place == foot.form.pattern.size
+  }
+
+  expect at == weights.size and aligned.feet.size == meter.feet.size
+  cost
+}
+
+type Start = List<Weight> where it.size <= 18
+
+test "the breaks are real, and no choice of forms has fewer" (start: Start, choice: u8) {
+  meter = starter_meters()[choice % 5]
+  weights = start + [Weight.long]
+  aligned = nearest(meter, weights)
+  expect aligned.cost == model_cost(meter, weights)
+  expect aligned.cost == replayed_cost(meter, weights, aligned)
+}
+
+test "every line that the table permits fits, and one change to it is at most one break" {
+  meter = starter_meters()[each(0..5)]
+  for pattern in every_pattern(meter) {
+    expect nearest(meter, pattern) == exact(meter.fit(pattern) else panic("it doesn't fit"))
+    for at in 0..pattern.size - 1 {
+      var flipped = copy pattern
+      flipped[at] = if pattern[at] is :long { :short } else { :long }
+      for changed in [flipped, pattern[..at] + pattern[at + 1..], pattern[..=at] + pattern[at..]] {
+        aligned = nearest(meter, changed)
+        expect aligned.cost == if meter.fit(changed) is none { 2 } else { 0 }
+        expect aligned.cost == replayed_cost(meter, changed, aligned)
+      }
+    }
+  }
+}
