@@ -62,6 +62,15 @@ pub fn Poem.narrow(self, candidates: [Size]) -> List<Size> {
   candidates.filter(meter => @support(meter) == most)
 }
 
+// Every meter that a line fits, starting with those that the other lines favor.
+pub fn Poem.ranked_fits(self, line: Size) -> List<Size> {
+  require line < @fits.size
+  claim every meter: Size { result.has(meter) == @fits[line].has(meter) }
+
+  favored = @narrow(@fits[line])
+  favored + @fits[line].filter(meter => not favored.has(meter))
+}
+
 // The meters that the most half-lines fit, or none if no half-line fits any.
 pub fn Poem.leading(self) -> List<Size> {
   @narrow(@meter_indexes()).filter(meter => @support(meter) > 0)

@@ -2,16 +2,23 @@
 import extra/term_ui as ui
 import extra/tui { Frame, Run, Style }
 import ./app { App }
+import ./explanation
 import ./notation
 import ./page { Block, Row, muted }
 import ./poem { Poem }
+import ./reading { Reading }
 
 const side_width = 14
 
+// The panel is at least this tall, so that the poem doesn't jump about as it's typed.
+const panel_rows = 5
+
 pub fn show(edit app: App) {
   title_bar(app)
-  ui.canvas((edit frame) => draw_verse(edit frame, app))
+  verse_screen(app)
   ui.text("The meter table is partial: sound verse may still fit nothing in it.", style: muted)
+  if ui.is_pressed(:tab, help: "next meter") { app.cycle(1) }
+  if ui.is_pressed(:tab, mods: :shift) { app.cycle(-1) }
   if ui.is_pressed(:char('q'), mods: :ctrl, help: "quit") { ui.quit() }
   ui.on_event(event => app.handle(event))
   ui.key_help()
@@ -31,25 +38,48 @@ fn poem_summary(analysis: Poem) -> Text {
   "{verb} {analysis.names(leading)}"
 }
 
-fn draw_verse(edit frame: Frame, app: App) {
-  side = min(side_width, frame.columns / 4)
-  width = max(frame.columns - side - page.gutter_width(app.poem.fits.size), 0)
-  page.draw(edit frame, app.verse, side, (index, text) => Block {
-    below: notation.rows(poem.scan_line(text), width),
-    beside: matches(app.poem, index),
+// The poem, and below it a panel about the cursor's line, which takes at most half of the height.
+fn verse_screen(app: App) {
+  ui.with_size((columns, height) => {
+    rows = explain(app).flat_map(runs => tui.wrap(runs, max(columns - 2, 1)))
+    ui.canvas((edit frame) => draw_verse(edit frame, app))
+    ui.separator()
+    ui.column(height: :fixed(min(max(rows.size, panel_rows), height / 2)), padding: (1, 0), () => {
+      for runs in rows { ui.styled_text(runs, wraps: false) }
+    })
   })
 }
 
-// Lists every meter that a line fits. Those that the other lines speak against are in parentheses.
-fn matches(analysis: Poem, line: Size) -> List<Row> {
-  fits = analysis.fits[line]
-  favored = analysis.narrow(fits)
-  (favored + fits.filter(meter => not favored.has(meter))).map(meter => {
+fn explain(app: App) -> List<Row> {
+  line = app.verse.line_index()
+  shown = app.shown_reading(line, poem.scan_line(app.verse.lines()[line])) else return []
+  explanation.of_reading(app.poem, line, shown)
+}
+
+fn draw_verse(edit frame: Frame, app: App) {
+  side = min(side_width, frame.columns / 4)
+  width = max(frame.columns - side - page.gutter_width(app.poem.fits.size), 0)
+  page.draw(edit frame, app.verse, side, (line, text) => {
+    scanned = poem.scan_line(text)
+    shown = app.shown_reading(line, scanned)
+    Block {
+      below: notation.rows(scanned, shown?.alignment, width),
+      beside: if shown is some(current) { meter_list(app.poem, line, current) } else { [] },
+    }
+  })
+}
+
+// Lists every meter that a line fits, and points at the one whose feet are drawn. Those that the
+// other lines speak against are in parentheses.
+fn meter_list(analysis: Poem, line: Size, shown: Reading) -> List<Row> {
+  favored = analysis.narrow(analysis.fits[line])
+  analysis.ranked_fits(line).map(meter => {
+    pointer = if meter == shown.meter { "▸ " } else { "  " }
     name = analysis.meters[meter].name
     if favored.has(meter) {
-      page.row(name, Style { color: :green, bold: true })
+      page.row("{pointer}{name}", Style { color: :green, bold: true })
     } else {
-      page.row("({name})", muted)
+      page.row("{pointer}({name})", muted)
     }
   })
 }
