@@ -4,8 +4,8 @@ import ./syllables { Weight }
 
 // Stopping early costs more than one break and less than two, however much is left. So a line
 // that's still being typed is nearest to a meter that it begins, and not just to the shortest.
-pub const break_cost = 2
-pub const stop_cost = 3
+const break_cost = 2
+const stop_cost = 3
 
 pub type Step =
   | kept             // a syllable that the form accepts
@@ -16,9 +16,13 @@ pub type Step =
 
 pub fn Step.takes_syllable(self) -> Bool { self is :kept | :swapped | :extra }
 
+pub fn Step.is_break(self) -> Bool { self is :swapped | :extra | :missing(_) }
+
 pub data Foot { form: Form, steps: List<Step> }
 
 pub fn Foot.is_sound(self) -> Bool { @steps.all(step => step is :kept) }
+
+pub fn Foot.is_broken(self) -> Bool { @steps.any(step => step.is_break()) }
 
 // `feet` ends early if one of them has a `:stop`.
 pub data Alignment { feet: List<Foot>, cost: Int }

@@ -1,36 +1,48 @@
 // Puts into words how the cursor's half-line scans.
 import extra/tui { Run, Style }
-import ./page { Row, muted }
+import ./alignment { Foot }
+import ./page { Row, caution, good, muted, wrong }
 import ./poem { Poem }
 import ./reading { Reading }
-import ./syllables
+import ./syllables { Scan, Slip }
 
-const good = Style { color: :green, bold: true }
-const caution = Style { color: :yellow }
+pub fn of_slip(text: Str, slip: Slip) -> List<Row> {
+  if slip.kind is :no_vowel { return [page.row(slip.kind.advice, muted)] }
+  [
+    page.row("Check the spelling at \"{text[slip.start..slip.end]}\".", wrong),
+    page.row(slip.kind.advice, Style {}),
+  ]
+}
 
 // A line about the meter, and then one for each foot.
-pub fn of_reading(analysis: Poem, line: Size, shown: Reading) -> List<Row> {
+pub fn of_reading(analysis: Poem, line: Size, scanned: Scan, shown: Reading) -> List<Row> {
   feet = shown.alignment.feet
   pattern_width = feet.map(foot => foot.form.pattern.size).max() else panic("a meter has feet")
   name_width = feet.map(foot => foot.form.name.char_count()).max() else panic("a meter has feet")
 
-  var rows: List<Row> = [verdict(analysis, line, shown)]
+  var rows = List<Row>(), at = 0
+  rows.push(
+    if shown.standing is :fit {
+      fit_verdict(analysis, line, shown)
+    } else {
+      miss_verdict(analysis, line, shown)
+    }
+  )
   for index, foot in feet {
+    pattern = syllables.marks(foot.form.pattern)
     rows.push([
       Run { text: "foot {index + 1}  ", style: muted },
-      Run {
-        text: syllables.marks(foot.form.pattern).pad_end(pattern_width + 2),
-        style: Style { color: :cyan },
-      },
+      Run { text: pattern.pad_end(pattern_width + 2), style: Style { color: :cyan } },
       Run { text: foot.form.name.pad_end(name_width + 2), style: Style { italic: true } },
-      Run { text: foot.form.explanation },
+      remark(foot, scanned, at),
     ])
+    at += foot.steps.count(step => step.takes_syllable())
   }
 
   rows
 }
 
-fn verdict(analysis: Poem, line: Size, shown: Reading) -> Row {
+fn fit_verdict(analysis: Poem, line: Size, shown: Reading) -> Row {
   var runs = page.row("Fits {analysis.names([shown.meter])}.", good)
   others = analysis.ranked_fits(line).filter(meter => meter != shown.meter)
   if not others.is_empty() {
@@ -44,4 +56,61 @@ fn verdict(analysis: Poem, line: Size, shown: Reading) -> Row {
   }
 
   runs
+}
+
+fn miss_verdict(analysis: Poem, line: Size, shown: Reading) -> Row {
+  name = analysis.names([shown.meter])
+  broken = broken_feet(shown.alignment.feet)
+  how = match broken {
+    [] => "is sound so far"
+    [number] => "breaks in foot {number}"
+    else => "breaks in feet {broken.join(", ")}"
+  }
+
+  opening = if analysis.fits[line].is_empty() { "No meter fits. " } else { "" }
+  subject = if shown.standing is :nearest {
+    "The nearest is {name}, which"
+  } else {
+    "Read as {name}, it"
+  }
+
+  page.row("{opening}{subject} {how}.", caution)
+}
+
+// Their numbers, counting from 1.
+fn broken_feet(feet: [Foot]) -> List<Text> {
+  var numbers = List<Text>()
+  for index, foot in feet {
+    if foot.is_broken() { numbers.push("{index + 1}") }
+  }
+
+  numbers
+}
+
+// Explains a sound foot's form, or else how the foot breaks. `start` is its first syllable.
+fn remark(foot: Foot, scanned: Scan, start: Int) -> Run {
+  if foot.is_sound() { return Run { text: foot.form.explanation } }
+
+  weights = scanned.weights()
+  var faults = List<Text>(), at = start
+  for step in foot.steps {
+    place = if scanned.syllables.get(at) is some(syllable) {
+      "\"{syllable.text}\""
+    } else {
+      "the end"
+    }
+
+    match step {
+      :kept => {}
+      :swapped =>
+        faults.push("{place} is {weights[at].name}, but should be {weights[at].opposite().name}")
+      :extra => faults.push("{place} is a syllable too many")
+      :missing(weight) => faults.push("a {weight.name} is missing before {place}")
+      :stop => faults.push("the half-line stops here, too soon")
+    }
+
+    if step.takes_syllable() { at += 1 }
+  }
+
+  Run { text: faults.join("; "), style: if foot.is_broken() { wrong } else { muted } }
 }

@@ -1,13 +1,14 @@
-// Lays out the rows that go under a half-line: its syllables, their marks, and bars between feet.
+// Lays out the rows that go under a half-line: its syllables, their marks, bars between feet, and
+// a ^ under each break.
 import extra/tui { Run, Style }
 import ./alignment { Alignment }
-import ./page { Row, muted }
+import ./page { Row, muted, wrong }
 import ./syllables { Scan }
 
 const mark_style = Style { color: :cyan, bold: true }
 
 // One column of the notation.
-type Cell { syllable: Text, mark: Text, ends_foot: Bool = false }
+type Cell { syllable: Text, mark: Text, is_break: Bool = false, ends_foot: Bool = false }
 
 // The rows wrap if they don't fit the width. With no alignment, there are no bars.
 pub fn rows(scanned: Scan, aligned: Alignment?, width: Size) -> List<Row> {
@@ -15,33 +16,60 @@ pub fn rows(scanned: Scan, aligned: Alignment?, width: Size) -> List<Row> {
   roomy_width = all.sum(cell => cell.syllable.size + if cell.ends_foot { 3 } else { 1 })
   bar = if roomy_width <= width { " │ " } else { "│" }
 
-  var found = List<Row>(), upper = Row(), lower = Row()
-  for cell in all {
-    if not upper.is_empty() and tui.row_width(upper) + cell.syllable.size >= width {
-      found.push(replace(edit upper, []))
-      found.push(replace(edit lower, []))
+  var found = List<Row>(), start = 0, used = 0
+  for at, cell in all {
+    if at > start and used + cell.syllable.size >= width {
+      found.append(band(all[start..at], bar))
+      (start, used) = (at, 0)
     }
 
-    gap = Run { text: if cell.ends_foot { bar } else { " " }, style: muted }
-    upper.extend([Run { text: cell.syllable }, gap])
-    lower.extend([Run { text: cell.mark.pad_end(cell.syllable.size), style: mark_style }, gap])
+    used += cell.syllable.size + if cell.ends_foot { bar.char_count() } else { 1 }
   }
 
-  if upper.is_empty() { found } else { found + [upper, lower] }
+  if all.is_empty() { found } else { found + band(all[start..], bar) }
+}
+
+// The rows for cells that fit side by side.
+fn band(part: [Cell], bar: Str) -> List<Row> {
+  var upper = Row(), lower = Row(), pointers = ""
+  for cell in part {
+    gap = Run { text: if cell.ends_foot { bar } else { " " }, style: muted }
+    mark = cell.mark.pad_end(cell.syllable.size)
+    upper.extend([
+      Run { text: cell.syllable, style: if cell.is_break { wrong } else { Style {} } },
+      gap,
+    ])
+    lower.extend([Run { text: mark, style: if cell.is_break { wrong } else { mark_style } }, gap])
+    pointer = if cell.is_break { "^" } else { " " }
+    pointers.add(pointer.pad_end(cell.syllable.size + gap.text.char_count()))
+  }
+
+  if pointers.is_blank() { [upper, lower] } else { [upper, lower, page.row(pointers, wrong)] }
 }
 
 fn cells(scanned: Scan, aligned: Alignment?) -> List<Cell> {
   weights = scanned.weights()
-  var found = List.filled_by(weights.size, at => {
+  typed = List.filled_by(weights.size, at => {
     Cell { syllable: scanned.syllables[at].text, mark: weights[at].mark }
   })
 
-  if aligned is some(division) {
-    var end = 0
-    for foot in division.feet[..division.feet.size - 1] {
-      end += foot.steps.size
-      found[end - 1].ends_foot = true
+  division = aligned else return typed
+
+  var found = List<Cell>(), at = 0
+  for index, foot in division.feet {
+    for step in foot.steps {
+      match step {
+        :kept => found.push(typed[at])
+        :swapped | :extra => found.push(Cell { ..typed[at], is_break: true })
+        :missing(weight) =>
+          found.push(Cell { syllable: "(?)", mark: "({weight.mark})", is_break: true })
+        :stop => found.push(Cell { syllable: "...", mark: "" })
+      }
+
+      if step.takes_syllable() { at += 1 }
     }
+
+    found[found.size - 1].ends_foot = index < division.feet.size - 1
   }
 
   found

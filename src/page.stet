@@ -5,9 +5,13 @@ import ./document { Document }
 pub type Row = List<Run>
 
 // What's drawn with a line. `beside` goes in a column on the right, and starts level with the line.
-pub data Block { below: List<Row> = [], beside: List<Row> = [] }
+// `flagged` is the range of the line's bytes to draw as a mistake.
+pub data Block { below: List<Row> = [], beside: List<Row> = [], flagged: (Size, Size)? = none }
 
 pub const muted = Style { dim: true }
+pub const good = Style { color: :green, bold: true }
+pub const caution = Style { color: :yellow }
+pub const wrong = Style { color: :red, bold: true }
 
 pub fn row(text: Str, style: Style) -> Row { [Run { text, style }] }
 
@@ -46,7 +50,7 @@ pub fn draw(edit frame: Frame, document: Document, side: Size, block_of: fn(Size
   for offset, block in blocks {
     index = first + offset
     head = if index == current { document.line_head() } else { none }
-    draw_line(edit left, top, gutter, index + 1, lines[index], head)
+    draw_line(edit left, top, gutter, index + 1, lines[index], head, block.flagged)
     for at, runs in block.below { left.put_row(gutter, top + 1 + at, runs) }
     for at, runs in block.beside { frame.put_row(left.columns + 1, top + at, runs) }
     top += block.height()
@@ -57,7 +61,15 @@ pub fn draw(edit frame: Frame, document: Document, side: Size, block_of: fn(Size
 }
 
 // `head` is the text before the cursor, if that's on this line, which scrolls sideways to show it.
-fn draw_line(edit frame: Frame, top: Int, gutter: Size, number: Size, text: Str, head: Str?) {
+fn draw_line(
+  edit frame: Frame,
+  top: Int,
+  gutter: Size,
+  number: Size,
+  text: Str,
+  head: Str?,
+  flagged: (Size, Size)?,
+) {
   var start: Int = gutter
   if head is some(before) {
     column = tui.display_width(before)
@@ -66,6 +78,13 @@ fn draw_line(edit frame: Frame, top: Int, gutter: Size, number: Size, text: Str,
   }
 
   frame.put(start, top, text, Style { bold: head is not none })
+  if flagged is some((from, to)) {
+    frame.put(start + tui.display_width(text[..from]), top, text[from..to], Style {
+      ..wrong,
+      underline: true,
+    })
+  }
+
   if start + tui.display_width(text) > frame.columns {
     frame.put(frame.columns - 1, top, "…", muted)
   }

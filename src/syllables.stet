@@ -5,6 +5,10 @@ pub table Weight | mark: Str {
   long           | "-"
 }
 
+pub fn Weight.opposite(self) -> Weight {
+  if self is :short { :long } else { :short }
+}
+
 // `text` has its letters, without any space or hyphen that was typed between them.
 pub data Syllable { text: Text, has_long_vowel: Bool, is_closed: Bool }
 

@@ -1,10 +1,10 @@
 // What the screen shows, and what each key does.
 import extra/term_ui as ui
-import extra/tui { Frame, Run, Style }
+import extra/tui { Frame, Style }
 import ./app { App }
 import ./explanation
 import ./notation
-import ./page { Block, Row, muted }
+import ./page { Block, Row, caution, good, muted }
 import ./poem { Poem }
 import ./reading { Reading }
 
@@ -52,8 +52,11 @@ fn verse_screen(app: App) {
 
 fn explain(app: App) -> List<Row> {
   line = app.verse.line_index()
-  shown = app.shown_reading(line, poem.scan_line(app.verse.lines()[line])) else return []
-  explanation.of_reading(app.poem, line, shown)
+  text = app.verse.lines()[line]
+  scanned = poem.scan_line(text)
+  if scanned.slip is some(slip) { return explanation.of_slip(text, slip) }
+  shown = app.shown_reading(line, scanned) else return []
+  explanation.of_reading(app.poem, line, scanned, shown)
 }
 
 fn draw_verse(edit frame: Frame, app: App) {
@@ -62,10 +65,14 @@ fn draw_verse(edit frame: Frame, app: App) {
   page.draw(edit frame, app.verse, side, (line, text) => {
     scanned = poem.scan_line(text)
     shown = app.shown_reading(line, scanned)
-    Block {
-      below: notation.rows(scanned, shown?.alignment, width),
-      beside: if shown is some(current) { meter_list(app.poem, line, current) } else { [] },
+    var block = Block { below: notation.rows(scanned, shown?.alignment, width) }
+    if shown is some(current) { block.beside = meter_list(app.poem, line, current) }
+    if scanned.slip is some(slip) and slip.kind is not :no_vowel {
+      block.beside = [page.row("  spelling?", page.wrong)]
+      block.flagged = (slip.start, slip.end)
     }
+
+    block
   })
 }
 
@@ -73,13 +80,21 @@ fn draw_verse(edit frame: Frame, app: App) {
 // other lines speak against are in parentheses.
 fn meter_list(analysis: Poem, line: Size, shown: Reading) -> List<Row> {
   favored = analysis.narrow(analysis.fits[line])
-  analysis.ranked_fits(line).map(meter => {
+  var rows = analysis.ranked_fits(line).map(meter => {
     pointer = if meter == shown.meter { "▸ " } else { "  " }
     name = analysis.meters[meter].name
     if favored.has(meter) {
-      page.row("{pointer}{name}", Style { color: :green, bold: true })
+      page.row("{pointer}{name}", good)
     } else {
       page.row("{pointer}({name})", muted)
     }
   })
+
+  if rows.is_empty() { rows.push(page.row("  no fit", caution)) }
+  if shown.standing is not :fit {
+    relation = if shown.standing is :nearest { "near" } else { "not" }
+    rows.push(page.row("▸ {relation} {analysis.names([shown.meter])}", caution))
+  }
+
+  rows
 }

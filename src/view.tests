@@ -40,8 +40,12 @@ test "a long line scrolls sideways to show the cursor" {
 }
 
 test "each key updates the syllables and the marks under them" {
-  expect screen_after("qifaa nab").contains("qi faa nab\n    u  -   -")
-  expect screen_after("qifaa naba").contains("qi faa na ba\n    u  -   u  -")
+  before = screen_after("qifaa nab")
+  expect before.lines()[2].starts_with("    qi faa nab ...") and before.lines()[3] == "    u  -   -"
+
+  after = screen_after("qifaa naba")
+  expect after.lines()[2].starts_with("    qi faa na │ ba ...")
+  expect after.lines()[3] == "    u  -   u  │ -"
 }
 
 test "every meter that fits is alongside, and another line narrows the choice" {
@@ -81,4 +85,41 @@ test "the meter that the poem favors comes first, and the other says why it does
 test "a line in another meter than its poem's is pointed out" {
   screen = screen_after("{tawil_line}\r{tawil_line}\r{kamil_line}")
   expect screen.contains("Fits kamil. More of the poem fits tawil.")
+}
+
+test "when nothing fits, the nearest meter and its break are shown under the text as typed" {
+  typed = "qifaa nabkii min dhikraa Habiibin wa-manzili"
+  rows = screen_after(typed).lines().map(row => "{row}")
+  expect rows[1].starts_with("  1 {typed} ") and rows[1].ends_with(" no fit")
+  expect rows[2].starts_with("    qi faa nab │ kii min") and rows[2].ends_with("▸ near tawil")
+  expect rows[3].starts_with("    u  -   -   │ -   -  ")
+  expect rows[4] == "                 ^"
+  expect rows.has(" No meter fits. The nearest is tawil, which breaks in foot 2.")
+  expect rows.any(row => row.ends_with(`"kii" is long, but should be short`))
+}
+
+test "a missing syllable gets a place of its own, and an extra one is named" {
+  missing = screen_after(tawil_line.replace("Habiibin", "biibin"))
+  expect missing.contains("│ (?) bii bin │") and missing.contains(`a short is missing before "bii"`)
+  expect screen_after(tawil_line + " laa").contains(`"li" is a syllable too many`)
+}
+
+test "a line that's half typed is nearest to the meter that it begins" {
+  screen = screen_after("qifaa nabki min dhikraa Habii")
+  expect screen.contains("The nearest is tawil, which is sound so far.")
+  expect screen.contains("Ha bii ...") and screen.contains("stops here")
+}
+
+test "Tab shows where a line breaks its poem's meter" {
+  screen = screen_after("{tawil_line}\r{tawil_line}\r{kamil_line}\t")
+  expect screen.contains("▸ not tawil") and screen.contains("Read as tawil, it breaks in")
+}
+
+test "a slip in spelling is pointed out, and no meter is offered" {
+  screen = screen_after("qifaa nebki")
+  expect screen.contains(`Check the spelling at "e".`) and not screen.contains("nearest")
+}
+
+test "a long line's syllables wrap, so that all of them are shown" {
+  expect frame_after(tawil_line, (44, 24)).text().contains("zi li")
 }

@@ -1,0 +1,29 @@
+import ./helpers { kamil_line, kamil_or_rajaz_line, rajaz_line, starter_meters, tawil_line }
+
+// The readings of the first line.
+fn readings_of(lines: [Text]) -> List<(Text, Standing)> {
+  analysis = Poem.new(starter_meters(), lines)
+  readings(analysis, 0, poem.scan_line(lines[0]))
+    .map(reading => (analysis.names([reading.meter]), reading.standing))
+}
+
+test "a line that fits nothing is read in every meter, the nearest first" {
+  found = readings_of(["qifaa nabkii min dhikraa Habiibin wa-manzili"])
+  expect found.size == 5 and found[0] == ("tawil", :nearest) and found[1].1 == :miss
+}
+
+test "the poem decides between meters that are equally near" {
+  broken = kamil_or_rajaz_line.replace("khayri", "khayrii")
+  expect readings_of([broken, kamil_line])[0] == ("kamil", :nearest)
+  expect readings_of([broken, rajaz_line])[0] == ("rajaz", :nearest)
+}
+
+test "a line in another meter can also be read in the poem's" {
+  expect readings_of([kamil_line, tawil_line, tawil_line]) == [("kamil", :fit), ("tawil", :miss)]
+  expect readings_of([kamil_line, tawil_line]) == [("kamil", :fit)]
+}
+
+test "there's nothing to read in a blank line, past a slip, or with an empty table" {
+  expect readings_of([each("", "# title", "qifaa nebki")]).is_empty()
+  expect readings(Poem.new([], ["laa"]), 0, poem.scan_line("laa")).is_empty()
+}
