@@ -1,28 +1,36 @@
-// scansion
+// scansion [FILE]
 //
 // An editor that scans transliterated Arabic verse as it's typed.
 import cli
 import io
 import screen_io { ScreenIo }
+import settings
 import terminal
 import extra/term_ui as ui
 import ./app { App }
+import ./open_file { OpenFile }
 import ./view
 
-// Scans transliterated Arabic verse as you type it.
-data Options is cli.Cli {}
+// Scans transliterated Arabic verse as you type it. FILE is the poem, or poem.txt if it's left out.
+data Options { file: cli.File? }
+
+Options is cli.Cli { file as "FILE" }
 
 // How long the program has to finish after a signal such as SIGTERM.
 const time_to_stop = 5s
 
+fn own_folder() -> Path {
+  settings.path("XDG_DATA_HOME/scansion")
+    else settings.path("HOME/.local/share/scansion")
+    else fail settings.invalid("HOME", "it isn't set")
+}
+
 // Takes over the terminal, runs the view until it ends, and then puts the terminal back.
 fn run_on_screen(edit app: App) -> ui.Ending {
   (ending, received) = terminal.full_screen(time_to_stop, screen => with ScreenIo = screen.io() {
-    ui.run(
-      edit app,
-      ui.Options { uses_mouse: false },
-      (edit draft, edit provider) => with ui.View = edit provider { view.show(edit draft) },
-    )
+    ui.run(edit app, ui.Options { uses_mouse: false }, (edit draft, edit provider) => {
+      with ui.View = edit provider { view.show(edit draft) }
+    })
   })
 
   // If a signal stopped the program, it exits by that signal once main has returned.
@@ -30,15 +38,33 @@ fn run_on_screen(edit app: App) -> ui.Ending {
   ending
 }
 
+// Keeps a copy of work that the student had no chance to save or discard. It doesn't go in their
+// own file, since they may not have wanted it there.
+fn rescue(file: OpenFile, folder: Path) {
+  copy_path: Path = "{folder}/unsaved-{Clock.now().seconds()}-{Random.below(1_000_000)}.txt"
+  {
+    io.make_folders(folder)
+    io.save_new(copy_path, file.document.text())
+  } catch e {
+    io.print_error("scansion: can't keep the unsaved text, so here it is: {e}")
+    io.print_error(file.document.text())
+    return
+  }
+
+  io.print_error("scansion: the unsaved text of {file.path.display()} is in {copy_path.display()}")
+}
+
 fn main() -> u8 {
-  _ = cli.read<Options>("scansion") catch e { return cli.report(e) }
-  var app = App.new("")
+  options = cli.read<Options>("scansion") catch e { return cli.report(e) }
+  folder = own_folder() catch e { return io.report(2, "scansion: {e}") }
+  path: Path = if options.file is some(file) { file.path() } else { "poem.txt" }
+  var app = App.new(open_file.open(path, "")) catch e { return io.report(1, "scansion: {e}") }
+
   ending = run_on_screen(edit app) catch e {
     return io.report(1, "scansion: can't use the terminal: {e}")
   }
 
-  match ending {
-    :quit => 0
-    :interrupted => 130  // as a shell reports Ctrl-C
-  }
+  if ending is :quit { return 0 }
+  if app.verse.is_unsaved() { rescue(app.verse, folder) }
+  130  // as a shell reports Ctrl-C
 }

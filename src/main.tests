@@ -1,38 +1,121 @@
-// These tests run the real main on a fake terminal. Time is simulated, so waiting takes no time.
-import sockets { FakeSignals }
-import system { FakeEnv, FakeLog, FakeStdin, FakeStdout }
-import unix { FakeTerminal }
+// These tests run the real main on a simulated machine with a terminal.
+import unix
+import extra/tui
+import server/scenarios {
+  HostProcess, becomes_true, read_file, run_command, start_command, write_file,
+}
+import ./helpers { tawil_line }
 
-with Env = FakeEnv.new(),
-  Log = FakeLog.new(),
-  Signals = FakeSignals.new(),
-  Stdin = FakeStdin { input: [], stays_open: true },
-  Stdout, Console = FakeStdout.new(),
-  Terminal = FakeTerminal.new()
+const save = "\x13"
+const quit = "\x11"
+const ctrl_c = "\x03"
+const leave_full_screen = "\x1b[?1049l"
 
-test "Ctrl-Q quits, and the terminal is put back" {
-  // If the key were lost, the program would rightly keep running.
-  run_as_written()
-  Stdin.after(1s, "\x1b[200~qifaa\x1b[201~")
-  Stdin.after(2s, "\x11")
-  expect main() == 0 and Terminal.mode is :normal
-  expect Stdout.out.contains("qifaa")
+fn screen(editor: HostProcess) -> Text {
+  var pane = tui.Pane.new(80, 24, 0)
+  _ = pane.push(editor.terminal_output().bytes)
+  pane.frame(0).text()
 }
 
-test "Ctrl-C isn't a success" {
-  run_as_written()
-  Stdin.after(1s, "\x03")
-  expect main() == 130
+fn shows(editor: HostProcess, text: Str) -> Bool {
+  becomes_true(2s, () => screen(editor).contains(text))
 }
 
-test "the terminal is put back after SIGTERM" {
-  run_as_written()  // If the signal were lost, the program would rightly keep running.
-  Signals.after(1s, :term)
-  _ = main()
-  expect Terminal.mode is :normal and Signals.exit_signal == :term
+fn press(editor: HostProcess, keys: Str, expected: Str) {
+  editor.type_text(keys)
+  expect shows(editor, expected)
 }
 
-test "it says so if there's no terminal" {
-  Terminal.attached = false
-  expect main() == 1 and Log.lines.any(line => line.contains("can't use the terminal"))
+fn start(arguments: Str) -> HostProcess {
+  editor = start_command(arguments, has_terminal: true)
+  expect shows(editor, "partial")
+  editor
+}
+
+fn ends_with(editor: HostProcess, keys: Str) -> Int? {
+  editor.type_text(keys)
+  editor.wait_for_exit(2s)
+}
+
+fn scene(steps: fn()) {
+  scenarios.run(main, autostart: false, settings: ["HOME=/home/student"], scene: steps)
+}
+
+test "a poem is saved and reopened" with scenarios {
+  scene(() => {
+    editor = start("")
+    press(editor, tawil_line, "poem.txt (unsaved)")
+    press(editor, save, "Saved")
+    expect ends_with(editor, quit) == 0 and read_file("poem.txt") == tawil_line
+    expect editor.terminal_output().contains(leave_full_screen)
+    expect shows(start("poem.txt"), "Fits tawil.")
+  })
+}
+
+test "quitting with unsaved work asks first, and does as it's told" with scenarios {
+  scene(() => {
+    write_file("a.txt", "old")
+    editor = start("a.txt")
+    press(editor, "new " + each(quit, ctrl_c), "Save before quitting?")
+    (answer, expected) = each(("y", "new old"), ("n", "old"))
+    expect ends_with(editor, answer) == 0 and read_file("a.txt") == expected
+  })
+}
+
+test "if the save fails, the editor says so and stays open" with scenarios {
+  scene(() => {
+    editor = start("no-folder/a.txt")
+    press(editor, "laa" + each(save, quit + "y"), "Not saved")
+    expect editor.exit_code() is none and shows(editor, "(unsaved)")
+  })
+}
+
+test "when two editors save at once, one wins and the other asks" with scenarios {
+  scene(() => {
+    editors = [start("a.txt"), start("a.txt")]
+    editors[0].type_text("laa" + save)
+    editors[1].type_text("lii" + save)
+    expect becomes_true(2s, () => editors.any(editor => screen(editor).contains("Overwrite")))
+
+    (loser, won, lost) = if screen(editors[0]).contains("Overwrite") {
+      (0, "lii", "laa")
+    } else {
+      (1, "laa", "lii")
+    }
+
+    expect shows(editors[1 - loser], "Saved") and read_file("a.txt") == won
+    press(editors[loser], "y", "Saved")
+    expect read_file("a.txt") == lost
+  })
+}
+
+test "after a signal, unsaved work is kept in a copy and the poem's file is left alone"
+    with scenarios {
+  scene(() => {
+    write_file("a.txt", "old")
+    editor = start("a.txt")
+    press(editor, "new ", "(unsaved)")
+    (signal, code) = each((unix.SignalKind.term, 143), (unix.SignalKind.hup, 129))
+    editor.signal(signal)
+    expect editor.wait_for_exit(6s) == code and editor.terminal_output().contains(leave_full_screen)
+
+    (_, some(place)) =
+      editor.terminal_output().cut_text("a.txt is in ") else panic("it didn't say where")
+    expect read_file(place.trim()) == "new old" and read_file("a.txt") == "old"
+  })
+}
+
+test "a file that isn't text is refused and left alone" with scenarios {
+  scene(() => {
+    write_file("a.txt", [0xff, 0xfe])
+    editor = start_command("a.txt", has_terminal: true)
+    expect editor.wait_for_exit(2s) == 1 and scenarios.read_file_bytes("a.txt") == [0xff, 0xfe]
+  })
+}
+
+test "it says so if there's no terminal" with scenarios {
+  scene(() => {
+    ended = run_command("")
+    expect ended.exit_code == 1 and ended.stderr.contains("can't use the terminal")
+  })
 }

@@ -16,17 +16,57 @@ const panel_rows = 5
 pub fn show(edit app: App) {
   title_bar(app)
   verse_screen(app)
-  ui.text("The meter table is partial: sound verse may still fit nothing in it.", style: muted)
+  match app.notice {
+    some(:saved) => ui.label(" Saved.", style: good)
+    some(:not_saved(reason)) => ui.text(" Not saved: {reason}", style: page.wrong)
+    none => {}
+  }
+
+  ui.text(" The meter table is partial: sound verse may still fit nothing in it.", style: muted)
   if ui.is_pressed(:tab, help: "next meter") { app.cycle(1) }
   if ui.is_pressed(:tab, mods: :shift) { app.cycle(-1) }
-  if ui.is_pressed(:char('q'), mods: :ctrl, help: "quit") { ui.quit() }
+  if ui.is_pressed(:char('s'), mods: :ctrl, help: "save") { _ = app.save() }
+  if ui.is_pressed(:char('q'), mods: :ctrl, help: "quit")
+      or ui.is_pressed(:char('c'), mods: :ctrl) {
+    if app.ask_to_quit() { ui.quit() }
+  }
+
   ui.on_event(event => app.handle(event))
-  ui.key_help()
+  ui.row(padding: (1, 0), ui.key_help)
+
+  match app.question {
+    some(:save_before_quitting) => quit_dialog(edit app)
+    some(:overwrite) => overwrite_dialog(edit app)
+    none => {}
+  }
+}
+
+fn quit_dialog(edit app: App) {
+  ui.dialog("quit", "Save before quitting?", () => {
+    ui.text("{app.verse.path.display()} has unsaved changes.")
+    if ui.is_pressed(:char('y'), help: "save") and app.save() { ui.quit() }
+    if ui.is_pressed(:char('n'), help: "discard") { ui.quit() }
+    if ui.is_pressed(:escape, help: "go back") { app.cancel_question() }
+    ui.key_help()
+  })
+}
+
+fn overwrite_dialog(edit app: App) {
+  ui.dialog("overwrite", "Overwrite the other changes?", () => {
+    ui.text("Another program has changed {app.verse.path.display()}.")
+    if ui.is_pressed(:char('y'), help: "overwrite") { _ = app.save(overwrites: true) }
+    if ui.is_pressed(:escape, help: "go back") or ui.is_pressed(:char('n')) {
+      app.cancel_question()
+    }
+
+    ui.key_help()
+  })
 }
 
 fn title_bar(app: App) {
   ui.row(gap: 2, padding: (1, 0), style: Style { reverse: true }, () => {
-    ui.label("scansion", width: :fill)
+    name = app.verse.name()
+    ui.label(if app.verse.is_unsaved() { "{name} (unsaved)" } else { name }, width: :fill)
     ui.label(poem_summary(app.poem))
   })
 }
@@ -51,8 +91,8 @@ fn verse_screen(app: App) {
 }
 
 fn explain(app: App) -> List<Row> {
-  line = app.verse.line_index()
-  text = app.verse.lines()[line]
+  line = app.verse.document.line_index()
+  text = app.verse.document.lines()[line]
   scanned = poem.scan_line(text)
   if scanned.slip is some(slip) { return explanation.of_slip(text, slip) }
   shown = app.shown_reading(line, scanned) else return []
@@ -62,7 +102,7 @@ fn explain(app: App) -> List<Row> {
 fn draw_verse(edit frame: Frame, app: App) {
   side = min(side_width, frame.columns / 4)
   width = max(frame.columns - side - page.gutter_width(app.poem.fits.size), 0)
-  page.draw(edit frame, app.verse, side, (line, text) => {
+  page.draw(edit frame, app.verse.document, side, (line, text) => {
     scanned = poem.scan_line(text)
     shown = app.shown_reading(line, scanned)
     var block = Block { below: notation.rows(scanned, shown?.alignment, width) }

@@ -1,17 +1,23 @@
 // A Session runs the view with no terminal.
+import system { FakeDisk }
 import extra/tui { Frame }
 import ./helpers { kamil_line, kamil_or_rajaz_line, rajaz_line, tawil_line }
+import ./open_file { OpenFile }
+
+with Fs, Disk, FileInfo, FileControl = FakeDisk.new()
 
 const up = "\x1b[A"
 const down = "\x1b[B"
 const shift_tab = "\x1b[Z"
+
+fn app_with(text: Str) -> App { App.new(OpenFile.new("poem.txt", text)) }
 
 fn render(edit session: ui.Session, edit app: App) -> Frame {
   session.render((edit provider) => with ui.View = edit provider { show(edit app) })
 }
 
 fn frame_after(keys: Str, size: (Int, Int) = (80, 24)) -> Frame {
-  var app = App.new(""), session = ui.Session.new(size)
+  var app = app_with(""), session = ui.Session.new(size)
   session.send_keys(keys)
   render(edit session, edit app)
 }
@@ -24,7 +30,7 @@ test "typed lines are shown and numbered" {
 }
 
 test "the cursor's line is on the screen, wherever it is in a long poem" {
-  var app = App.new("laa\n".repeat(40)), session = ui.Session.new((80, 24))
+  var app = app_with("laa\n".repeat(40)), session = ui.Session.new((80, 24))
   for number in 1..=40 {
     frame = render(edit session, edit app)
     (_, row) = frame.cursor else panic("there's no cursor")
