@@ -1,37 +1,77 @@
 // The state of the editor, and what the student can do to it.
 import io
 import extra/tui { Event }
-import ./meter_table
+import ./meter_table { Mistake }
+import ./meters { Meter }
 import ./open_file { OpenFile }
 import ./poem { Poem }
 import ./reading { Reading }
 import ./syllables { Scan }
 
+pub type Screen = verse | table
 pub type Question = save_before_quitting | overwrite
 pub type Notice = saved | not_saved(Text)
 
+// While the table has a mistake, `poem` has no meters, so nothing is matched against an old table.
 pub type App {
   pub readonly verse: OpenFile,
+  pub readonly table: OpenFile,
   pub readonly poem: Poem,
+  pub readonly mistake: Mistake? = none,
+  pub readonly screen: Screen = :verse,
   pub readonly question: Question? = none,
   pub readonly notice: Notice? = none,  // shown until the next edit or move
   choice: Size = 0,                     // which reading of the cursor's line is shown
 }
 
-pub fn App.new(take verse: OpenFile) -> App {
-  table = meter_table.parse(meter_table.starter_text()) catch _ { panic("meters.txt is valid") }
-  App { poem: Poem.new(table, verse.document.lines()), verse }
+pub fn App.new(take verse: OpenFile, take table: OpenFile) -> App {
+  var app = App { verse, table, poem: Poem.new([], []) }
+  app.show(:verse)
+  app
+}
+
+pub fn App.file(self, screen: Screen) -> read OpenFile {
+  if screen is :verse { @verse } else { @table }
+}
+
+// The poem is only scanned against an edited table when it comes back into view.
+pub fn App.show(edit self, screen: Screen) {
+  (@screen, @notice, @choice) = (screen, none, 0)
+  found = @read_table()
+  match screen {
+    :verse => @poem = Poem.new(found, @verse.document.lines())
+    :table => if @mistake is some(mistake) { @table.document.go_to_line(mistake.line_index) }
+  }
+}
+
+fn App.read_table(edit self) -> List<Meter> {
+  @mistake = none
+  meter_table.parse(@table.document.text()) catch mistake {
+    @mistake = mistake
+    []
+  }
 }
 
 // Returns false if the event isn't one for editing or moving.
 pub fn App.handle(edit self, event: Event) -> Bool {
+  is_handled = if @screen is :verse { @edit_verse(event) } else { @edit_table(event) }
+  if is_handled { @notice = none }
+  is_handled
+}
+
+fn App.edit_verse(edit self, event: Event) -> Bool {
   (line, before) = (@verse.document.line_index(), @verse.document.lines())
   if not @verse.document.handle(event) { return false }
 
-  @notice = none
   lines = @verse.document.lines()
   if lines != before { @poem.update(lines) }
   if lines != before or @verse.document.line_index() != line { @choice = 0 }
+  true
+}
+
+fn App.edit_table(edit self, event: Event) -> Bool {
+  if not @table.document.handle(event) { return false }
+  _ = @read_table()
   true
 }
 
@@ -48,10 +88,12 @@ pub fn App.shown_reading(self, line: Size, scanned: Scan) -> Reading? {
   reading.readings(@poem, line, scanned).get(index)
 }
 
-// Returns false if it didn't save, in which case there's a notice or a question about why.
+// Saves the file that's on the screen. Returns false if it didn't, in which case there's a notice
+// or a question about why.
 pub fn App.save(edit self, overwrites: Bool = false) -> Bool {
   @question = none
-  @verse.save(overwrites) catch e {
+  edit file = if @screen is :verse { @verse } else { @table }
+  file.save(overwrites) catch e {
     match e {
       open_file.ChangedElsewhere(_) => @question = :overwrite
       io.Error(reason) => @notice = :not_saved("{reason}")
@@ -64,9 +106,21 @@ pub fn App.save(edit self, overwrites: Bool = false) -> Bool {
   true
 }
 
+pub fn App.unsaved(self) -> List<Screen> { Screen.all.filter(screen => @file(screen).is_unsaved()) }
+
+// Stops at a file that can't be saved, and leaves that one on the screen.
+pub fn App.save_all(edit self) -> Bool {
+  for screen in @unsaved() {
+    @show(screen)
+    if not @save() { return false }
+  }
+
+  true
+}
+
 // Returns true if the editor can close now, and otherwise asks about the unsaved work.
 pub fn App.ask_to_quit(edit self) -> Bool {
-  if @verse.is_unsaved() { @question = :save_before_quitting }
+  if not @unsaved().is_empty() { @question = :save_before_quitting }
   @question is none
 }
 

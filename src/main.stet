@@ -8,6 +8,7 @@ import settings
 import terminal
 import extra/term_ui as ui
 import ./app { App }
+import ./meter_table
 import ./open_file { OpenFile }
 import ./view
 
@@ -23,6 +24,13 @@ fn own_folder() -> Path {
   settings.path("XDG_DATA_HOME/scansion")
     else settings.path("HOME/.local/share/scansion")
     else fail settings.invalid("HOME", "it isn't set")
+}
+
+// The student has the starter table until they save one of their own.
+fn load(poem_path: Path, folder: Path) -> App {
+  var table = open_file.open("{folder}/meters.txt", meter_table.starter_text())
+  table.own_folder = folder
+  App.new(open_file.open(poem_path, ""), table)
 }
 
 // Takes over the terminal, runs the view until it ends, and then puts the terminal back.
@@ -58,13 +66,13 @@ fn main() -> u8 {
   options = cli.read<Options>("scansion") catch e { return cli.report(e) }
   folder = own_folder() catch e { return io.report(2, "scansion: {e}") }
   path: Path = if options.file is some(file) { file.path() } else { "poem.txt" }
-  var app = App.new(open_file.open(path, "")) catch e { return io.report(1, "scansion: {e}") }
+  var app = load(path, folder) catch e { return io.report(1, "scansion: {e}") }
 
   ending = run_on_screen(edit app) catch e {
     return io.report(1, "scansion: can't use the terminal: {e}")
   }
 
   if ending is :quit { return 0 }
-  if app.verse.is_unsaved() { rescue(app.verse, folder) }
+  for screen in app.unsaved() { rescue(app.file(screen), folder) }
   130  // as a shell reports Ctrl-C
 }

@@ -119,3 +119,12 @@ test "it says so if there's no terminal" with scenarios {
     expect ended.exit_code == 1 and ended.stderr.contains("can't use the terminal")
   })
 }
+
+test "an edited table is saved along with the poem, and is used for other poems" with scenarios {
+  scene(() => {
+    editor = start("a.txt")
+    press(editor, "laa\x14meter tiny\r1 | - | fa` | one long\r" + quit, "meters.txt has unsaved")
+    expect ends_with(editor, "y") == 0 and read_file("a.txt") == "laa"
+    press(start("b.txt"), "lii", "Fits tiny.")
+  })
+}

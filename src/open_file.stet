@@ -2,8 +2,13 @@
 import io
 import ./document { Document }
 
-// `saved` is the text as it was last read or written.
-pub type OpenFile { pub readonly path: Path, pub document: Document, saved: Text }
+// `saved` is the text as it was last read or written. A save first makes `own_folder`, if it's set.
+pub type OpenFile {
+  pub readonly path: Path,
+  pub document: Document,
+  pub own_folder: Path? = none,
+  saved: Text,
+}
 
 // Another program has changed the file since it was read or written here.
 pub data ChangedElsewhere {}
@@ -32,6 +37,7 @@ pub fn OpenFile.save(edit self, overwrites: Bool) {
   // A save that failed is never taken for one that worked.
   claim if fails { @saved == old @saved } else { io.update returned _ }
 
+  if @own_folder is some(folder) { io.make_folders(folder) }
   text = @document.text()
   io.update(@path, wait: 5s, f: found => {
     is_foreign = found is some(bytes) and bytes != @saved.bytes and bytes != text.bytes

@@ -15,7 +15,7 @@ const panel_rows = 5
 
 pub fn show(edit app: App) {
   title_bar(app)
-  verse_screen(app)
+  if app.screen is :verse { verse_screen(app) } else { table_screen(app) }
   match app.notice {
     some(:saved) => ui.label(" Saved.", style: good)
     some(:not_saved(reason)) => ui.text(" Not saved: {reason}", style: page.wrong)
@@ -23,8 +23,15 @@ pub fn show(edit app: App) {
   }
 
   ui.text(" The meter table is partial: sound verse may still fit nothing in it.", style: muted)
-  if ui.is_pressed(:tab, help: "next meter") { app.cycle(1) }
-  if ui.is_pressed(:tab, mods: :shift) { app.cycle(-1) }
+  if app.screen is :verse {
+    if ui.is_pressed(:tab, help: "next meter") { app.cycle(1) }
+    if ui.is_pressed(:tab, mods: :shift) { app.cycle(-1) }
+    if ui.is_pressed(:char('t'), mods: :ctrl, help: "meter table") { app.show(:table) }
+  } else if ui.is_pressed(:char('t'), mods: :ctrl, help: "back to the poem")
+      or ui.is_pressed(:escape) {
+    app.show(:verse)
+  }
+
   if ui.is_pressed(:char('s'), mods: :ctrl, help: "save") { _ = app.save() }
   if ui.is_pressed(:char('q'), mods: :ctrl, help: "quit")
       or ui.is_pressed(:char('c'), mods: :ctrl) {
@@ -43,8 +50,8 @@ pub fn show(edit app: App) {
 
 fn quit_dialog(edit app: App) {
   ui.dialog("quit", "Save before quitting?", () => {
-    ui.text("{app.verse.path.display()} has unsaved changes.")
-    if ui.is_pressed(:char('y'), help: "save") and app.save() { ui.quit() }
+    for screen in app.unsaved() { ui.text("{app.file(screen).name()} has unsaved changes.") }
+    if ui.is_pressed(:char('y'), help: "save") and app.save_all() { ui.quit() }
     if ui.is_pressed(:char('n'), help: "discard") { ui.quit() }
     if ui.is_pressed(:escape, help: "go back") { app.cancel_question() }
     ui.key_help()
@@ -53,7 +60,7 @@ fn quit_dialog(edit app: App) {
 
 fn overwrite_dialog(edit app: App) {
   ui.dialog("overwrite", "Overwrite the other changes?", () => {
-    ui.text("Another program has changed {app.verse.path.display()}.")
+    ui.text("Another program has changed {app.file(app.screen).name()}.")
     if ui.is_pressed(:char('y'), help: "overwrite") { _ = app.save(overwrites: true) }
     if ui.is_pressed(:escape, help: "go back") or ui.is_pressed(:char('n')) {
       app.cancel_question()
@@ -65,9 +72,9 @@ fn overwrite_dialog(edit app: App) {
 
 fn title_bar(app: App) {
   ui.row(gap: 2, padding: (1, 0), style: Style { reverse: true }, () => {
-    name = app.verse.name()
-    ui.label(if app.verse.is_unsaved() { "{name} (unsaved)" } else { name }, width: :fill)
-    ui.label(poem_summary(app.poem))
+    file = app.file(app.screen)
+    ui.label(if file.is_unsaved() { "{file.name()} (unsaved)" } else { file.name() }, width: :fill)
+    if app.screen is :verse { ui.label(poem_summary(app.poem)) }
   })
 }
 
@@ -90,7 +97,28 @@ fn verse_screen(app: App) {
   })
 }
 
+fn table_screen(app: App) {
+  ui.canvas((edit frame) => page.draw(edit frame, app.table.document, 0, (line, text) => {
+    Block { flagged: if app.mistake?.line_index == line { (0, text.size) } else { none } }
+  }))
+
+  ui.separator()
+  if app.mistake is some(mistake) {
+    ui.text(" Line {mistake.line_index + 1}: {mistake.kind.advice}", style: page.wrong)
+  } else {
+    ui.label(" The table has no mistakes.", style: good)
+  }
+}
+
 fn explain(app: App) -> List<Row> {
+  if app.mistake is some(mistake) {
+    problem =
+      "Line {mistake.line_index + 1} of the meter table has a mistake, so nothing is matched."
+    return [page.row(problem, page.wrong)]
+  }
+
+  if app.poem.meters.is_empty() { return [page.row("The meter table is empty.", caution)] }
+
   line = app.verse.document.line_index()
   text = app.verse.document.lines()[line]
   scanned = poem.scan_line(text)

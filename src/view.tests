@@ -1,16 +1,21 @@
 // A Session runs the view with no terminal.
 import system { FakeDisk }
 import extra/tui { Frame }
+import ./document
 import ./helpers { kamil_line, kamil_or_rajaz_line, rajaz_line, tawil_line }
+import ./meter_table
 import ./open_file { OpenFile }
 
 with Fs, Disk, FileInfo, FileControl = FakeDisk.new()
 
 const up = "\x1b[A"
 const down = "\x1b[B"
+const ctrl_t = "\x14"
 const shift_tab = "\x1b[Z"
 
-fn app_with(text: Str) -> App { App.new(OpenFile.new("poem.txt", text)) }
+fn app_with(text: Str) -> App {
+  App.new(OpenFile.new("poem.txt", text), OpenFile.new("meters.txt", meter_table.starter_text()))
+}
 
 fn render(edit session: ui.Session, edit app: App) -> Frame {
   session.render((edit provider) => with ui.View = edit provider { show(edit app) })
@@ -128,4 +133,61 @@ test "a slip in spelling is pointed out, and no meter is offered" {
 
 test "a long line's syllables wrap, so that all of them are shown" {
   expect frame_after(tawil_line, (44, 24)).text().contains("zi li")
+}
+
+test "a meter that's added to the table is matched at once" {
+  line = "`afawnaa `an banii dhuhlin"
+  expect screen_after(line).contains("No meter fits")
+  added = "meter hazaj\r1 2 | u--- | mafaa`iilun | the basic form\r"
+  expect screen_after(line + ctrl_t + added + ctrl_t).contains("Fits hazaj.")
+}
+
+test "a mistake in the table is pointed out, and nothing is matched until it's mended" {
+  keys = "{tawil_line}{ctrl_t}oops\r"
+  expect screen_after(keys).contains(`Line 1: Begin with "meter NAME"`)
+
+  poem_screen = screen_after(keys + ctrl_t)
+  expect poem_screen.contains("Line 1 of the meter table") and not poem_screen.contains("tawil")
+
+  // Going back to the table puts the cursor on the mistake.
+  expect screen_after(keys + ctrl_t + ctrl_t + "#" + ctrl_t).contains("Fits tawil.")
+}
+
+// The dialogs are left out, since they take keys that would otherwise be text.
+const editing_keys = [
+  "laa ",
+  "qi",
+  "e",
+  " ",
+  "\r",
+  "\x7f",
+  up,
+  down,
+  "\x1b[D",
+  "\x1a",
+  "é",
+  tawil_line,
+  kamil_or_rajaz_line,
+]
+
+const viewing_keys = ["\t", shift_tab, "\x14\x14", "\x13"]
+
+test "only editing changes the text, on a screen of any size" (
+  choices: List<u8>,
+  columns: u8,
+  height: u8,
+) {
+  var app = app_with(""), session = ui.Session.new((Int(columns), Int(height) % 50))
+  var plain = document.Document.new("")
+  for choice in choices[..min(choices.size, 40)] {
+    index = Int(choice) % (editing_keys.size + viewing_keys.size)
+    keys = editing_keys.get(index) else viewing_keys[index - editing_keys.size]
+    session.send_keys(keys)
+    _ = render(edit session, edit app)
+
+    var parser = tui.InputParser.new(1000)
+    if index < editing_keys.size { parser.push(keys) }
+    while parser.next() is some(event) { _ = plain.handle(event) }
+    expect app.verse.document.text() == plain.text()
+  }
 }
