@@ -20,6 +20,7 @@ pub type App {
   pub readonly mistake: Mistake? = none,
   pub readonly screen: Screen = :verse,
   pub readonly question: Question? = none,
+  pub shows_help: Bool = false,
   pub readonly notice: Notice? = none,  // shown until the next edit or move
   choice: Size = 0,                     // which reading of the cursor's line is shown
 }

@@ -1,5 +1,5 @@
-# This table is partial: it has five of the sixteen classical meters, at full
-# length only, and only their well-known variations.
+# This table is partial: it has five of the sixteen classical meters, at
+# full length only, and only their well-known variations.
 #
 # "meter NAME" begins a meter. Each row below it permits one form:
 #   feet of the half-line | pattern | mnemonic | explanation
@@ -9,7 +9,7 @@ meter tawil
 1 3   | u--   | fa`uulun     | the basic form
 1 3   | u-u   | fa`uulu      | qabD: the last long becomes short
 2     | u---  | mafaa`iilun  | the basic form
-2     | u-u-  | mafaa`ilun   | qabD: the middle long becomes short (rare here)
+2     | u-u-  | mafaa`ilun   | qabD: the middle long becomes short (rare)
 2     | u--u  | mafaa`iilu   | kaff: the last long becomes short (rare)
 4     | u-u-  | mafaa`ilun   | qabD: the middle long of u--- becomes short
 4     | u---  | mafaa`iilun  | the basic form, kept only at a rhyme

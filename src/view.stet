@@ -3,6 +3,7 @@ import extra/term_ui as ui
 import extra/tui { Frame, Style }
 import ./app { App }
 import ./explanation
+import ./help
 import ./notation
 import ./page { Block, Row, caution, good, muted }
 import ./poem { Poem }
@@ -32,6 +33,10 @@ pub fn show(edit app: App) {
     app.show(:verse)
   }
 
+  if ui.is_pressed(:char('g'), mods: :ctrl, help: "guide") or ui.is_pressed(:function(1)) {
+    app.shows_help = true
+  }
+
   if ui.is_pressed(:char('s'), mods: :ctrl, help: "save") { _ = app.save() }
   if ui.is_pressed(:char('q'), mods: :ctrl, help: "quit")
       or ui.is_pressed(:char('c'), mods: :ctrl) {
@@ -41,11 +46,23 @@ pub fn show(edit app: App) {
   ui.on_event(event => app.handle(event))
   ui.row(padding: (1, 0), ui.key_help)
 
+  if app.shows_help { help_dialog(edit app) }
   match app.question {
     some(:save_before_quitting) => quit_dialog(edit app)
     some(:overwrite) => overwrite_dialog(edit app)
     none => {}
   }
+}
+
+fn help_dialog(edit app: App) {
+  ui.dialog("help", "Guide", width: :at_most(78), () => {
+    for runs in help.guide() { ui.styled_text(runs) }
+    if ui.is_pressed(:escape, help: "close") or ui.is_pressed(:char('g'), mods: :ctrl) {
+      app.shows_help = false
+    }
+
+    ui.key_help()
+  })
 }
 
 fn quit_dialog(edit app: App) {
@@ -123,7 +140,7 @@ fn explain(app: App) -> List<Row> {
   text = app.verse.document.lines()[line]
   scanned = poem.scan_line(text)
   if scanned.slip is some(slip) { return explanation.of_slip(text, slip) }
-  shown = app.shown_reading(line, scanned) else return []
+  shown = app.shown_reading(line, scanned) else return help.invitation()
   explanation.of_reading(app.poem, line, scanned, shown)
 }
 

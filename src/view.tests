@@ -191,3 +191,10 @@ test "only editing changes the text, on a screen of any size" (
     expect app.verse.document.text() == plain.text()
   }
 }
+
+test "an empty line shows an example, and the guide takes no typing" {
+  expect screen_after("").contains(tawil_line)
+  expect screen_after("\x07")
+    .contains("' is hamza, ` or 3 is `ayn, and H S D T Z have a dot below.")
+  expect screen_after("\x07xyz\x07") == screen_after("")
+}

@@ -1,0 +1,36 @@
+// What the student is told about the transliteration and the keys.
+import extra/tui { Run, Style }
+import ./page { Row, muted }
+
+const example = "qifaa nabki min dhikraa Habiibin wa-manzili"
+
+const topics = [
+  ("Consonants", "' b t th j H kh d dh r z s sh S D T Z ` gh f q k l m n h w y"),
+  ("", "' is hamza, ` or 3 is `ayn, and H S D T Z have a dot below."),
+  ("", "Type a doubled one twice. s-h is two sounds, and sh is one."),
+  ("Vowels", "a i u are short, aa ii uu are long, and ay aw are diphthongs."),
+  ("Spelling", "Type a half-line on each line as it's recited, with its"),
+  ("", "endings and elisions: fi l-bayti, wa-sh-shamsu, lahuu."),
+  ("", "A line that begins with # is a title or a note."),
+  ("Marks", "u is short, - is long, │ ends a foot, and ^ is a break."),
+  ("", "A meter in (parentheses) fits, but the poem favors another."),
+  ("Keys", "Tab and Shift-Tab  next and previous meter"),
+  ("", "Ctrl-Z and Ctrl-R  undo and redo"),
+  ("", "Ctrl-T             the meter table, which you can edit"),
+  ("", "Ctrl-S and Ctrl-Q  save and quit"),
+]
+
+pub fn guide() -> List<Row> {
+  topics.map(((title, text)) => {
+    page.row(title.pad_end(12), Style { color: :cyan, bold: true }) + [Run { text }]
+  })
+}
+
+// For a line that has no syllables yet.
+pub fn invitation() -> List<Row> {
+  [
+    page.row("Type a half-line as it's recited, such as:", muted),
+    page.row("  {example}", Style {}),
+    page.row("Long vowels are aa ii uu, ' is hamza, ` is `ayn, and H S D T Z are dotted.", muted),
+  ]
+}

@@ -1,0 +1,9 @@
+import ./syllables
+
+test "the guide lists 28 consonants, and each is read as one" {
+  consonants = topics[0].1.words().list()
+  expect Set.of(consonants).size == 28
+  for consonant in consonants {
+    expect syllables.marks(syllables.scan("la{consonant}aa").weights()) == "u-"
+  }
+}
