@@ -9,6 +9,9 @@ pub type Poem {
   pub readonly fits: List<List<Size>> = [],
   texts: List<Text> = [],
 }
+  // What's remembered is never stale.
+  claim @fits.size == @texts.size
+  claim every at, text in @texts { @fits[at] == fitting(@meters, scan_line(text)) }
 
 pub fn Poem.new(take table: List<Meter>, lines: [Text]) -> Poem {
   var poem = Poem { meters: table }
@@ -17,6 +20,8 @@ pub fn Poem.new(take table: List<Meter>, lines: [Text]) -> Poem {
 }
 
 pub fn Poem.update(edit self, lines: [Text]) {
+  claim @texts == lines and @meters == old @meters
+
   var known = Map<Text, List<Size>>()
   for at, text in @texts { known[text] = @fits[at] }
   @fits = lines.map(text => known.get(text) else fitting(@meters, scan_line(text)))
@@ -30,6 +35,13 @@ pub fn scan_line(text: Str) -> Scan {
 }
 
 fn fitting(table: [Meter], scanned: Scan) -> List<Size> {
+  claim every index: Size {
+    result.has(index)
+      == (index < table.size
+        and scanned.slip is none
+        and meters.can_divide(table[index], scanned.weights(), 0, 0))
+  }
+
   if scanned.slip is not none { return [] }
   weights = scanned.weights()
   var found = List<Size>()

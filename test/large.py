@@ -1,0 +1,52 @@
+#!/usr/bin/env python3
+"""Edits a very long poem, and a very long line, in the built program, and checks what it saves."""
+import fcntl
+import os
+import pty
+import select
+import struct
+import subprocess
+import termios
+import time
+
+
+def edit(name, text):
+    with open(name, "w", newline="") as file:
+        file.write(text)
+
+    keyboard, terminal = pty.openpty()
+    fcntl.ioctl(terminal, termios.TIOCSWINSZ, struct.pack("4H", 24, 80, 0, 0))
+    environment = {**os.environ, "XDG_DATA_HOME": os.getcwd()}
+    program = subprocess.Popen(
+        [os.environ["PROGRAM"], name], stdin=terminal, stdout=terminal, env=environment
+    )
+    os.close(terminal)
+
+    def press(keys, expected):
+        started, output = time.monotonic(), b""
+        os.write(keyboard, keys)
+        while expected not in output:
+            assert select.select([keyboard], [], [], 30)[0], f"it didn't show {expected}"
+            output += os.read(keyboard, 65536)
+        print(f"{name}: {expected.decode()} after {time.monotonic() - started:.3f} s")
+
+    try:
+        press(b"", b"partial")
+        press(b"l", b"unsaved")
+        press(b"aa \x13", b"Saved")
+        os.write(keyboard, b"\x11")
+        assert program.wait(30) == 0
+    finally:
+        program.kill()
+
+    with open(name, newline="") as file:
+        assert file.read() == "laa " + text
+
+
+# Ten times the length of Ibn Malik's Alfiyya, with no two lines alike.
+letters = "btjHdrzsSDTZfq"
+edit("poem.txt", "".join(
+    "qaala mu{}am{}a{}un {}uwa bnu maaliki\r\n".format(*(letters[n // 14**i % 14] for i in range(4)))
+    for n in range(20_000)
+))
+edit("line.txt", "qifaa nabki min dhikraa Habiibin wa-manzili " * 500)
