@@ -17,3 +17,22 @@
 5. My text changes only when I edit it.
 6. What I save is what I reopen, and my work is never thrown away unless I say so.
 7. The screen says that the table is partial.
+
+## Other rules
+- A spelling that can't be recited is pointed out and never guessed at: an unknown letter, two
+  vowels together, three consonants together, or two at the start. That line gets no meter, and is
+  weighed only up to the slip.
+- A vowel after a space or a hyphen is such a slip, since it may or may not have a hamza. At the
+  very start of a half-line the hamza is implied.
+- A closed syllable with a long vowel is simply long.
+- The nearest meter needs the fewest syllables changed, added or dropped. Stopping early counts as
+  one and a half of those, however much is left, and then the last syllable's weight isn't judged.
+  A tie goes to the meter that more of the poem fits, and then to the first in the table.
+- Tab goes through the meters that fit, and then the poem's own meter if that isn't one of them. If
+  none fits, it goes through every meter, the nearest first. An edit, or moving to another line,
+  goes back to the first.
+- If a line fits one meter in several ways, the rows that come first in the table win.
+- While the table has a mistake, nothing is matched, though it can still be saved. A last foot that
+  ends short is a mistake, since no line could take it.
+- A save asks before it overwrites what another program wrote. Ctrl-Q and Ctrl-C ask about unsaved
+  work. A file that isn't UTF-8 is refused.
