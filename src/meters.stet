@@ -49,6 +49,8 @@ pub fn Meter.fit(self, weights: [Weight]) -> List<Form>? {
   var chosen = List<Form>(), at: Size = 0
   for foot in 0..@feet.size {
     invariant chosen.size == foot and at <= weights.size and can_divide(self, weights, foot, at)
+
+    // The forms so far are permitted where they stand, and spell out the weights so far.
     invariant every earlier, form in chosen { @feet[earlier].has(form) }
     invariant chosen.flat_map(form => form.pattern) == weights[..at]
 
