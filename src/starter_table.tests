@@ -1,0 +1,156 @@
+// Works the starter table out again from the prosodists' definitions, without reading it, so that a
+// form can't be added, dropped, moved or misnamed there unnoticed.
+import ./helpers { starter_meters }
+import ./poem { Poem }
+import ./syllables
+
+// The prosodists spell a foot in letters, and define each variation by what it does to them. Here 1
+// is a letter with a vowel, and 0 is one without.
+const faulun = "11010"
+const failun = "10110"
+const mafailun = "1101010"
+const mustafilun = "1010110"
+const mutafailun = "1110110"
+const mufaalatun = "1101110"
+
+// A variation that changes a foot's ending (an `illa) belongs only in the last foot.
+table Variation | term: Str | changes_ending: Bool {
+  khabn         | "khabn"   | false
+  tayy          | "Tayy"    | false
+  khabl         | "khabl"   | false
+  qabd          | "qabD"    | false
+  kaff          | "kaff"    | false
+  idmar         | "iDmaar"  | false
+  asb           | "`aSb"    | false
+  hadhf         | "Hadhf"   | true
+  qat           | "qaT`"    | true
+  hadhadh       | "Hadhadh" | true
+  qatf          | "qaTf"    | true
+}
+
+fn Variation.apply(self, letters: Str) -> Text {
+  match self {
+    :khabn => drop_letter(letters, 2)
+    :tayy => drop_letter(letters, 4)
+    :khabl => drop_letter(drop_letter(letters, 4), 2)
+    :qabd => drop_letter(letters, 5)
+    :kaff => drop_letter(letters, 7)
+    :idmar => drop_vowel(letters, 2)
+    :asb => drop_vowel(letters, 5)
+    :hadhf => drop_ending(letters, "10")
+    :qat => drop_ending(letters, "110") + "10"
+    :hadhadh => drop_ending(letters, "110")
+    :qatf => drop_ending(drop_vowel(letters, 5), "10")
+  }
+}
+
+fn drop_letter(letters: Str, number: Int) -> Text {
+  expect letters[number - 1] == '0'
+  letters[..number - 1] + letters[number..]
+}
+
+fn drop_vowel(letters: Str, number: Int) -> Text {
+  expect letters[number - 1] == '1'
+  letters[..number - 1] + "0" + letters[number..]
+}
+
+fn drop_ending(letters: Str, ending: Str) -> Text {
+  letters.strip_suffix(ending) else panic("{letters} doesn't end in {ending}")
+}
+
+// Each of `forms` lists the variations that make it from the basic foot.
+data Place { basic: Text, forms: List<List<Variation>> }
+
+fn places(meter: Str) -> List<Place> {
+  match meter {
+    "tawil" => {
+      odd = Place { basic: faulun, forms: [[], [:qabd]] }
+      second = Place { basic: mafailun, forms: [[], [:qabd], [:kaff]] }
+      [odd, second, odd, Place { basic: mafailun, forms: [[], [:qabd], [:hadhf]] }]
+    }
+    "kamil" => {
+      inner = Place { basic: mutafailun, forms: [[], [:idmar]] }
+      endings: List<List<Variation>> = [[:qat], [:idmar, :qat], [:hadhadh], [:idmar, :hadhadh]]
+      [inner, inner, Place { ..inner, forms: inner.forms + endings }]
+    }
+    "wafir" => {
+      inner = Place { basic: mufaalatun, forms: [[], [:asb]] }
+      [inner, inner, Place { basic: mufaalatun, forms: [[:qatf]] }]
+    }
+    "basit" => {
+      odd = Place { basic: mustafilun, forms: [[], [:khabn], [:tayy]] }
+      second = Place { basic: failun, forms: [[], [:khabn]] }
+      [odd, second, odd, Place { basic: failun, forms: [[:khabn], [:qat]] }]
+    }
+    "rajaz" => {
+      inner = Place { basic: mustafilun, forms: [[], [:khabn], [:tayy], [:khabl]] }
+      endings: List<List<Variation>> = [[:qat], [:khabn, :qat]]
+      [inner, inner, Place { ..inner, forms: inner.forms + endings }]
+    }
+    else => panic("{meter} needs its definition here")
+  }
+}
+
+fn marks_after(basic: Str, variations: [Variation]) -> Text {
+  var letters = "{basic}"
+  for variation in variations { letters = variation.apply(letters) }
+  letters.replace("10", "-").replace("1", "u")
+}
+
+expect starter_meters().map(meter => meter.name) == ["tawil", "kamil", "wafir", "basit", "rajaz"]
+
+test "each foot permits just the forms that its variations make, and names those variations" {
+  meter = starter_meters()[each(0..5)]
+  expect meter.feet.size == places(meter.name).size
+  for foot, place in places(meter.name) {
+    expected = place.forms.map(variations => {
+      (
+        marks_after(place.basic, variations),
+        variations.map(variation => "{variation.term}").sorted(),
+      )
+    })
+
+    found = meter.feet[foot].map(form => {
+      (
+        syllables.marks(form.pattern),
+        named_in(form.explanation).map(named => "{named.term}").sorted(),
+      )
+    })
+
+    expect found.sorted() == expected.sorted()
+  }
+}
+
+fn named_in(explanation: Str) -> List<Variation> {
+  Variation.all.filter(variation => explanation.contains(variation.term))
+}
+
+test "only a last foot has a changed ending, or a form that's said to be for a rhyme" {
+  meter = starter_meters()[each(0..5)]
+  for forms in meter.feet[..meter.feet.size - 1] {
+    for form in forms {
+      expect not named_in(form.explanation).any(variation => variation.changes_ending)
+      expect not form.explanation.contains("rhyme")
+    }
+  }
+}
+
+test "each mnemonic scans as its own pattern" {
+  for form in starter_meters().flat_map(meter => meter.feet).flat_map(forms => forms) {
+    // The added syllable keeps the mnemonic's last one from counting as long.
+    expect syllables.scan("{form.name} laa").weights() == form.pattern + [syllables.Weight.long]
+  }
+}
+
+test "a line isn't called sound if one of its feet has a form from another place" {
+  line = each(
+    "mutafaa`il mutafaa`ilun mutafaa`ilun",
+    "mutafaa`ilun mutafaa`il mutafaa`ilun",
+    "fa`ilun faa`ilun mustaf`ilun fa`ilun",
+    "mustaf`ilun faa`ilun mustaf`ilun faa`ilun",
+    "fa`uulun fa`uulun fa`uulun mafaa`ilun",
+    "mufaa`alatun mufaa`alatun mufaa`alatun",
+    "mustaf`il mustaf`ilun mustaf`ilun",
+  )
+  expect syllables.scan(line).slip is none and Poem.new(starter_meters(), [line]).fits[0].is_empty()
+}
