@@ -5,7 +5,7 @@ import ./document { Document }
 pub type Row = List<Run>
 
 // What's drawn with a line. `beside` goes in a column on the right, and starts level with the line.
-// `flagged` is the range of the line's bytes to draw as a mistake.
+// Its rows wrap if they have to. `flagged` is the range of the line's bytes to draw as a mistake.
 pub data Block { below: List<Row> = [], beside: List<Row> = [], flagged: (Size, Size)? = none }
 
 pub const muted = Style { dim: true }
@@ -14,6 +14,11 @@ pub const caution = Style { color: :yellow }
 pub const wrong = Style { color: :red, bold: true }
 
 pub fn row(text: Str, style: Style) -> Row { [Run { text, style }] }
+
+// Two names that were cut off could look alike, so nothing beside a line is ever cut off.
+fn Block.wrapped(self, side: Size) -> Block {
+  Block { ..self, beside: @beside.flat_map(runs => tui.wrap(runs, max(side - 1, 1))) }
+}
 
 fn Block.height(self) -> Int { max(1 + @below.size, @beside.size) }
 
@@ -26,19 +31,19 @@ pub fn draw(edit frame: Frame, document: Document, side: Size, block_of: fn(Size
   lines = document.lines()
   current = document.line_index()
 
-  var blocks: List<Block> = [block_of(current, lines[current])]
+  var blocks: List<Block> = [block_of(current, lines[current]).wrapped(side)]
   spare = frame.rows - blocks[0].height()
   var rows_after = 0
   for index in current + 1..lines.size {
     if rows_after >= spare { break }
-    block = block_of(index, lines[index])
+    block = block_of(index, lines[index]).wrapped(side)
     rows_after += block.height()
     blocks.push(block)
   }
 
   var first = current, room_before = max(spare / 2, spare - rows_after)
   while first > 0 {
-    block = block_of(first - 1, lines[first - 1])
+    block = block_of(first - 1, lines[first - 1]).wrapped(side)
     room_before -= block.height()
     if room_before < 0 { break }
     blocks.insert(0, block)

@@ -9,7 +9,11 @@ import ./page { Block, Row, caution, good, muted }
 import ./poem { Poem }
 import ./reading { Reading }
 
+// The column of meters is at least this wide, if the screen has room.
 const side_width = 14
+
+// The columns that "▸ near " and the margin take, beside a meter's name.
+const name_margin = 8
 
 // The panel is at least this tall, so that the poem doesn't jump about as it's typed.
 const panel_rows = 5
@@ -145,7 +149,8 @@ fn explain(app: App) -> List<Row> {
 }
 
 fn draw_verse(edit frame: Frame, app: App) {
-  side = min(side_width, frame.columns / 4)
+  longest = app.poem.meters.map(meter => tui.display_width(meter.name)).max() else 0
+  side = min(max(side_width, longest + name_margin), frame.columns / 4)
   width = max(frame.columns - side - page.gutter_width(app.poem.fits.size), 0)
   page.draw(edit frame, app.verse.document, side, (line, text) => {
     scanned = poem.scan_line(text)

@@ -142,6 +142,30 @@ test "a meter that's added to the table is matched at once" {
   expect screen_after(line + ctrl_t + added + ctrl_t).contains("Fits hazaj.")
 }
 
+// The rows of the column of meters, on a screen of 80 columns that gives it a quarter of them.
+fn wide_side(screen: Str) -> List<Text> {
+  rows = screen.lines()[1..].filter_map(row => {
+    if row.char_count() > 60 { row.char_list()[60..].map(char => "{char}").join("") } else { none }
+  })
+
+  rows[..rows.find_where(row => row.contains("─")) else panic("there's no panel")].map(
+    row => "{row.trim()}"
+  )
+}
+
+test "a meter's name is shown whole, however long it is" {
+  names = ["mutaqaarib", "kamil majzuu' SaHiiH", "kamil majzuu' muraffal"]
+  table = names.map(name => "meter {name}\r1 | - | fa` | one long\r").join("")
+  keys = ctrl_t + table + ctrl_t
+  expect wide_side(screen_after(keys + "laa")).join(" ") == "▸ {names.join(" ")}"
+  expect wide_side(screen_after(keys + "laa laa")) == ["no fit", "▸ near mutaqaarib"]
+}
+
+test "the nearest meter's name is shown whole on a narrow screen" {
+  rows = frame_after("qifaa nabkii min dhikraa Habiibin wa-manzili", (40, 24)).text().lines()
+  expect rows[2].ends_with("▸ near") and rows[3].ends_with(" tawil")
+}
+
 test "a mistake in the table is pointed out, and nothing is matched until it's mended" {
   keys = "{tawil_line}{ctrl_t}oops\r"
   expect screen_after(keys).contains(`Line 1: Begin with "meter NAME"`)
