@@ -1,4 +1,6 @@
+import random
 import ./helpers { meter_of, starter_meters, weights_of }
+import ./model { every_line, every_pattern, model_cost, random_meter }
 
 // Writes a foot's steps as . kept, x swapped, + extra, _ missing and ! stop.
 fn steps_for(feet: [Str], marks: Str) -> Text {
@@ -31,42 +33,6 @@ test "each kind of break is found where it is" {
 test "a line that stops early is sound so far, though its last syllable counts as long" {
   expect steps_for(three_feet, "u-- -") == "... .!"
   expect steps_for(three_feet, "u-- u--") == "... ...!"
-}
-
-// The slow model: try every way to choose the forms, and count the differences from each.
-fn every_pattern(meter: Meter) -> List<List<Weight>> {
-  var patterns: List<List<Weight>> = [[]]
-  for forms in meter.feet {
-    patterns = patterns.flat_map(start => forms.map(form => start + form.pattern))
-  }
-
-  patterns
-}
-
-fn differences(a: [Weight], b: [Weight]) -> Int {
-  var row = List.filled_by(b.size + 1, count => Int(count))
-  for i, left in a {
-    var next: List<Int> = [i + 1]
-    for j, right in b {
-      next.push(min(row[j] + if left == right { 0 } else { 1 }, min(row[j + 1], next[j]) + 1))
-    }
-
-    row = next
-  }
-
-  row[b.size]
-}
-
-fn model_cost(meter: Meter, weights: [Weight]) -> Int? {
-  every_pattern(meter)
-    .flat_map(pattern => {
-      stopping = List.filled_by(pattern.size, size => {
-        2 * differences(weights[..weights.size - 1], pattern[..size]) + 3
-      })
-
-      stopping + [2 * differences(weights, pattern)]
-    })
-    .min()
 }
 
 // Follows the steps, checking each against the line and the form, and adds up what they cost.
@@ -123,5 +89,16 @@ test "every line that the table permits fits, and one change to it is at most on
         expect aligned.cost == replayed_cost(meter, changed, aligned)
       }
     }
+  }
+}
+
+test "with any forms in the table, the breaks are real and no choice has fewer" (seed: u64) {
+  var rng = random.new(seed)
+  meter = random_meter(edit rng, "test")
+  for weights in every_line(6) {
+    aligned = nearest(meter, weights)
+    expect aligned.cost == model_cost(meter, weights)
+    expect aligned.cost == replayed_cost(meter, weights, aligned)
+    expect (aligned.cost == 0) == (meter.fit(weights) is not none)
   }
 }

@@ -1,4 +1,6 @@
+import random
 import ./helpers { kamil_line, kamil_or_rajaz_line, rajaz_line, starter_meters, tawil_line }
+import ./model { Model }
 
 // The readings of the first line.
 fn readings_of(lines: [Text]) -> List<(Text, Standing)> {
@@ -26,4 +28,16 @@ test "a line in another meter can also be read in the poem's" {
 test "there's nothing to read in a blank line, past a slip, or with an empty table" {
   expect readings_of([each("", "# title", "qifaa nebki")]).is_empty()
   expect readings(Poem.new([], ["laa"]), 0, poem.scan_line("laa")).is_empty()
+}
+
+test "with any table, each line has the readings that a slow search finds" (seed: u64) {
+  var rng = random.new(seed)
+  table = model.random_table(edit rng)
+  lines = model.every_line(6).filter(_ => rng.below(6) == 0)
+  plain = Model { table, lines }
+  analysis = Poem.new(table, lines.map(model.spelled))
+  for line, weights in lines {
+    found = readings(analysis, line, poem.scan_line(model.spelled(weights)))
+    expect found.map(reading => (reading.meter, "{reading.standing.name}")) == plain.turns(line)
+  }
 }

@@ -1,0 +1,130 @@
+// A slow, plain model of the rules, and small inputs to try it on. It shares no code with the
+// program that it checks.
+import random { Rng }
+import ./meters { Form, Meter }
+import ./syllables { Weight }
+
+// One for each way to choose the forms.
+pub fn every_pattern(meter: Meter) -> List<List<Weight>> {
+  var patterns: List<List<Weight>> = [[]]
+  for forms in meter.feet {
+    patterns = patterns.flat_map(start => forms.map(form => start + form.pattern))
+  }
+
+  patterns
+}
+
+fn differences(a: [Weight], b: [Weight]) -> Int {
+  var row = List.filled_by(b.size + 1, count => Int(count))
+  for i, left in a {
+    var next: List<Int> = [i + 1]
+    for j, right in b {
+      next.push(min(row[j] + if left == right { 0 } else { 1 }, min(row[j + 1], next[j]) + 1))
+    }
+
+    row = next
+  }
+
+  row[b.size]
+}
+
+// Counts the differences from each pattern, and from each start of one. A break costs 2, and
+// stopping early costs 3.
+pub fn model_cost(meter: Meter, weights: [Weight]) -> Int? {
+  every_pattern(meter)
+    .flat_map(pattern => {
+      stopping = List.filled_by(pattern.size, size => {
+        2 * differences(weights[..weights.size - 1], pattern[..size]) + 3
+      })
+
+      stopping + [2 * differences(weights, pattern)]
+    })
+    .min()
+}
+
+// The weights of every half-line that has from one to `most` syllables.
+pub fn every_line(most: Int) -> List<List<Weight>> {
+  var lines = List<List<Weight>>(), longest: List<List<Weight>> = [[:long]]
+  for _ in 0..most {
+    lines.append(longest)
+    longest = longest.flat_map(rest => Weight.all.map(first => [first] + rest))
+  }
+
+  lines
+}
+
+// Its feet are few and short, so that its forms often overlap, and two meters often share a line.
+pub fn random_meter(edit rng: Rng, name: Str) -> Meter {
+  var feet = List<List<Form>>()
+  foot_count = 1 + rng.below(3)
+  for foot in 1..=foot_count {
+    var forms = List<Form>()
+    for number in 0..=rng.below(4) {
+      var pattern = random_weights(edit rng, 3)
+      if foot == foot_count { pattern[pattern.size - 1] = :long }
+      forms.push(Form { pattern, name: "form {foot}.{number}", explanation: "why {foot}.{number}" })
+    }
+
+    feet.push(forms)
+  }
+
+  Meter { name, feet }
+}
+
+pub fn random_weights(edit rng: Rng, most: Int) -> List<Weight> {
+  var weights = List<Weight>()
+  for _ in 0..=rng.below(most) {
+    weights.push(if rng.below(3) == 0 { :short } else { :long })
+  }
+
+  weights
+}
+
+pub fn random_table(edit rng: Rng) -> List<Meter> {
+  var table = List<Meter>()
+  for number in 0..=rng.below(7) { table.push(random_meter(edit rng, "m{number}")) }
+  table
+}
+
+// A half-line that's recited with these weights.
+pub fn spelled(weights: [Weight]) -> Text {
+  weights.map(weight => if weight is :short { "ta" } else { "naa" }).join(" ")
+}
+
+// A poem as the model sees it. A line that has no verse has no weights.
+pub data Model { table: List<Meter>, lines: List<List<Weight>> }
+
+fn Model.indexes(self) -> List<Size> { List.filled_by(@table.size, index => index) }
+
+fn Model.support(self, meter: Size) -> Int {
+  patterns = every_pattern(@table[meter])
+  @lines.count(weights => patterns.has(weights))
+}
+
+pub fn Model.fits(self, line: Size) -> List<Size> {
+  @indexes().filter(meter => every_pattern(@table[meter]).has(@lines[line]))
+}
+
+fn Model.most_supported(self, meters: [Size]) -> List<Size> {
+  most = meters.map(meter => @support(meter)).max()
+  meters.filter(meter => @support(meter) > 0 and @support(meter) == most)
+}
+
+pub fn Model.favored(self, line: Size) -> List<Size> { @most_supported(@fits(line)) }
+
+// The meters that Tab goes through, in order, each with "fit", "nearest" or "miss".
+pub fn Model.turns(self, line: Size) -> List<(Size, Text)> {
+  if @lines[line].is_empty() { return [] }
+  (fits, favored) = (@fits(line), @favored(line))
+  if fits.is_empty() {
+    costs = @table.map(meter => model_cost(meter, @lines[line]) else panic("a meter has a pattern"))
+    return @indexes()
+      .sorted_by(meter => (costs[meter], -@support(meter), meter))
+      .map(meter => (meter, Text(if costs[meter] == costs.min() { "nearest" } else { "miss" })))
+  }
+
+  own = @most_supported(@indexes())
+  others = if own.any(meter => fits.has(meter)) { [] } else { own }
+  fits.sorted_by(meter => not favored.has(meter)).map(meter => (meter, "fit"))
+    + others.map(meter => (meter, "miss"))
+}
