@@ -29,6 +29,8 @@ pub data Alignment { feet: List<Foot>, cost: Int }
 
 // The alignment of a half-line that `Meter.fit` found these forms for.
 pub fn exact(forms: [Form]) -> Alignment {
+  claim result.feet.map(foot => foot.form) == forms
+
   feet = forms.map(form => Foot { form, steps: List.filled(form.pattern.size, Step.kept) })
   Alignment { feet, cost: 0 }
 }

@@ -78,8 +78,16 @@ pub fn Poem.narrow(self, candidates: [Size]) -> List<Size> {
 pub fn Poem.ranked_fits(self, line: Size) -> List<Size> {
   require line < @fits.size
   claim every meter: Size { result.has(meter) == @fits[line].has(meter) }
+  claim is_permutation(result, @fits[line])
+  claim @narrow(@fits[line]).is_prefix_of(result)
 
   favored = @narrow(@fits[line])
+  prove favored == @fits[line].filter(meter => favored.has(meter))
+  proof permutation_partition(
+    @fits[line],
+    meter => favored.has(meter),
+    meter => not favored.has(meter),
+  )
   favored + @fits[line].filter(meter => not favored.has(meter))
 }
 

@@ -1,5 +1,6 @@
 // The ways to read a half-line, which the student cycles through.
 import ./alignment { Alignment }
+import ./meters { Meter }
 import ./poem { Poem }
 import ./syllables { Scan, Weight }
 
@@ -13,6 +14,19 @@ pub type Standing = fit | nearest | miss
 pub fn readings(analysis: Poem, line: Size, scanned: Scan) -> List<Reading> {
   spec has_verse = scanned.slip is none and not scanned.syllables.is_empty()
 
+  // Every meter that fits has a reading, in the order of the list, and no other is said to fit.
+  spec ranked = analysis.ranked_fits(line)
+  claim if has_verse { result.size >= ranked.size } else { result.is_empty() }
+  claim every at, reading in result {
+    if at < ranked.size {
+      reading.meter == ranked[at]
+        and reading.standing is :fit
+        and is_division(analysis.meters[reading.meter], scanned.weights(), reading.alignment)
+    } else {
+      reading.standing is not :fit and not analysis.fits[line].has(reading.meter)
+    }
+  }
+
   // A line that fits nothing is read in every meter, the nearest first.
   claim if has_verse and analysis.fits[line].is_empty() {
     is_by_nearness(analysis, scanned.weights(), result)
@@ -23,14 +37,21 @@ pub fn readings(analysis: Poem, line: Size, scanned: Scan) -> List<Reading> {
   fits = analysis.ranked_fits(line)
   if fits.is_empty() { return by_nearness(analysis, weights) }
 
-  found = fits.map(meter => {
-    forms = analysis.meters[meter].fit(weights) else panic("the poem says that it fits")
-    Reading { meter, standing: :fit, alignment: alignment.exact(forms) }
-  })
-
+  found = fits.map(meter => fit(analysis, meter, weights))
   leading = analysis.leading()
   if leading.any(meter => fits.has(meter)) { return found }
   found + leading.map(meter => miss(analysis, meter, weights))
+}
+
+// Each foot is unbroken and has a form that's permitted there, and together they spell the weights.
+pub spec fn is_division(meter: Meter, weights: [Weight], aligned: Alignment) -> Bool {
+  aligned.feet.size == meter.feet.size
+    and (every at, foot in aligned.feet {
+      meter.feet[at].has(foot.form)
+        and foot.steps.size == foot.form.pattern.size
+        and every step in foot.steps { step is :kept }
+    })
+    and aligned.feet.map(foot => foot.form).flat_map(form => form.pattern) == weights
 }
 
 // Each meter is there once, in order, and just those that cost the least are called the nearest.
@@ -68,6 +89,13 @@ fn by_nearness(analysis: Poem, weights: [Weight]) -> List<Reading> {
   }
 
   found
+}
+
+fn fit(analysis: Poem, meter: Size, weights: [Weight]) -> Reading {
+  claim is_division(analysis.meters[meter], weights, result.alignment)
+
+  forms = analysis.meters[meter].fit(weights) else panic("the poem says that it fits")
+  Reading { meter, standing: :fit, alignment: alignment.exact(forms) }
 }
 
 fn miss(analysis: Poem, meter: Size, weights: [Weight]) -> Reading {

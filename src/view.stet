@@ -1,6 +1,6 @@
 // What the screen shows, and what each key does.
 import extra/term_ui as ui
-import extra/tui { Frame, Style }
+import extra/tui { Frame, Run, Style }
 import ./app { App }
 import ./explanation
 import ./help
@@ -169,6 +169,19 @@ fn draw_verse(edit frame: Frame, app: App) {
 // Lists every meter that a line fits, and points at the one whose feet are drawn. Those that the
 // other lines speak against are in parentheses.
 fn meter_list(analysis: Poem, line: Size, shown: Reading) -> List<Row> {
+  // There's a row for each of them, and no other unless the reading that's shown doesn't fit.
+  spec ranked = analysis.ranked_fits(line)
+  claim if shown.standing is :fit and not ranked.is_empty() { result.size == ranked.size }
+  claim every at, meter in ranked {
+    at < result.size
+      and is_entry(
+        result[at],
+        analysis.meters[meter].name,
+        is_shown: meter == shown.meter,
+        is_favored: analysis.narrow(analysis.fits[line]).has(meter),
+      )
+  }
+
   favored = analysis.narrow(analysis.fits[line])
   var rows = analysis.ranked_fits(line).map(meter => {
     pointer = if meter == shown.meter { "▸ " } else { "  " }
@@ -187,4 +200,9 @@ fn meter_list(analysis: Poem, line: Size, shown: Reading) -> List<Row> {
   }
 
   rows
+}
+
+spec fn is_entry(row: [Run], name: Str, is_shown: Bool, is_favored: Bool) -> Bool {
+  pointer = if is_shown { "▸ " } else { "  " }
+  row.size == 1 and row[0].text == pointer + if is_favored { name } else { "(" + name + ")" }
 }
