@@ -24,11 +24,21 @@ pub type App {
   pub readonly notice: Notice? = none,  // shown until the next edit or move
   choice: Size = 0,                     // which reading of the cursor's line is shown
 }
+  // What's scanned is what's in the editor, and it's matched against the table as that stands.
+  claim @poem.texts == @verse.document.lines()
+  claim @mistake == read_table(@table.document.text()).mistake
+  claim if @screen is :verse { @poem.meters == read_table(@table.document.text()).meters }
+
+  // Only a key for editing changes a text. Cycling, saving, switching and quitting never do.
+  claim every method except [handle, edit_verse, edit_table] {
+    @verse.document.text() == (old @verse).document.text()
+      and @table.document.text() == (old @table).document.text()
+  }
 
 pub fn App.new(take verse: OpenFile, take table: OpenFile) -> App {
-  var app = App { verse, table, poem: Poem.new([], []) }
-  app.show(:verse)
-  app
+  found = read_table(table.document.text())
+  analysis = Poem.new(found.meters, verse.document.lines())
+  App { verse, table, poem: analysis, mistake: found.mistake }
 }
 
 pub fn App.file(self, screen: Screen) -> read OpenFile {
@@ -38,23 +48,30 @@ pub fn App.file(self, screen: Screen) -> read OpenFile {
 // The poem is only scanned against an edited table when it comes back into view.
 pub fn App.show(edit self, screen: Screen) {
   (@screen, @notice, @choice) = (screen, none, 0)
-  found = @read_table()
   match screen {
-    :verse => @poem = Poem.new(found, @verse.document.lines())
+    :verse => @poem = Poem.new(read_table(@table.document.text()).meters, @verse.document.lines())
     :table => if @mistake is some(mistake) { @table.document.go_to_line(mistake.line_index) }
   }
 }
 
-fn App.read_table(edit self) -> List<Meter> {
-  @mistake = none
-  meter_table.parse(@table.document.text()) catch mistake {
-    @mistake = mistake
-    []
-  }
+data TableContents { meters: List<Meter> = [], mistake: Mistake? = none }
+
+fn read_table(text: Str) -> TableContents {
+  meters = meter_table.parse(text) catch mistake { return TableContents { mistake } }
+  TableContents { meters }
 }
 
 // Returns false if the event isn't one for editing or moving.
 pub fn App.handle(edit self, event: Event) -> Bool {
+  // The file that's out of sight is left alone, and so are both if the key isn't one for editing.
+  claim if not result or @screen is :table {
+    @verse.document.text() == (old @verse).document.text()
+  }
+
+  claim if not result or @screen is :verse {
+    @table.document.text() == (old @table).document.text()
+  }
+
   is_handled = if @screen is :verse { @edit_verse(event) } else { @edit_table(event) }
   if is_handled { @notice = none }
   is_handled
@@ -71,8 +88,10 @@ fn App.edit_verse(edit self, event: Event) -> Bool {
 }
 
 fn App.edit_table(edit self, event: Event) -> Bool {
+  require @screen is :table
+
   if not @table.document.handle(event) { return false }
-  _ = @read_table()
+  @mistake = read_table(@table.document.text()).mistake
   true
 }
 

@@ -15,9 +15,9 @@ pub fn Document.new(text: Str) -> Document {
 pub fn Document.text(self) -> Text { @editor.text() }
 
 // There's always at least one line. The CR of a CR LF stays in the text, but isn't part of a line.
-pub fn Document.lines(self) -> List<Text> {
-  @text().split('\n').map(line => "{line.trim_suffix("\r")}")
-}
+pub fn Document.lines(self) -> List<Text> { lines_of(@text()) }
+
+fn lines_of(text: Str) -> List<Text> { text.split('\n').map(line => "{line.trim_suffix("\r")}") }
 
 // The index of the cursor's line.
 pub fn Document.line_index(self) -> Size { @editor.before_cursor.count("\n") }
@@ -30,6 +30,8 @@ pub fn Document.line_head(self) -> Str {
 
 // Moves to a line, or the closest one that exists, and keeps the column if that line has it.
 pub fn Document.go_to_line(edit self, index: Int) {
+  claim @text() == (old self).text()
+
   text = @text()
   lines = text.split('\n').list()
   target = index.clamp(0, lines.size - 1)
@@ -39,6 +41,10 @@ pub fn Document.go_to_line(edit self, index: Int) {
 
 // Returns false if the event isn't one for editing or moving.
 pub fn Document.handle(edit self, event: Event) -> Bool {
+  claim if not result {
+    @text() == (old self).text() and @line_index() == (old self).line_index()
+  }
+
   match event {
     :key(:enter, :plain) => return @editor.handle_event(:key(:char('j'), :ctrl))
     :key(:up, :plain) => @go_to_line(@line_index() - 1)

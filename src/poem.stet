@@ -7,7 +7,7 @@ import ./syllables { Scan }
 pub type Poem {
   pub readonly meters: List<Meter>,
   pub readonly fits: List<List<Size>> = [],
-  texts: List<Text> = [],
+  pub readonly texts: List<Text> = [],
 }
   // What's remembered is never stale.
   claim @fits.size == @texts.size
