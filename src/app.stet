@@ -1,6 +1,7 @@
 // The state of the editor, and what the student can do to it.
 import io
 import extra/tui { Event }
+import ./document { Document }
 import ./meter_table { Mistake }
 import ./meters { Meter }
 import ./open_file { OpenFile }
@@ -22,12 +23,15 @@ pub type App {
   pub readonly question: Question? = none,
   pub shows_help: Bool = false,
   pub readonly notice: Notice? = none,  // shown until the next edit or move
-  choice: Size = 0,                     // which reading of the cursor's line is shown
+  pub readonly choice: Size = 0,        // which reading of the cursor's line is shown
 }
   // What's scanned is what's in the editor, and it's matched against the table as that stands.
   claim @poem.texts == @verse.document.lines()
   claim @mistake == read_table(@table.document.text()).mistake
   claim if @screen is :verse { @poem.meters == read_table(@table.document.text()).meters }
+
+  // The choice is always one that the cursor's line has.
+  claim @choice == 0 or @choice < reading_count(@poem, @verse.document.line_index())
 
   // Only a key for editing changes a text. Cycling, saving, switching and quitting never do.
   claim every method except [handle, edit_verse, edit_table] {
@@ -72,9 +76,18 @@ pub fn App.handle(edit self, event: Event) -> Bool {
     @table.document.text() == (old @table).document.text()
   }
 
+  // An edit of the poem, or a move to another line, goes back to the first reading. Nothing else
+  // does.
+  claim @choice
+    == if is_at_same_place(@verse.document, (old @verse).document) { old @choice } else { 0 }
+
   is_handled = if @screen is :verse { @edit_verse(event) } else { @edit_table(event) }
   if is_handled { @notice = none }
   is_handled
+}
+
+pub spec fn is_at_same_place(a: Document, b: Document) -> Bool {
+  a.lines() == b.lines() and a.line_index() == b.line_index()
 }
 
 fn App.edit_verse(edit self, event: Event) -> Bool {
@@ -97,13 +110,32 @@ fn App.edit_table(edit self, event: Event) -> Bool {
 
 // Shows the next reading of the cursor's line, or with a step of -1, the one before.
 pub fn App.cycle(edit self, step: Int) {
-  line = @verse.document.line_index()
-  count = reading.readings(@poem, line, poem.scan_line(@verse.document.lines()[line])).size
+  // Tab comes to each reading in turn, and Shift-Tab goes the other way. Both wrap around.
+  spec last = reading_count(old @poem, (old @verse).document.line_index()) - 1
+  claim if step == 1 {
+    @choice == if old @choice < last { old @choice + 1 } else { 0 }
+  }
+
+  claim if step == -1 {
+    @choice == if old @choice > 0 { old @choice - 1 } else { max(last, 0) }
+  }
+
+  claim identical(self, App { ..old self, choice: @choice })
+
+  count = reading_count(@poem, @verse.document.line_index())
   if count > 0 { @choice = (@choice + step).floor_mod(count) }
+}
+
+fn reading_count(analysis: Poem, line: Size) -> Size {
+  reading.readings(analysis, line, poem.scan_line(analysis.texts[line])).size
 }
 
 // The reading that a line is drawn with. `scanned` is that line's scan.
 pub fn App.shown_reading(self, line: Size, scanned: Scan) -> Reading? {
+  // Tab changes only the cursor's line. Every other is drawn with its first reading.
+  spec all = reading.readings(@poem, line, scanned)
+  claim result == if line == @verse.document.line_index() { all.get(@choice) } else { all.first() }
+
   index = if line == @verse.document.line_index() { @choice } else { 0 }
   reading.readings(@poem, line, scanned).get(index)
 }

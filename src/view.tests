@@ -86,6 +86,33 @@ test "Tab and Shift-Tab cycle through the meters that fit" {
   expect second.contains("▸ rajaz") and second.contains("mustaf`ilun  the basic form")
 }
 
+test "Tab leaves the other lines as they were" {
+  lines = "{kamil_or_rajaz_line}\r{kamil_or_rajaz_line}"
+  (before, after) = (screen_after(lines), screen_after(lines + each("\t", shift_tab)))
+  expect after.lines()[1..4] == before.lines()[1..4] and after.lines()[1].ends_with("▸ kamil")
+  expect after.lines()[5].ends_with("▸ rajaz")
+}
+
+test "an edit goes back to the first meter, but a move within the line or a save doesn't" {
+  cycled = kamil_or_rajaz_line + " \t"
+  expect screen_after(cycled + each(" ", "\x7f", " \t\x1a")).contains("▸ kamil")
+  expect screen_after(cycled + each("\x1b[D", "\x13", "\x07\x07")).contains("▸ rajaz")
+}
+
+test "when many meters fit, all are listed, and Tab comes to each in turn" {
+  names = ["one", "two", "three", "four", "five", "six", "seven"]
+  table = names.map(name => "meter {name}\r1 | - | fa` | one long\r").join("")
+  tabs = each(0..8)
+  rows =
+    screen_after(ctrl_t + table + ctrl_t + "laa" + "\t".repeat(tabs)).lines().map(row => "{row}")
+  for at, name in names {
+    expect rows[1 + at].ends_with(if at == tabs % 7 { "▸ {name}" } else { "  {name}" })
+  }
+
+  others = names.filter(name => name != names[tabs % 7]).join(" or ")
+  expect rows.has(" Fits {names[tabs % 7]}. It also fits {others}.")
+}
+
 test "the meter that the poem favors comes first, and the other says why it doesn't" {
   lines = "{rajaz_line}\r{kamil_or_rajaz_line}"
   expect screen_after(lines).contains("Fits rajaz. It also fits kamil.\n")
