@@ -4,14 +4,18 @@ import random { Rng }
 import ./meters { Form, Meter }
 import ./syllables { Weight }
 
-// One for each way to choose the forms.
-pub fn every_pattern(meter: Meter) -> List<List<Weight>> {
-  var patterns: List<List<Weight>> = [[]]
+// Every way to choose a form for each foot, with those that come first in the table first.
+pub fn every_choice(meter: Meter) -> List<List<Form>> {
+  var choices: List<List<Form>> = [[]]
   for forms in meter.feet {
-    patterns = patterns.flat_map(start => forms.map(form => start + form.pattern))
+    choices = choices.flat_map(start => forms.map(form => start + [form]))
   }
 
-  patterns
+  choices
+}
+
+pub fn every_pattern(meter: Meter) -> List<List<Weight>> {
+  every_choice(meter).map(forms => forms.flat_map(form => form.pattern))
 }
 
 fn differences(a: [Weight], b: [Weight]) -> Int {
@@ -84,6 +88,22 @@ pub fn random_table(edit rng: Rng) -> List<Meter> {
   var table = List<Meter>()
   for number in 0..=rng.below(7) { table.push(random_meter(edit rng, "m{number}")) }
   table
+}
+
+pub fn marks(weights: [Weight]) -> Text {
+  weights.map(weight => if weight is :short { "u" } else { "-" }).join("")
+}
+
+// A meter as it's typed into the table.
+pub fn written(meter: Meter) -> Text {
+  var text = "meter {meter.name}\n"
+  for foot, forms in meter.feet {
+    for form in forms {
+      text.add("{foot + 1} | {marks(form.pattern)} | {form.name} | {form.explanation}\n")
+    }
+  }
+
+  text
 }
 
 // A half-line that's recited with these weights.

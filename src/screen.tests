@@ -1,0 +1,169 @@
+// Presses keys in the editor, with a generated table, and after each one compares what's drawn for
+// every line with what the slow model expects.
+import random { Rng }
+import system { FakeDisk }
+import extra/term_ui as ui
+import ./app { App }
+import ./meters { Form, Meter }
+import ./model { Model }
+import ./open_file { OpenFile }
+import ./syllables { Weight }
+import ./view
+
+with Fs, Disk, FileInfo, FileControl = FakeDisk.new()
+
+const side_start = 66
+const most_lines = 4
+const most_syllables = 6
+
+type Action = add_short | add_long | delete | new_line | up | down | next | previous | add_meter
+
+// What the student has done so far. The cursor is always at the end of its line.
+type Student { table: List<Meter>, typed: List<List<Weight>>, line: Size = 0, tabs: Int = 0 }
+
+fn Student.poem(self) -> Model {
+  lines = @typed.map(weights => {
+    if weights.is_empty() { [] } else { weights[..weights.size - 1] + [Weight.long] }
+  })
+
+  Model { table: @table, lines }
+}
+
+// Returns the keys to press, which are none if the action isn't possible now.
+fn Student.act(edit self, action: Action, edit rng: Rng) -> Text {
+  (line, typed, table) = (@line, copy @typed, copy @table)
+  keys: Text = match action {
+    :add_short | :add_long if typed[line].size < most_syllables => {
+      weight: Weight = if action is :add_short { :short } else { :long }
+      @typed[line].push(weight)
+      "{model.spelled([weight])} "
+    }
+    :delete if typed[line].last() is some(weight) => {
+      _ = @typed[line].pop()
+      "\x7f".repeat(model.spelled([weight]).size + 1)
+    }
+    :new_line if typed.size < most_lines => {
+      @line += 1
+      @typed.insert(@line, [])
+      "\r"
+    }
+    :up | :down => {
+      @line = (line + if action is :up { -1 } else { 1 }).clamp(0, typed.size - 1)
+      if action is :up { "\x1b[A\x05" } else { "\x1b[B\x05" }
+    }
+    :next | :previous => {
+      @tabs += if action is :next { 1 } else { -1 }
+      if action is :next { "\t" } else { "\x1b[Z" }
+    }
+    :add_meter if table.size < 8 => {
+      meter = model.random_meter(edit rng, "m{table.size}")
+      @table.push(meter)
+      "\x14{"\x1b[6~".repeat(20)}\x1b[200~{model.written(meter)}\x1b[201~\x14"
+    }
+    else => ""
+  }
+
+  if @line != line or @typed != typed or @table != table { @tabs = 0 }
+  keys
+}
+
+// The rows that belong to one line, cut apart where the column of meters begins.
+data Drawn { left: List<Text> = [], side: List<Text> = [] }
+
+// Returns what's drawn for each line, and the rows below the poem.
+fn read_screen(screen: Str) -> (List<Drawn>, List<Text>) {
+  rows = screen.lines().map(row => "{row}")
+  end = rows.find_where(row => row.starts_with("─")) else panic("there's no panel")
+  var lines = List<Drawn>()
+  for row in rows[1..end] {
+    if row.starts_with("  {lines.size + 1}") { lines.push(Drawn {}) }
+    cells = row.pad_end(side_start).char_list().map(char => "{char}")
+    (left, side) = (cells[4..side_start].join(""), cells[side_start..].join(""))
+    if not left.is_blank() { lines[lines.size - 1].left.push(left.replace(" ", "")) }
+    if not side.is_blank() { lines[lines.size - 1].side.push(side.trim()) }
+  }
+
+  (lines, copy rows[end + 1..])
+}
+
+fn expected_side(poem: Model, line: Size, shown: Size, standing: Str) -> List<Text> {
+  var rows = List<Text>()
+  for (meter, kind) in poem.turns(line) {
+    if kind != "fit" { continue }
+    name = if poem.favored(line).has(meter) { "m{meter}" } else { "(m{meter})" }
+    rows.push(if meter == shown { "▸ {name}" } else { name })
+  }
+
+  if rows.is_empty() { rows.push("no fit") }
+  if standing == "nearest" { rows.push("▸ near m{shown}") }
+  if standing == "miss" { rows.push("▸ not m{shown}") }
+  rows
+}
+
+fn first_division(meter: Meter, weights: [Weight]) -> List<Form> {
+  model.every_choice(meter).first_where(forms => forms.flat_map(form => form.pattern) == weights)
+    else panic("it doesn't fit")
+}
+
+// `rows` are the text, its syllables, their marks and any pointers, all without spaces.
+fn check_notation(rows: [Text], meter: Meter, weights: [Weight], is_fit: Bool) {
+  expect rows[1].replace("│", "").replace("(?)", "").trim_suffix("...") == rows[0]
+  if is_fit {
+    feet = first_division(meter, weights).map(form => model.marks(form.pattern))
+    expect rows[2..] == [feet.join("│")]
+  } else {
+    expect rows[2].replace("│", "").replace("(u)", "").replace("(-)", "") == model.marks(weights)
+    breaks = rows.get(3)?.size else 0
+    expect 2 * breaks + 3 * rows[1].count("...") == model.model_cost(meter, weights)
+  }
+}
+
+fn check_panel(rows: [Text], meter: Meter, weights: [Weight], standing: Str) {
+  match standing {
+    "nearest" => expect rows[0].starts_with(" No meter fits. The nearest is {meter.name},")
+    "miss" => expect rows[0].contains(" Read as {meter.name},")
+    else => {
+      expect rows[0].starts_with(" Fits {meter.name}.")
+      feet = rows.filter(row => row.starts_with(" foot ")).map(row => row.words().list().join(" "))
+      for at, form in first_division(meter, weights) {
+        expect feet[at]
+          == "foot {at + 1} {model.marks(form.pattern)} {form.name} {form.explanation}"
+      }
+    }
+  }
+}
+
+fn check_screen(screen: Str, student: Student) {
+  (drawn, panel) = read_screen(screen)
+  poem = student.poem()
+  expect drawn.size == poem.lines.size and screen.contains("The meter table is partial")
+  for line, weights in poem.lines {
+    if weights.is_empty() {
+      expect drawn[line] == Drawn {}
+      continue
+    }
+
+    turns = poem.turns(line)
+    (meter, standing) =
+      turns[if line == student.line { student.tabs.floor_mod(turns.size) } else { 0 }]
+    expect drawn[line].left[0] == model.spelled(student.typed[line]).replace(" ", "")
+    expect drawn[line].side == expected_side(poem, line, meter, standing)
+    check_notation(drawn[line].left, poem.table[meter], weights, standing == "fit")
+    if line == student.line { check_panel(panel, poem.table[meter], weights, standing) }
+  }
+}
+
+test "after each key, every line is drawn as the model expects" (seed: u64) {
+  set_time_limit(120s)
+  var rng = random.new(seed)
+  var student = Student { table: model.random_table(edit rng), typed: [[]] }
+  table = OpenFile.new("meters.txt", student.table.map(model.written).join(""))
+  var editor = App.new(OpenFile.new("poem.txt", ""), table), session = ui.Session.new((80, 56))
+  actions = Action.all[..] + [Action.add_long, Action.add_long, Action.next]
+  for _ in 0..30 {
+    session.send_keys(student.act(actions[rng.below(actions.size)], edit rng))
+    frame =
+      session.render((edit provider) => with ui.View = edit provider { view.show(edit editor) })
+    check_screen(frame.text(), student)
+  }
+}
