@@ -152,18 +152,36 @@ fn draw_verse(edit frame: Frame, app: App) {
   longest = app.poem.meters.map(meter => tui.display_width(meter.name)).max() else 0
   side = min(max(side_width, longest + name_margin), frame.columns / 4)
   width = max(frame.columns - side - page.gutter_width(app.poem.fits.size), 0)
-  page.draw(edit frame, app.verse.document, side, (line, text) => {
-    scanned = poem.scan_line(text)
-    shown = app.shown_reading(line, scanned)
-    var block = Block { below: notation.rows(scanned, shown?.alignment, width) }
-    if shown is some(current) { block.beside = meter_list(app.poem, line, current) }
-    if scanned.slip is some(slip) and slip.kind is not :no_vowel {
-      block.beside = [page.row("  spelling?", page.wrong)]
-      block.flagged = (slip.start, slip.end)
-    }
+  page.draw(
+    edit frame,
+    app.verse.document,
+    side,
+    (line, text) => verse_block(app, line, text, width),
+  )
+}
 
-    block
-  })
+// What's drawn below and beside one line of the poem.
+fn verse_block(app: App, line: Size, text: Str, width: Size) -> Block {
+  // A line of verse always has its list of meters, whichever reading Tab has come to.
+  spec verse = poem.scan_line(text)
+  claim if app.poem.texts.get(line) == text
+      and verse.slip is none
+      and not verse.syllables.is_empty()
+      and not app.poem.meters.is_empty() {
+    app.shown_reading(line, verse) is some(shown)
+      and result.beside == meter_list(app.poem, line, shown)
+  }
+
+  scanned = poem.scan_line(text)
+  shown = app.shown_reading(line, scanned)
+  var block = Block { below: notation.rows(scanned, shown?.alignment, width) }
+  if shown is some(current) { block.beside = meter_list(app.poem, line, current) }
+  if scanned.slip is some(slip) and slip.kind is not :no_vowel {
+    block.beside = [page.row("  spelling?", page.wrong)]
+    block.flagged = (slip.start, slip.end)
+  }
+
+  block
 }
 
 // Lists every meter that a line fits, and points at the one whose feet are drawn. Those that the
