@@ -1,4 +1,5 @@
 // Reads a transliterated half-line, splits it into syllables and weighs them.
+part syllables_proof
 
 pub table Weight | mark: Str {
   short          | "u"
@@ -27,8 +28,45 @@ pub data Slip { kind: SlipKind, start: Size, end: Size }
 // If there's a slip, `syllables` has only those that it can't affect.
 pub data Scan { syllables: List<Syllable>, slip: Slip? = none }
 
-type Sound = consonant | short_vowel | long_vowel | silence | unknown
+pub type Sound = consonant | short_vowel | long_vowel | silence | unknown
 type Letter { sound: Sound, start: Size, end: Size }
+
+// The consonants and vowels that are typed from `at` on, as README.md spells them. It's for the
+// claims, and shares nothing with the code that reads the letters.
+pub spec fn sounds_typed(text: [u8], at: Int) -> [Sound] {
+  decreases text.size - at
+
+  if at < 0 or at >= text.size { return [] }
+  (byte, next) = (text[at], text.get(at + 1))
+  if byte is 'a' | 'i' | 'u' {
+    if next == byte { return [Sound.long_vowel] + sounds_typed(text, at + 2) }
+    return [Sound.short_vowel] + sounds_typed(text, at + 1)
+  }
+
+  if byte is 't' | 'k' | 'd' | 's' | 'g' and next == 'h' {
+    return [Sound.consonant] + sounds_typed(text, at + 2)
+  }
+
+  if is_consonant(byte) { return [Sound.consonant] + sounds_typed(text, at + 1) }
+  sounds_typed(text, at + 1)
+}
+
+pub spec fn is_consonant(byte: u8) -> Bool {
+  byte is 'b' | 'd' | 'f' | 'h' | 'j'..='n' | 'q'..='t' | 'w' | 'y' | 'z'
+    or byte is 'D' | 'H' | 'S' | 'T' | 'Z' | '\'' | '`' | '3'
+}
+
+// Each vowel makes one syllable. It's short just when the vowel is short, and exactly one consonant
+// stands between it and another vowel, so that the syllable is open and isn't the last.
+pub spec fn weights_heard(sounds: [Sound]) -> [Weight] {
+  if sounds.is_empty() { return [] }
+  rest = weights_heard(sounds[1..])
+  match sounds {
+    [:short_vowel, :consonant, :short_vowel | :long_vowel, ..] => [Weight.short] + rest
+    [:short_vowel | :long_vowel, ..] => [Weight.long] + rest
+    else => rest
+  }
+}
 
 // A hyphen is silent, so "s-h" is two consonants where "sh" is one.
 fn sound_of_pair(pair: Str) -> Sound? {
@@ -39,18 +77,28 @@ fn sound_of_pair(pair: Str) -> Sound? {
   }
 }
 
+const single_consonants = ascii_set("'btjHdrzsSDTZ`3fqklmnhwy")
+
 fn sound_of_char(char: Char) -> Sound {
+  claim (result is :consonant) == (Int(char) < 128 and is_consonant(u8(Int(char))))
+
   match char {
     'a' | 'i' | 'u' => :short_vowel
-    _ if "'btjHdrzsSDTZ`3fqklmnhwy".chars.has(char) => :consonant
+    _ if u8.of(Int(char)) is some(byte) and single_consonants.has(byte) => :consonant
     _ if char.is_space() or "-,.;:!?\"()\u{feff}".chars.has(char) => :silence
     else => :unknown
   }
 }
 
 fn letters(text: Str) -> List<Letter> {
+  claim spoken(result) == sounds_typed(text, 0)
+  claim every letter in result { letter.start < letter.end }
+
   var found = List<Letter>(), start: Size = 0
   while text.bytes.decode_char(start) is some((char, size)) {
+    invariant text.is_boundary(start)
+    invariant spoken(found) + sounds_typed(text, start) == sounds_typed(text, 0)
+
     letter = if text.slice(start, start + 2) is some(pair) and sound_of_pair(pair) is some(sound) {
       Letter { sound, start, end: start + 2 }
     } else {
@@ -67,8 +115,25 @@ fn letters(text: Str) -> List<Letter> {
 // Syllables run across words, as they do when recited. A vowel at the very start is taken to have
 // its hamza. Anywhere else that would be a guess, and one that changes the weight before it.
 pub fn scan(text: Str) -> Scan {
+  // The weights are those of the letters that were typed. With a slip, they're the first of those.
+  spec heard = weights_heard(sounds_typed(text, 0))
+  claim if result.slip is none {
+    result.weights() == heard
+  } else {
+    result.weights().is_prefix_of(heard)
+  }
+
   var done = List<Syllable>(), consonants = List<Letter>(), follows_silence = false
-  for letter in letters(text) {
+  all = letters(text)
+  for at, letter in all {
+    invariant consonants.size <= 2
+    invariant every waiting in consonants { waiting.start < waiting.end }
+    invariant if done.last() is some(last) { not last.is_closed }
+
+    // The last syllable can't be weighed yet, so its vowel is still among the sounds to be heard.
+    invariant heard == still_heard(done, consonants.size, spoken(all[at..]))
+
+    prove spoken(all[at..]) == spoken([letter]) + spoken(all[at + 1..])
     if slip_at(letter, consonants, done.is_empty(), follows_silence) is some(slip) {
       _ = done.pop()  // Mending the slip may open it or close it.
       return Scan { syllables: done, slip }
@@ -77,6 +142,7 @@ pub fn scan(text: Str) -> Scan {
     match letter.sound {
       :consonant => consonants.push(letter)
       :short_vowel | :long_vowel => {
+        spec (before, count) = (done, consonants.size)
         onset = consonants.split_off(max(consonants.size - 1, 0))
         close_last(edit done, spell(text, consonants))
         consonants.clear()
@@ -85,6 +151,8 @@ pub fn scan(text: Str) -> Scan {
           has_long_vowel: letter.sound is :long_vowel,
           is_closed: false,
         })
+
+        proof vowel_settles_last(before, count, letter.sound, spoken(all[at + 1..]), done)
       }
       :silence | :unknown => {}
     }
@@ -99,6 +167,7 @@ pub fn scan(text: Str) -> Scan {
     }
   }
 
+  proof last_is_long(done, consonants.size)
   close_last(edit done, spell(text, consonants))
   Scan { syllables: done }
 }
@@ -121,6 +190,10 @@ fn slip_at(letter: Letter, consonants: [Letter], is_first: Bool, follows_silence
 }
 
 fn spell(text: Str, parts: [Letter]) -> Text {
+  claim if every letter in parts { letter.start < letter.end } {
+    result.is_empty() == parts.is_empty()
+  }
+
   parts.map(letter => text[letter.start..letter.end]).join("")
 }
 

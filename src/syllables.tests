@@ -74,3 +74,31 @@ test "any text either has a slip or keeps all of its letters" (text: Text) {
     expect split(text).replace(".", "").char_list() == typed
   }
 }
+
+// NOTES.md's rule for a slip, for the few letters that the test below uses.
+fn can_be_recited(text: Str) -> Bool {
+  var shape = text.replace("sh", "C").replace("s", "C").replace("h", "C")
+  for vowel in ["aa", "ii", "a", "i"] { shape = shape.replace(vowel, "V") }
+
+  heard = shape.replace("-", "")
+  not (["e", "VV", "CCC"].any(part => heard.contains(part))
+    or heard.starts_with("CC")
+    or heard == "C"
+    or shape.trim_chars("-").contains("-V"))
+}
+
+test "every short spelling has a slip just when it can't be recited" {
+  var texts: List<Text> = [""]
+  for _ in 0..6 {
+    texts = texts.flat_map(start => "shai-e".chars.map(char => "{start}{char}"))
+    expect texts.first_where(text => (scan(text).slip is none) != can_be_recited(text)) == none
+  }
+}
+
+test "a key that's neither a letter nor punctuation is a slip, and is never skipped" {
+  for code in u8(33)..127 {
+    char = Char(code)
+    is_known = "{consonant_spellings} aiu -,.;:!?\"()".replace("gh", "").chars.has(char)
+    expect (char, slip_in("lil{char}")?.0 == :unknown_letter) == (char, not is_known)
+  }
+}
