@@ -65,6 +65,22 @@ fn parse_row(line_index: Size, line: Str) -> Row {
 }
 
 fn assemble(section: Section) -> Meter {
+  // A foot permits a form just when one of the meter's rows lists that foot.
+  claim if succeeds {
+    every index, forms in result.feet {
+      every form: Form {
+        forms.has(form) == any row in section.rows { row.form == form and row.feet.has(index + 1) }
+      }
+    }
+  }
+
+  // No foot that a row lists is left off the end.
+  claim if succeeds {
+    every row in section.rows {
+      every foot in row.feet { foot <= result.feet.size }
+    }
+  }
+
   numbers = Set.of(section.rows.flat_map(row => row.feet))
   foot_count = numbers.size
   if numbers.keys().max() != foot_count {

@@ -1,4 +1,6 @@
+import random
 import ./helpers { weights_of }
+import ./model
 
 test "a row permits its form in just the feet that it lists" {
   [meter] = parse("# note\r\n\r\nmeter short one\r\n 1 3|u - -|a|b c\r\n2 3 | -- | d | e\r\n")
@@ -6,6 +8,40 @@ test "a row permits its form in just the feet that it lists" {
   first = Form { pattern: weights_of("u--"), name: "a", explanation: "b c" }
   second = Form { pattern: weights_of("--"), name: "d", explanation: "e" }
   expect meter == Meter { name: "short one", feet: [[first], [second], [first, second]] }
+}
+
+test "a table reads back as it was written, however its rows are laid out" (seed: u64) {
+  var rng = random.new(seed), text = "", expected = List<Meter>()
+  for number in 0..rng.below(4) {
+    var meter = Meter { name: "meter {number}", feet: List.filled(1 + rng.below(12), List<Form>()) }
+    text.add("meter {meter.name}\n")
+    while meter.feet.any(forms => forms.is_empty()) {
+      form = Form {
+        pattern: model.random_weights(edit rng, 5),
+        name: "{text.size}",
+        explanation: "a #1",
+      }
+
+      var feet = List.filled_by(meter.feet.size, index => index).filter(_ => rng.below(3) == 0)
+      if form.pattern.last() == :short { feet.retain(foot => foot < meter.feet.size - 1) }
+      if feet.is_empty() { continue }
+
+      rng.shuffle(edit feet)
+      for foot in feet { meter.feet[foot].push(form) }
+      cells: List<Text> = [
+        feet.map(foot => "{foot + 1}").join(" "),
+        model.marks(form.pattern),
+        form.name,
+        form.explanation,
+      ]
+      text.add(cells.join(["|", " | ", "\t|  "][rng.below(3)]))
+      text.add(["\n", "\r\n", "\n\n", "\n # 1 | - | a | b\n"][rng.below(4)])
+    }
+
+    expected.push(meter)
+  }
+
+  expect parse(text) == expected
 }
 
 fn mistake_in(text: Str) -> (Size, MistakeKind)? {
