@@ -51,6 +51,10 @@ pub fn App.file(self, screen: Screen) -> read OpenFile {
 
 // The poem is only scanned against an edited table when it comes back into view.
 pub fn App.show(edit self, screen: Screen) {
+  claim @screen == screen and @choice == 0
+  claim @verse.is_unsaved() == (old @verse).is_unsaved()
+    and @table.is_unsaved() == (old @table).is_unsaved()
+
   (@screen, @notice, @choice) = (screen, none, 0)
   match screen {
     :verse => @poem = Poem.new(read_table(@table.document.text()).meters, @verse.document.lines())
@@ -143,6 +147,19 @@ pub fn App.shown_reading(self, line: Size, scanned: Scan) -> Reading? {
 // Saves the file that's on the screen. Returns false if it didn't, in which case there's a notice
 // or a question about why.
 pub fn App.save(edit self, overwrites: Bool = false) -> Bool {
+  claim if result {
+    not @file(@screen).is_unsaved()
+  } else {
+    @question is some(:overwrite) or @notice is some(:not_saved(_))
+  }
+
+  claim @screen == old @screen
+  claim if @screen is :verse {
+    identical(@table, old @table)
+  } else {
+    identical(@verse, old @verse)
+  }
+
   @question = none
   edit file = if @screen is :verse { @verse } else { @table }
   file.save(overwrites) catch e {
@@ -160,9 +177,20 @@ pub fn App.save(edit self, overwrites: Bool = false) -> Bool {
 
 pub fn App.unsaved(self) -> List<Screen> { Screen.all.filter(screen => @file(screen).is_unsaved()) }
 
+pub spec fn App.is_all_saved(self) -> Bool { not @verse.is_unsaved() and not @table.is_unsaved() }
+
 // Stops at a file that can't be saved, and leaves that one on the screen.
 pub fn App.save_all(edit self) -> Bool {
-  for screen in @unsaved() {
+  claim if result { @is_all_saved() }
+
+  screens = @unsaved()
+  for at, screen in screens {
+    invariant @verse.document.text() == (old @verse).document.text()
+    invariant @table.document.text() == (old @table).document.text()
+    invariant if @verse.is_unsaved() { screens[at..].has(:verse) }
+    invariant if @table.is_unsaved() { screens[at..].has(:table) }
+
+    prove screens[at..] == [screen] + screens[at + 1..]
     @show(screen)
     if not @save() { return false }
   }
@@ -172,6 +200,9 @@ pub fn App.save_all(edit self) -> Bool {
 
 // Returns true if the editor can close now, and otherwise asks about the unsaved work.
 pub fn App.ask_to_quit(edit self) -> Bool {
+  claim if result { @is_all_saved() }
+  claim if not @is_all_saved() { @question is some(:save_before_quitting) }
+
   if not @unsaved().is_empty() { @question = :save_before_quitting }
   @question is none
 }

@@ -62,17 +62,29 @@ fn rescue(file: OpenFile, folder: Path) {
   io.print_error("scansion: the unsaved text of {file.path.display()} is in {copy_path.display()}")
 }
 
+fn rescue_unsaved(app: App, folder: Path) {
+  for screen in app.unsaved() { rescue(app.file(screen), folder) }
+}
+
 fn main() -> u8 {
+  // However the screen ends, if the student didn't quit, their unsaved work is rescued.
+  claim after run_on_screen(_) returned ending { ending is :quit or rescue_unsaved called }
+  claim after run_on_screen(_) failed _ { rescue_unsaved called }
+
+  // Nothing else writes to the disk.
+  claim never uses files except [files.read, OpenFile.save, rescue]
+
   options = cli.read<Options>("scansion") catch e { return cli.report(e) }
   folder = own_folder() catch e { return io.report(2, "scansion: {e}") }
   path: Path = if options.file is some(file) { file.path() } else { "poem.txt" }
   var app = load(path, folder) catch e { return io.report(1, "scansion: {e}") }
 
   ending = run_on_screen(edit app) catch e {
+    rescue_unsaved(app, folder)  // The terminal may have failed only as it was being put back.
     return io.report(1, "scansion: can't use the terminal: {e}")
   }
 
   if ending is :quit { return 0 }
-  for screen in app.unsaved() { rescue(app.file(screen), folder) }
+  rescue_unsaved(app, folder)
   130  // as a shell reports Ctrl-C
 }

@@ -8,6 +8,8 @@ import ./helpers { tawil_line }
 
 const save = "\x13"
 const quit = "\x11"
+const escape = "\x1b"
+const switch = "\x14"
 const ctrl_c = "\x03"
 const leave_full_screen = "\x1b[?1049l"
 
@@ -126,5 +128,75 @@ test "an edited table is saved along with the poem, and is used for other poems"
     press(editor, "laa\x14meter tiny\r1 | - | fa` | one long\r" + quit, "meters.txt has unsaved")
     expect ends_with(editor, "y") == 0 and read_file("a.txt") == "laa"
     press(start("b.txt"), "lii", "Fits tiny.")
+  })
+}
+
+test "a table that can't be saved stops the quit, and stays on the screen" with scenarios {
+  scene(() => {
+    editor = start("a.txt")
+    press(editor, "laa{switch}#mine{switch}{quit}", "meters.txt has unsaved")
+    write_file("/home/student/.local/share/scansion/meters.txt", "#theirs")
+    press(editor, "y", "Another program has changed meters.txt")
+    press(editor, each("n", escape), "#mine")
+    expect editor.exit_code() is none and shows(editor, "meters.txt (unsaved)")
+    expect read_file("a.txt") == "laa"
+    expect read_file("/home/student/.local/share/scansion/meters.txt") == "#theirs"
+  })
+}
+
+test "no other key answers the question about quitting, and Escape goes back" with scenarios {
+  scene(() => {
+    editor = start("a.txt")
+    press(editor, "laa" + quit, "Save before quitting?")
+    expect ends_with(editor, "x\r \t\x7f" + quit + ctrl_c) is none
+    expect ends_with(editor, escape) is none and not screen(editor).contains("quitting")
+    expect read_file("a.txt") is none
+    press(editor, "m" + save, "Saved")
+    expect read_file("a.txt") == "laam"
+  })
+}
+
+test "a file's own marks and line endings survive an edit" with scenarios {
+  scene(() => {
+    text = "\u{feff}# قصيدة \r\n{tawil_line}\t\r\n\r\nlaa\rlii\0\n"
+    write_file("a.txt", text)
+    editor = start("a.txt")
+    expect shows(editor, "1 half-line fits tawil") and not screen(editor).contains("unsaved")
+    press(editor, "\x1b[6~naa" + save, "Saved")
+    expect read_file("a.txt") == text + "naa"
+  })
+}
+
+// The texts of the copies of unsaved work.
+fn rescued() -> List<Text> {
+  scenarios.main_host().edit_disk((edit disk) => {
+    disk.files.filter_map((path, bytes) => if path.contains("/unsaved-") {
+      bytes.utf8_lossy()
+    } else {
+      none
+    })
+  })
+}
+
+test "if the terminal closes, the unsaved poem and table are both kept" with scenarios {
+  scene(() => {
+    editor = start("a.txt")
+    press(editor, "laa{switch}#mine" + each("", quit, "\x07"), "(unsaved)")
+    editor.close_input()
+    expect editor.wait_for_exit(6s) is not none
+    expect rescued().sorted() == ["#mine" + meter_table.starter_text(), "laa"]
+  })
+}
+
+test "if there's no room for the copy, the unsaved work is printed" with scenarios {
+  scene(() => {
+    editor = start("a.txt")
+    press(editor, tawil_line, "Fits tawil.")
+    scenarios.main_host().edit_disk((edit disk) => { disk.free_bytes = 0 })
+    editor.signal(:term)
+    expect editor.wait_for_exit(6s) == 143 and rescued().is_empty()
+    (_, some(printed)) =
+      editor.terminal_output().cut_text("so here it is") else panic("it said nothing")
+    expect printed.contains(tawil_line)
   })
 }

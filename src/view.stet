@@ -19,6 +19,13 @@ const name_margin = 8
 const panel_rows = 5
 
 pub fn show(edit app: App) {
+  // The editor quits only if everything is saved, or if the student answers n when asked to save.
+  claim before ui.quit() {
+    last App.ask_to_quit returned true
+      or last App.save_all returned true
+      or last wants_to_discard returned true
+  }
+
   title_bar(app)
   if app.screen is :verse { verse_screen(app) } else { table_screen(app) }
   match app.notice {
@@ -73,11 +80,13 @@ fn quit_dialog(edit app: App) {
   ui.dialog("quit", "Save before quitting?", () => {
     for screen in app.unsaved() { ui.text("{app.file(screen).name()} has unsaved changes.") }
     if ui.is_pressed(:char('y'), help: "save") and app.save_all() { ui.quit() }
-    if ui.is_pressed(:char('n'), help: "discard") { ui.quit() }
+    if wants_to_discard() { ui.quit() }
     if ui.is_pressed(:escape, help: "go back") { app.cancel_question() }
     ui.key_help()
   })
 }
+
+fn wants_to_discard() -> Bool { ui.is_pressed(:char('n'), help: "discard") }
 
 fn overwrite_dialog(edit app: App) {
   ui.dialog("overwrite", "Overwrite the other changes?", () => {
