@@ -79,7 +79,7 @@ fn read_screen(screen: Str) -> (List<Drawn>, List<Text>) {
     if row.starts_with("  {lines.size + 1}") { lines.push(Drawn {}) }
     cells = row.pad_end(side_start).char_list().map(char => "{char}")
     (left, side) = (cells[4..side_start].join(""), cells[side_start..].join(""))
-    if not left.is_blank() { lines[lines.size - 1].left.push(left.replace(" ", "")) }
+    if not left.is_blank() { lines[lines.size - 1].left.push(left) }
     if not side.is_blank() { lines[lines.size - 1].side.push(side.trim()) }
   }
 
@@ -133,6 +133,23 @@ fn check_panel(rows: [Text], meter: Meter, weights: [Weight], standing: Str) {
   }
 }
 
+// The panel names just the feet that have a ^ under them. `rows` are as they were drawn.
+fn check_broken_feet(verdict: Str, rows: [Text]) {
+  (marks, pointers) = (rows[2].char_list(), rows.get(3)?.char_list() else [])
+  var broken = List<Text>()
+  for column, pointer in pointers {
+    if pointer == '^' {
+      broken.push_unique("{1 + marks[..column].count(mark => mark == '│')}")
+    }
+  }
+
+  expect verdict.ends_with(match broken.size {
+    0 => " is sound so far."
+    1 => " breaks in foot {broken[0]}."
+    else => " breaks in feet {broken.join(", ")}."
+  })
+}
+
 fn check_screen(screen: Str, student: Student) {
   (drawn, panel) = read_screen(screen)
   poem = student.poem()
@@ -146,10 +163,14 @@ fn check_screen(screen: Str, student: Student) {
     turns = poem.turns(line)
     (meter, standing) =
       turns[if line == student.line { student.tabs.floor_mod(turns.size) } else { 0 }]
-    expect drawn[line].left[0] == model.spelled(student.typed[line]).replace(" ", "")
+    packed = drawn[line].left.map(row => row.replace(" ", ""))
+    expect packed[0] == model.spelled(student.typed[line]).replace(" ", "")
     expect drawn[line].side == expected_side(poem, line, meter, standing)
-    check_notation(drawn[line].left, poem.table[meter], weights, standing == "fit")
-    if line == student.line { check_panel(panel, poem.table[meter], weights, standing) }
+    check_notation(packed, poem.table[meter], weights, standing == "fit")
+    if line == student.line {
+      check_panel(panel, poem.table[meter], weights, standing)
+      if standing != "fit" { check_broken_feet(panel[0], drawn[line].left) }
+    }
   }
 }
 

@@ -68,7 +68,23 @@ test "every meter that fits is alongside, and another line narrows the choice" {
   expect narrowed.contains("2 half-lines fit kamil")
 }
 
-expect screen_after(each("", kamil_line)).contains("The meter table is partial")
+test "the screen says that the table is partial, whatever else it has to show" {
+  broken = "{tawil_line} {tawil_line}\r".repeat(8) + up
+  keys = each(
+    "",
+    kamil_line,
+    broken,
+    "nebki",
+    "laa\x13",
+    ctrl_t,
+    "{ctrl_t}oops\r",
+    "{ctrl_t}oops\r{ctrl_t}",
+  )
+  size = each((80, 24), (40, 12), (30, 8), (200, 6))
+  expect frame_after(keys, size).text().contains("The meter table is partial")
+}
+
+expect screen_after(each("\x07", "laa\x11")).contains("The meter table is partial")
 
 test "feet are divided by bars, and each one's form is explained" {
   screen = screen_after(kamil_line)
