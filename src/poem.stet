@@ -82,7 +82,6 @@ pub fn Poem.ranked_fits(self, line: Size) -> List<Size> {
   claim @narrow(@fits[line]).is_prefix_of(result)
 
   favored = @narrow(@fits[line])
-  prove favored == @fits[line].filter(meter => favored.has(meter))
   proof permutation_partition(
     @fits[line],
     meter => favored.has(meter),

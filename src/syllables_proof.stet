@@ -47,20 +47,6 @@ proof fn vowel_settles_last(
   }
 
   claim still_heard(after, 0, rest) == still_heard(before, count, [vowel] + rest)
-
-  if before.last() is some(last) {
-    earlier = if last.has_long_vowel { Sound.long_vowel } else { Sound.short_vowel }
-    weight = if last.has_long_vowel or count == 2 { Weight.long } else { Weight.short }
-    tail = [vowel] + rest
-    prove weights_heard([Sound.consonant] + tail) == weights_heard(tail)
-    prove weights_heard([Sound.consonant, Sound.consonant] + tail)
-      == weights_heard([Sound.consonant] + tail)
-    prove weights_heard(pending(earlier, count) + tail) == [weight] + weights_heard(tail) by {
-      cases count == 1
-    }
-
-    prove settled(after[..before.size]) == settled(before[..before.size - 1]) + [weight]
-  }
 }
 
 proof fn last_is_long(done: [Syllable], count: Int) {
