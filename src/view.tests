@@ -158,6 +158,16 @@ test "a missing syllable gets a place of its own, and an extra one is named" {
   expect screen_after(tawil_line + " laa").contains(`"li" is a syllable too many`)
 }
 
+test "after one break, the next still names the right syllable" {
+  table = "meter only\n1 | uu-uu-uu- | a | b\n2 | uu- | c | d"
+  line = each("tabii tabanii tabanii naatanii", "tatatabii tabanii tabanii naatanii")
+  var app = App.new(OpenFile.new("poem.txt", line), OpenFile.new("meters.txt", table))
+  var session = ui.Session.new((80, 24))
+  screen = render(edit session, edit app).text()
+  expect screen.contains("The nearest is only, which breaks in feet 1, 2.")
+  expect screen.contains(`"naa" is long, but should be short`)
+}
+
 test "a line that's half typed is nearest to the meter that it begins" {
   screen = screen_after("qifaa nabki min dhikraa Habii")
   expect screen.contains("The nearest is tawil, which is sound so far.")
