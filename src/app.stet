@@ -80,8 +80,8 @@ pub fn App.handle(edit self, event: Event) -> Bool {
     @table.document.text() == (old @table).document.text()
   }
 
-  // An edit of the poem, or a move to another line, goes back to the first reading. Nothing else
-  // does.
+  // An edit of the poem, or a move to another line, goes back to the first reading. A move within
+  // the line keeps it.
   claim @choice
     == if is_at_same_place(@verse.document, (old @verse).document) { old @choice } else { 0 }
 

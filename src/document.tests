@@ -35,3 +35,11 @@ test "a deletion can be undone and redone" {
   _ = document.handle(:key(:char('r'), :ctrl))
   expect document.text() == "b"
 }
+
+test "no key for moving, and no key without a job, changes the text" (text: Text, choices: [u8]) {
+  moves: [Key] = [:left, :right, :up, :down, :home, :end, :page_up, :page_down]
+  idle: [Key] = [:tab, :escape, :insert, :function(2)]
+  keys = moves + idle
+  whole = "qifaa\r\n{text}\n\nnabki "
+  expect after_keys(whole, choices.map(choice => keys[choice % keys.size])).text() == whole
+}
