@@ -29,10 +29,12 @@
   one and a half of those, however much is left, and then the last syllable's weight isn't judged.
   A tie goes to the meter that more of the poem fits, and then to the first in the table.
 - Tab goes through the meters that fit, and then the poem's own meter if that isn't one of them. If
-  none fits, it goes through every meter, the nearest first. An edit, or moving to another line,
-  goes back to the first.
+  none fits, it goes through every meter, the nearest first. An edit, moving to another line or
+  opening the table goes back to the first.
+- A meter's name is never cut short beside the poem. That column grows to a quarter of the screen,
+  and then its names wrap.
 - If a line fits one meter in several ways, the rows that come first in the table win.
 - While the table has a mistake, nothing is matched, though it can still be saved. A last foot that
   ends short is a mistake, since no line could take it.
 - A save asks before it overwrites what another program wrote. Ctrl-Q and Ctrl-C ask about unsaved
-  work. A file that isn't UTF-8 is refused.
+  work, and do nothing while a question or the guide is open. A file that isn't UTF-8 is refused.
