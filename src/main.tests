@@ -91,6 +91,15 @@ test "when two editors save at once, one wins and the other asks" with scenarios
   })
 }
 
+test "typing on after a save doesn't overwrite another program's work" with scenarios {
+  scene(() => {
+    editor = start("a.txt")
+    write_file("a.txt", "theirs")
+    expect ends_with(editor, "laa{save} wa-yawma") is none
+    expect read_file("a.txt") == "theirs" and shows(editor, "Overwrite")
+  })
+}
+
 test "after a signal, unsaved work is kept in a copy and the poem's file is left alone"
     with scenarios {
   scene(() => {
