@@ -1,6 +1,6 @@
 // A Session runs the view with no terminal.
 import system { FakeDisk }
-import extra/tui { Frame }
+import extra/tui { Event, Frame, Key, Mods }
 import ./document
 import ./helpers { kamil_line, kamil_or_rajaz_line, rajaz_line, tawil_line }
 import ./meter_table
@@ -268,6 +268,35 @@ test "only editing changes the text, on a screen of any size" (
     while parser.next() is some(event) { _ = plain.handle(event) }
     expect app.verse.document.text() == plain.text()
   }
+}
+
+// Every key that types, edits or moves, and a paste.
+fn editing_events() -> List<Event> {
+  var keys: List<Key> = [:enter, :backspace, :delete, :insert, :left, :right, :up, :down]
+  keys.extend([Key.home, Key.end, Key.page_up, Key.page_down])
+  for code in u8(32)..127 { keys.push(:char(Char(code))) }
+
+  events = keys.flat_map(key => Mods.all.map(mods => Event.key(key, mods))) + [Event.paste("y")]
+  events.filter(event => {
+    var plain = document.Document.new("laa")
+    plain.handle(event)
+  })
+}
+
+test "no key that's meant for the text answers the question about overwriting" {
+  (path, keys) = each(("poem.txt", "laa\x13"), ("meters.txt", "{ctrl_t}#\x13"))
+  Fs.files[path] = copy "theirs".bytes
+  var app = app_with(""), session = ui.Session.new((80, 24))
+  session.send_keys(keys)
+  asked = render(edit session, edit app).text()
+  expect asked.contains("Overwrite")
+
+  answer = editing_events().first_where(event => {
+    session.send_event(event)
+    render(edit session, edit app).text() != asked
+  })
+
+  expect answer == none and Fs.files[path] == "theirs"
 }
 
 test "an empty line shows an example, and the guide takes no typing" {
