@@ -36,5 +36,7 @@
 - If a line fits one meter in several ways, the rows that come first in the table win.
 - While the table has a mistake, nothing is matched, though it can still be saved. A last foot that
   ends short is a mistake, since no line could take it.
-- A save asks before it overwrites what another program wrote. Ctrl-Q and Ctrl-C ask about unsaved
-  work, and do nothing while a question or the guide is open. A file that isn't UTF-8 is refused.
+- A save asks before it overwrites what another program wrote. Only Ctrl-O or Escape answers that,
+  so that a student who goes on typing can't.
+- Ctrl-Q and Ctrl-C ask about unsaved work, and do nothing while a question or the guide is open.
+- A file that isn't UTF-8 is refused.

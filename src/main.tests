@@ -7,6 +7,7 @@ import server/scenarios {
 import ./helpers { tawil_line }
 
 const save = "\x13"
+const overwrite = "\x0f"
 const quit = "\x11"
 const escape = "\x1b"
 const switch = "\x14"
@@ -86,7 +87,7 @@ test "when two editors save at once, one wins and the other asks" with scenarios
     }
 
     expect shows(editors[1 - loser], "Saved") and read_file("a.txt") == won
-    press(editors[loser], "y", "Saved")
+    press(editors[loser], overwrite, "Saved")
     expect read_file("a.txt") == lost
   })
 }
@@ -146,7 +147,7 @@ test "a table that can't be saved stops the quit, and stays on the screen" with 
     press(editor, "laa{switch}#mine{switch}{quit}", "meters.txt has unsaved")
     write_file("/home/student/.local/share/scansion/meters.txt", "#theirs")
     press(editor, "y", "Another program has changed meters.txt")
-    press(editor, each("n", escape), "#mine")
+    press(editor, escape, "#mine")
     expect editor.exit_code() is none and shows(editor, "meters.txt (unsaved)")
     expect read_file("a.txt") == "laa"
     expect read_file("/home/student/.local/share/scansion/meters.txt") == "#theirs"

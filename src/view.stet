@@ -88,14 +88,12 @@ fn quit_dialog(edit app: App) {
 
 fn wants_to_discard() -> Bool { ui.is_pressed(:char('n'), help: "discard") }
 
+// The student doesn't expect this question and may still be typing, so no letter answers it.
 fn overwrite_dialog(edit app: App) {
   ui.dialog("overwrite", "Overwrite the other changes?", () => {
     ui.text("Another program has changed {app.file(app.screen).name()}.")
-    if ui.is_pressed(:char('y'), help: "overwrite") { _ = app.save(overwrites: true) }
-    if ui.is_pressed(:escape, help: "go back") or ui.is_pressed(:char('n')) {
-      app.cancel_question()
-    }
-
+    if ui.is_pressed(:char('o'), mods: :ctrl, help: "overwrite") { _ = app.save(overwrites: true) }
+    if ui.is_pressed(:escape, help: "go back") { app.cancel_question() }
     ui.key_help()
   })
 }
