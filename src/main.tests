@@ -101,6 +101,31 @@ test "typing on after a save doesn't overwrite another program's work" with scen
   })
 }
 
+test "a save that was refused isn't shown as saved, and quitting asks first" with scenarios {
+  scene(() => {
+    editor = start("a.txt")
+    press(editor, "laa" + save, "Saved")
+    write_file("a.txt", "theirs")
+    press(editor, save, "Overwrite")
+    expect ends_with(editor, escape) is none and not screen(editor).contains("Saved")
+    press(editor, quit, "a.txt has unsaved changes")
+  })
+}
+
+test "if the poem's folder is gone and the save fails, quitting asks first" with scenarios {
+  scene(() => {
+    write_file("poems/a.txt", "laa")
+    editor = start("poems/a.txt")
+    scenarios.main_host().edit_disk((edit disk) => {
+      disk.files.retain((path, _) => not path.contains("poems"))
+      disk.folders.retain((path, _) => not path.contains("poems"))
+    })
+
+    press(editor, save, "Not saved")
+    press(editor, quit, "a.txt has unsaved changes")
+  })
+}
+
 test "after a signal, unsaved work is kept in a copy and the poem's file is left alone"
     with scenarios {
   scene(() => {
