@@ -147,11 +147,10 @@ pub fn App.shown_reading(self, line: Size, scanned: Scan) -> Reading? {
 // Saves the file that's on the screen. Returns false if it didn't, in which case there's a notice
 // or a question about why.
 pub fn App.save(edit self, overwrites: Bool = false) -> Bool {
-  claim if result {
-    not @file(@screen).is_unsaved()
-  } else {
-    @question is some(:overwrite) or @notice is some(:not_saved(_))
-  }
+  // The file counts as saved, and is said to be, just when this save worked.
+  claim @file(@screen).is_unsaved() == not result
+  claim (@notice is some(:saved)) == result
+  claim result or @question is some(:overwrite) or @notice is some(:not_saved(_))
 
   claim @screen == old @screen
   claim if @screen is :verse {

@@ -35,6 +35,7 @@ pub fn OpenFile.is_unsaved(self) -> Bool { @document.text() != @saved }
 // Fails with ChangedElsewhere if that would destroy another program's work, unless `overwrites`.
 pub fn OpenFile.save(edit self, overwrites: Bool) {
   // A save that failed is never taken for one that worked.
+  claim @is_unsaved() == fails
   claim if fails { @saved == old @saved } else { io.update returned _ }
 
   if @own_folder is some(folder) { io.make_folders(folder) }
