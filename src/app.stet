@@ -159,7 +159,7 @@ pub fn App.save(edit self, overwrites: Bool = false) -> Bool {
     identical(@verse, old @verse)
   }
 
-  @question = none
+  (@question, @notice) = (none, none)
   edit file = if @screen is :verse { @verse } else { @table }
   file.save(overwrites) catch e {
     match e {

@@ -8,6 +8,7 @@ pub type OpenFile {
   pub document: Document,
   pub own_folder: Path? = none,
   saved: Text,
+  has_failed_save: Bool = false,  // The file may then hold anything, or be gone.
 }
 
 // Another program has changed the file since it was read or written here.
@@ -30,7 +31,7 @@ pub fn OpenFile.name(self) -> Text {
   last else whole
 }
 
-pub fn OpenFile.is_unsaved(self) -> Bool { @document.text() != @saved }
+pub fn OpenFile.is_unsaved(self) -> Bool { @has_failed_save or @document.text() != @saved }
 
 // Fails with ChangedElsewhere if that would destroy another program's work, unless `overwrites`.
 pub fn OpenFile.save(edit self, overwrites: Bool) {
@@ -38,6 +39,7 @@ pub fn OpenFile.save(edit self, overwrites: Bool) {
   claim @is_unsaved() == fails
   claim if fails { @saved == old @saved } else { io.update returned _ }
 
+  @has_failed_save = true  // until it has worked
   if @own_folder is some(folder) { io.make_folders(folder) }
   text = @document.text()
   io.update(@path, wait: 5s, f: found => {
@@ -46,5 +48,5 @@ pub fn OpenFile.save(edit self, overwrites: Bool) {
     copy text.bytes
   })
 
-  @saved = text
+  (@saved, @has_failed_save) = (text, false)
 }
