@@ -174,6 +174,15 @@ test "a line that's half typed is nearest to the meter that it begins" {
   expect screen.contains("Ha bii ...") and screen.contains("stops here")
 }
 
+test "a half-typed line isn't sound if its last syllable has to be short and can't be" {
+  line = "qifaa nabkii"
+  expect screen_after(line).contains("The nearest is wafir, which is sound so far.")
+
+  as_tawil = screen_after(line + "\t")
+  expect as_tawil.contains("Read as tawil, it breaks in foot 2.")
+  expect as_tawil.contains(`"kii" is long, but should be short`)
+}
+
 test "Tab shows where a line breaks its poem's meter" {
   screen = screen_after("{tawil_line}\r{tawil_line}\r{kamil_line}\t")
   expect screen.contains("▸ not tawil") and screen.contains("Read as tawil, it breaks in")
