@@ -41,3 +41,36 @@ test "with any table, each line has the readings that a slow search finds" (seed
     expect found.map(reading => (reading.meter, "{reading.standing.name}")) == plain.turns(line)
   }
 }
+
+// Whether more letters can make a half-line fit. They may begin a syllable, close the last one
+// first, or put a vowel after its closing consonant.
+fn can_be_finished(meter: Meter, text: Str) -> Bool {
+  count = syllables.scan(text).syllables.size
+  model.every_pattern(meter).filter(pattern => pattern.size > count).any(pattern => {
+    rest = model.spelled(pattern[count..])
+    [copy rest, "n{rest}", "{rest[1..]}"].any(more => {
+      finished = syllables.scan(text + more)
+      finished.slip is none and finished.weights() == pattern
+    })
+  })
+}
+
+test "a line is sound so far only if it can be finished, and then costs at most a stop" (
+  seed: u64,
+) {
+  var rng = random.new(seed)
+  meter = model.random_meter(edit rng, "test")
+  for start in model.every_line(4).map(weights => model.spelled(weights[..weights.size - 1])) {
+    for last in ["ta", "ta ", "taa", "tan", "tan ", "tash", "taan", "tans", "tas-h"] {
+      text = "{start} {last}"
+      shown = readings(Poem.new([meter], [text]), 0, poem.scan_line(text))[0]
+      is_sound_so_far =
+        shown.standing is not :fit and not shown.alignment.feet.any(foot => foot.is_broken())
+      if can_be_finished(meter, text) {
+        expect is_sound_so_far or shown.alignment.cost <= 2
+      } else {
+        expect not is_sound_so_far
+      }
+    }
+  }
+}
