@@ -26,8 +26,9 @@
   very start of a half-line the hamza is implied.
 - A closed syllable with a long vowel is simply long.
 - The nearest meter needs the fewest syllables changed, added or dropped. Stopping early counts as
-  one and a half of those, however much is left, and then the last syllable's weight isn't judged.
-  A tie goes to the meter that more of the poem fits, and then to the first in the table.
+  one and a half of those, however much is left. The last syllable may then stand in a short place,
+  but only if more letters could make it short. A tie goes to the meter that more of the poem fits,
+  and then to the first in the table.
 - Tab goes through the meters that fit, and then the poem's own meter if that isn't one of them. If
   none fits, it goes through every meter, the nearest first. An edit, moving to another line or
   opening the table goes back to the first.

@@ -38,7 +38,8 @@ pub fn exact(forms: [Form]) -> Alignment {
 // For each place in the half-line, the least that it costs to go on from there.
 type Costs = List<Int>
 
-pub fn nearest(meter: Meter, weights: [Weight]) -> Alignment {
+// `last_can_be_short` says that the last syllable is long only for being last.
+pub fn nearest(meter: Meter, weights: [Weight], last_can_be_short: Bool) -> Alignment {
   require meter.feet.size > 0 and meter.feet.all(forms => forms.size > 0)
 
   // from_foot[n] has the costs at the start of foot n. After the last foot, all is extra.
@@ -48,7 +49,8 @@ pub fn nearest(meter: Meter, weights: [Weight]) -> Alignment {
   for forms in reverse meter.feet {
     var best = List.filled(weights.size + 1, Int.max_value())
     for form in forms {
-      for at, cost in form_costs(form, weights, from_foot[0])[0] { best[at] = min(best[at], cost) }
+      costs = form_costs(form, weights, last_can_be_short, from_foot[0])[0]
+      for at, cost in costs { best[at] = min(best[at], cost) }
     }
 
     from_foot.insert(0, best)
@@ -56,7 +58,8 @@ pub fn nearest(meter: Meter, weights: [Weight]) -> Alignment {
 
   var feet = List<Foot>(), at = 0
   for index, forms in meter.feet {
-    foot = best_foot(forms, weights, at, from_foot[index][at], from_foot[index + 1])
+    (cost, rest) = (from_foot[index][at], from_foot[index + 1])
+    foot = best_foot(forms, weights, last_can_be_short, at, cost, rest)
     at += foot.steps.count(step => step.takes_syllable())
     feet.push(foot)
     if foot.steps.has(:stop) { break }
@@ -67,7 +70,7 @@ pub fn nearest(meter: Meter, weights: [Weight]) -> Alignment {
 }
 
 // Returns the costs at each place in the form, and last of all `rest`, which are those after it.
-fn form_costs(form: Form, weights: [Weight], rest: Costs) -> List<Costs> {
+fn form_costs(form: Form, weights: [Weight], last_can_be_short: Bool, rest: Costs) -> List<Costs> {
   var rows: List<Costs> = [rest]
   for wanted in reverse form.pattern {
     next = rows[0]
@@ -77,8 +80,11 @@ fn form_costs(form: Form, weights: [Weight], rest: Costs) -> List<Costs> {
       as_extra = row[at + 1] + break_cost
       row[at] = min(row[at], min(as_placed, as_extra))
 
-      // A line that stops may do so at either weight, since its last is only long for being last.
-      if at == weights.size - 1 { row[at] = min(row[at], stop_cost) }
+      // The line may stop here. It's a break as well, if its last syllable can't take this weight.
+      if at == weights.size - 1 {
+        is_sound = wanted is :long or last_can_be_short
+        row[at] = min(row[at], stop_cost + if is_sound { 0 } else { break_cost })
+      }
     }
 
     rows.insert(0, row)
@@ -88,9 +94,16 @@ fn form_costs(form: Form, weights: [Weight], rest: Costs) -> List<Costs> {
 }
 
 // Of the forms that lead to the least cost, chooses the one that breaks latest, if at all.
-fn best_foot(forms: [Form], weights: [Weight], at: Int, cost: Int, rest: Costs) -> Foot {
+fn best_foot(
+  forms: [Form],
+  weights: [Weight],
+  last_can_be_short: Bool,
+  at: Int,
+  cost: Int,
+  rest: Costs,
+) -> Foot {
   candidates = forms.filter_map(form => {
-    rows = form_costs(form, weights, rest)
+    rows = form_costs(form, weights, last_can_be_short, rest)
     if rows[0][at] == cost {
       Foot { form, steps: cheapest_steps(form, weights, at, rows) }
     } else {
@@ -109,7 +122,10 @@ fn cheapest_steps(form: Form, weights: [Weight], start: Int, rows: [Costs]) -> L
     cost = rows[place][at]
     wanted = form.pattern[place]
     found = weights.get(at)
-    if at == weights.size - 1 and cost == stop_cost { return steps + [Step.kept, Step.stop] }
+    if at == weights.size - 1 {
+      if cost == stop_cost { return steps + [Step.kept, Step.stop] }
+      if cost == stop_cost + break_cost { return steps + [Step.swapped, Step.stop] }
+    }
 
     step: Step = if found == wanted and cost == rows[place + 1][at + 1] {
       :kept

@@ -1,10 +1,15 @@
 import random
 import ./helpers { meter_of, starter_meters, weights_of }
-import ./model { every_line, every_pattern, model_cost, random_meter }
+import ./model { every_line, every_pattern, heard, model_cost, random_meter }
+
+// A last syllable that's typed short counts as long, but can still be short if the line goes on.
+fn nearest_to(meter: Meter, typed: [Weight]) -> Alignment {
+  nearest(meter, heard(typed), last_can_be_short: typed.last() == :short)
+}
 
 // Writes a foot's steps as . kept, x swapped, + extra, _ missing and ! stop.
 fn steps_for(feet: [Str], marks: Str) -> Text {
-  aligned = nearest(meter_of("test", feet), weights_of(marks))
+  aligned = nearest_to(meter_of("test", feet), weights_of(marks))
   aligned.feet
     .map(foot => {
       foot.steps
@@ -31,12 +36,17 @@ test "each kind of break is found where it is" {
 }
 
 test "a line that stops early is sound so far, though its last syllable counts as long" {
-  expect steps_for(three_feet, "u-- -") == "... .!"
-  expect steps_for(three_feet, "u-- u--") == "... ...!"
+  expect steps_for(three_feet, "u-- u") == "... .!"
+  expect steps_for(three_feet, each("u-- u--", "u-- u-u")) == "... ...!"
+}
+
+test "a line that stops early breaks at a long last syllable where a short is wanted" {
+  expect steps_for(three_feet, "u-- -") == "... x!"
 }
 
 // Follows the steps, checking each against the line and the form, and adds up what they cost.
-fn replayed_cost(meter: Meter, weights: [Weight], aligned: Alignment) -> Int {
+fn replayed_cost(meter: Meter, typed: [Weight], aligned: Alignment) -> Int {
+  weights = heard(typed)
   var at = 0, cost = 0
   for index, foot in aligned.feet {
     expect meter.feet[index].has(foot.form)
@@ -44,7 +54,7 @@ fn replayed_cost(meter: Meter, weights: [Weight], aligned: Alignment) -> Int {
     for step in foot.steps {
       match step {
         :kept => expect weights[at] == foot.form.pattern[place]
-          or (at == weights.size - 1 and foot.steps.has(:stop))
+          or (typed[at] == foot.form.pattern[place] and foot.steps.has(:stop))
         :swapped => expect weights[at] != foot.form.pattern[place]
         :missing(weight) => expect weight == foot.form.pattern[place]
         :extra => {}
@@ -68,23 +78,27 @@ fn replayed_cost(meter: Meter, weights: [Weight], aligned: Alignment) -> Int {
 
 type Start = List<Weight> where it.size <= 18
 
-test "the breaks are real, and no choice of forms has fewer" (start: Start, choice: u8) {
+test "the breaks are real, and no choice of forms has fewer" (
+  start: Start,
+  last: Weight,
+  choice: u8,
+) {
   meter = starter_meters()[choice % 5]
-  weights = start + [Weight.long]
-  aligned = nearest(meter, weights)
-  expect aligned.cost == model_cost(meter, weights)
-  expect aligned.cost == replayed_cost(meter, weights, aligned)
+  typed = start + [last]
+  aligned = nearest_to(meter, typed)
+  expect aligned.cost == model_cost(meter, typed)
+  expect aligned.cost == replayed_cost(meter, typed, aligned)
 }
 
 test "every line that the table permits fits, and one change to it is at most one break" {
   meter = starter_meters()[each(0..5)]
   for pattern in every_pattern(meter) {
-    expect nearest(meter, pattern) == exact(meter.fit(pattern) else panic("it doesn't fit"))
+    expect nearest_to(meter, pattern) == exact(meter.fit(pattern) else panic("it doesn't fit"))
     for at in 0..pattern.size - 1 {
       var flipped = copy pattern
       flipped[at] = if pattern[at] is :long { :short } else { :long }
       for changed in [flipped, pattern[..at] + pattern[at + 1..], pattern[..=at] + pattern[at..]] {
-        aligned = nearest(meter, changed)
+        aligned = nearest_to(meter, changed)
         expect aligned.cost == if meter.fit(changed) is none { 2 } else { 0 }
         expect aligned.cost == replayed_cost(meter, changed, aligned)
       }
@@ -95,10 +109,10 @@ test "every line that the table permits fits, and one change to it is at most on
 test "with any forms in the table, the breaks are real and no choice has fewer" (seed: u64) {
   var rng = random.new(seed)
   meter = random_meter(edit rng, "test")
-  for weights in every_line(6) {
-    aligned = nearest(meter, weights)
-    expect aligned.cost == model_cost(meter, weights)
-    expect aligned.cost == replayed_cost(meter, weights, aligned)
-    expect (aligned.cost == 0) == (meter.fit(weights) is not none)
+  for typed in every_line(6) {
+    aligned = nearest_to(meter, typed)
+    expect aligned.cost == model_cost(meter, typed)
+    expect aligned.cost == replayed_cost(meter, typed, aligned)
+    expect (aligned.cost == 0) == (meter.fit(heard(typed)) is not none)
   }
 }

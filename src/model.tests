@@ -32,23 +32,30 @@ fn differences(a: [Weight], b: [Weight]) -> Int {
   row[b.size]
 }
 
+// The weights of a half-line that's typed with these, since its last syllable counts as long.
+pub fn heard(typed: [Weight]) -> List<Weight> {
+  if typed.is_empty() { [] } else { typed[..typed.size - 1] + [Weight.long] }
+}
+
 // Counts the differences from each pattern, and from each start of one. A break costs 2, and
-// stopping early costs 3.
-pub fn model_cost(meter: Meter, weights: [Weight]) -> Int? {
+// stopping early costs 3. A last syllable that's typed short may still become long, but one that's
+// typed long stays so.
+pub fn model_cost(meter: Meter, typed: [Weight]) -> Int? {
   every_pattern(meter)
     .flat_map(pattern => {
       stopping = List.filled_by(pattern.size, size => {
-        2 * differences(weights[..weights.size - 1], pattern[..size]) + 3
+        last = if typed.last() == :long and pattern[size] is :short { 1 } else { 0 }
+        2 * (differences(typed[..typed.size - 1], pattern[..size]) + last) + 3
       })
 
-      stopping + [2 * differences(weights, pattern)]
+      stopping + [2 * differences(heard(typed), pattern)]
     })
     .min()
 }
 
-// The weights of every half-line that has from one to `most` syllables.
+// Every way to type from one to `most` syllables.
 pub fn every_line(most: Int) -> List<List<Weight>> {
-  var lines = List<List<Weight>>(), longest: List<List<Weight>> = [[:long]]
+  var lines = List<List<Weight>>(), longest: List<List<Weight>> = [[:short], [:long]]
   for _ in 0..most {
     lines.append(longest)
     longest = longest.flat_map(rest => Weight.all.map(first => [first] + rest))
@@ -111,18 +118,18 @@ pub fn spelled(weights: [Weight]) -> Text {
   weights.map(weight => if weight is :short { "ta" } else { "naa" }).join(" ")
 }
 
-// A poem as the model sees it. A line that has no verse has no weights.
+// A poem as the model sees it, with its weights as they're typed. A line with no verse has none.
 pub data Model { table: List<Meter>, lines: List<List<Weight>> }
 
 fn Model.indexes(self) -> List<Size> { List.filled_by(@table.size, index => index) }
 
 fn Model.support(self, meter: Size) -> Int {
   patterns = every_pattern(@table[meter])
-  @lines.count(weights => patterns.has(weights))
+  @lines.count(typed => patterns.has(heard(typed)))
 }
 
 pub fn Model.fits(self, line: Size) -> List<Size> {
-  @indexes().filter(meter => every_pattern(@table[meter]).has(@lines[line]))
+  @indexes().filter(meter => every_pattern(@table[meter]).has(heard(@lines[line])))
 }
 
 fn Model.most_supported(self, meters: [Size]) -> List<Size> {

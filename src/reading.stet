@@ -29,18 +29,17 @@ pub fn readings(analysis: Poem, line: Size, scanned: Scan) -> List<Reading> {
 
   // A line that fits nothing is read in every meter, the nearest first.
   claim if has_verse and analysis.fits[line].is_empty() {
-    is_by_nearness(analysis, scanned.weights(), result)
+    is_by_nearness(analysis, scanned, result)
   }
 
   if scanned.slip is not none or scanned.syllables.is_empty() { return [] }
-  weights = scanned.weights()
   fits = analysis.ranked_fits(line)
-  if fits.is_empty() { return by_nearness(analysis, weights) }
+  if fits.is_empty() { return by_nearness(analysis, scanned) }
 
-  found = fits.map(meter => fit(analysis, meter, weights))
+  found = fits.map(meter => fit(analysis, meter, scanned.weights()))
   leading = analysis.leading()
   if leading.any(meter => fits.has(meter)) { return found }
-  found + leading.map(meter => miss(analysis, meter, weights))
+  found + leading.map(meter => miss(analysis, meter, scanned))
 }
 
 // Each foot is unbroken and has a form that's permitted there, and together they spell the weights.
@@ -55,14 +54,18 @@ pub spec fn is_division(meter: Meter, weights: [Weight], aligned: Alignment) -> 
 }
 
 // Each meter is there once, in order, and just those that cost the least are called the nearest.
-pub spec fn is_by_nearness(analysis: Poem, weights: [Weight], found: [Reading]) -> Bool {
+pub spec fn is_by_nearness(analysis: Poem, scanned: Scan, found: [Reading]) -> Bool {
   found.size == analysis.meters.size
     and (every meter in 0..analysis.meters.size {
       any reading in found { reading.meter == meter }
     })
     and (every reading in found {
       reading.meter < analysis.meters.size
-        and reading.alignment == alignment.nearest(analysis.meters[reading.meter], weights)
+        and reading.alignment == alignment.nearest(
+          analysis.meters[reading.meter],
+          scanned.weights(),
+          scanned.last_can_be_short,
+        )
         and reading.standing
           == if reading.alignment.cost == found[0].alignment.cost { :nearest } else { :miss }
     })
@@ -78,10 +81,10 @@ pub spec fn is_nearer(analysis: Poem, a: Reading, b: Reading) -> Bool {
   if for_a != for_b { for_a > for_b } else { a.meter < b.meter }
 }
 
-fn by_nearness(analysis: Poem, weights: [Weight]) -> List<Reading> {
-  claim is_by_nearness(analysis, weights, result)
+fn by_nearness(analysis: Poem, scanned: Scan) -> List<Reading> {
+  claim is_by_nearness(analysis, scanned, result)
 
-  var found = analysis.meter_indexes().map(meter => miss(analysis, meter, weights))
+  var found = analysis.meter_indexes().map(meter => miss(analysis, meter, scanned))
   found.sort_by(reading => (reading.alignment.cost, -analysis.support(reading.meter)))
   least = found.first()?.alignment.cost
   for edit reading in found {
@@ -98,6 +101,7 @@ fn fit(analysis: Poem, meter: Size, weights: [Weight]) -> Reading {
   Reading { meter, standing: :fit, alignment: alignment.exact(forms) }
 }
 
-fn miss(analysis: Poem, meter: Size, weights: [Weight]) -> Reading {
-  Reading { meter, standing: :miss, alignment: alignment.nearest(analysis.meters[meter], weights) }
+fn miss(analysis: Poem, meter: Size, scanned: Scan) -> Reading {
+  aligned = alignment.nearest(analysis.meters[meter], scanned.weights(), scanned.last_can_be_short)
+  Reading { meter, standing: :miss, alignment: aligned }
 }

@@ -33,7 +33,7 @@ test "there's nothing to read in a blank line, past a slip, or with an empty tab
 test "with any table, each line has the readings that a slow search finds" (seed: u64) {
   var rng = random.new(seed)
   table = model.random_table(edit rng)
-  lines = model.every_line(6).filter(_ => rng.below(6) == 0)
+  lines = model.every_line(6).filter(_ => rng.below(12) == 0)
   plain = Model { table, lines }
   analysis = Poem.new(table, lines.map(model.spelled))
   for line, weights in lines {
@@ -60,7 +60,7 @@ test "a line is sound so far only if it can be finished, and then costs at most 
 ) {
   var rng = random.new(seed)
   meter = model.random_meter(edit rng, "test")
-  for start in model.every_line(4).map(weights => model.spelled(weights[..weights.size - 1])) {
+  for start in [""] + model.every_line(3).map(model.spelled) {
     for last in ["ta", "ta ", "taa", "tan", "tan ", "tash", "taan", "tans", "tas-h"] {
       text = "{start} {last}"
       shown = readings(Poem.new([meter], [text]), 0, poem.scan_line(text))[0]

@@ -21,13 +21,7 @@ type Action = add_short | add_long | delete | new_line | up | down | next | prev
 // What the student has done so far. The cursor is always at the end of its line.
 type Student { table: List<Meter>, typed: List<List<Weight>>, line: Size = 0, tabs: Int = 0 }
 
-fn Student.poem(self) -> Model {
-  lines = @typed.map(weights => {
-    if weights.is_empty() { [] } else { weights[..weights.size - 1] + [Weight.long] }
-  })
-
-  Model { table: @table, lines }
-}
+fn Student.poem(self) -> Model { Model { table: @table, lines: @typed } }
 
 // Returns the keys to press, which are none if the action isn't possible now.
 fn Student.act(edit self, action: Action, edit rng: Rng) -> Text {
@@ -106,7 +100,8 @@ fn first_division(meter: Meter, weights: [Weight]) -> List<Form> {
 }
 
 // `rows` are the text, its syllables, their marks and any pointers, all without spaces.
-fn check_notation(rows: [Text], meter: Meter, weights: [Weight], is_fit: Bool) {
+fn check_notation(rows: [Text], meter: Meter, typed: [Weight], is_fit: Bool) {
+  weights = model.heard(typed)
   expect rows[1].replace("│", "").replace("(?)", "").trim_suffix("...") == rows[0]
   if is_fit {
     feet = first_division(meter, weights).map(form => model.marks(form.pattern))
@@ -114,7 +109,7 @@ fn check_notation(rows: [Text], meter: Meter, weights: [Weight], is_fit: Bool) {
   } else {
     expect rows[2].replace("│", "").replace("(u)", "").replace("(-)", "") == model.marks(weights)
     breaks = rows.get(3)?.size else 0
-    expect 2 * breaks + 3 * rows[1].count("...") == model.model_cost(meter, weights)
+    expect 2 * breaks + 3 * rows[1].count("...") == model.model_cost(meter, typed)
   }
 }
 
@@ -154,8 +149,8 @@ fn check_screen(screen: Str, student: Student) {
   (drawn, panel) = read_screen(screen)
   poem = student.poem()
   expect drawn.size == poem.lines.size and screen.contains("The meter table is partial")
-  for line, weights in poem.lines {
-    if weights.is_empty() {
+  for line, typed in poem.lines {
+    if typed.is_empty() {
       expect drawn[line] == Drawn {}
       continue
     }
@@ -164,11 +159,11 @@ fn check_screen(screen: Str, student: Student) {
     (meter, standing) =
       turns[if line == student.line { student.tabs.floor_mod(turns.size) } else { 0 }]
     packed = drawn[line].left.map(row => row.replace(" ", ""))
-    expect packed[0] == model.spelled(student.typed[line]).replace(" ", "")
+    expect packed[0] == model.spelled(typed).replace(" ", "")
     expect drawn[line].side == expected_side(poem, line, meter, standing)
-    check_notation(packed, poem.table[meter], weights, standing == "fit")
+    check_notation(packed, poem.table[meter], typed, standing == "fit")
     if line == student.line {
-      check_panel(panel, poem.table[meter], weights, standing)
+      check_panel(panel, poem.table[meter], model.heard(typed), standing)
       if standing != "fit" { check_broken_feet(panel[0], drawn[line].left) }
     }
   }

@@ -25,8 +25,9 @@ pub table SlipKind | advice: Str {
 // A spelling that can't be recited. `start` and `end` are byte offsets in the half-line.
 pub data Slip { kind: SlipKind, start: Size, end: Size }
 
-// If there's a slip, `syllables` has only those that it can't affect.
-pub data Scan { syllables: List<Syllable>, slip: Slip? = none }
+// If there's a slip, `syllables` has only those that it can't affect. `last_can_be_short` says that
+// more letters could make the last syllable short, as "a" does after "kat".
+pub data Scan { syllables: List<Syllable>, slip: Slip? = none, last_can_be_short: Bool = false }
 
 pub type Sound = consonant | short_vowel | long_vowel | silence | unknown
 type Letter { sound: Sound, start: Size, end: Size }
@@ -167,9 +168,13 @@ pub fn scan(text: Str) -> Scan {
     }
   }
 
+  // A vowel could still take one closing consonant away, unless a space has ended its word.
+  can_be_open = consonants.is_empty() or (consonants.size == 1 and not follows_silence)
+  last_can_be_short = can_be_open and done.last()?.has_long_vowel == false
+
   proof last_is_long(done, consonants.size)
   close_last(edit done, spell(text, consonants))
-  Scan { syllables: done }
+  Scan { syllables: done, last_can_be_short }
 }
 
 // `consonants` are those since the last vowel, and `is_first` says that there hasn't been one.
