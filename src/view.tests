@@ -136,6 +136,11 @@ test "the meter that the poem favors comes first, and the other says why it does
   expect screen_after(lines + "\t" + up + down).contains("Fits rajaz.")
 }
 
+test "when meters tie, the title bar says that its count is for each of them" {
+  screen = screen_after("{tawil_line}\r{kamil_line}\r".repeat(2))
+  expect screen.lines()[0].ends_with(" tawil and kamil each fit 2 half-lines")
+}
+
 test "a line in another meter than its poem's is pointed out" {
   screen = screen_after("{tawil_line}\r{tawil_line}\r{kamil_line}")
   expect screen.contains("Fits kamil. More of the poem fits tawil.")
