@@ -123,7 +123,7 @@ pub data Model { table: List<Meter>, lines: List<List<Weight>> }
 
 fn Model.indexes(self) -> List<Size> { List.filled_by(@table.size, index => index) }
 
-fn Model.support(self, meter: Size) -> Int {
+pub fn Model.support(self, meter: Size) -> Int {
   patterns = every_pattern(@table[meter])
   @lines.count(typed => patterns.has(heard(typed)))
 }
@@ -136,6 +136,8 @@ fn Model.most_supported(self, meters: [Size]) -> List<Size> {
   most = meters.map(meter => @support(meter)).max()
   meters.filter(meter => @support(meter) > 0 and @support(meter) == most)
 }
+
+pub fn Model.leading(self) -> List<Size> { @most_supported(@indexes()) }
 
 pub fn Model.favored(self, line: Size) -> List<Size> { @most_supported(@fits(line)) }
 
@@ -150,7 +152,7 @@ pub fn Model.turns(self, line: Size) -> List<(Size, Text)> {
       .map(meter => (meter, Text(if costs[meter] == costs.min() { "nearest" } else { "miss" })))
   }
 
-  own = @most_supported(@indexes())
+  own = @leading()
   others = if own.any(meter => fits.has(meter)) { [] } else { own }
   fits.sorted_by(meter => not favored.has(meter)).map(meter => (meter, "fit"))
     + others.map(meter => (meter, "miss"))

@@ -145,10 +145,21 @@ fn check_broken_feet(verdict: Str, rows: [Text]) {
   })
 }
 
+// The title bar names just the meters that the most half-lines fit, with the count for each.
+fn check_title(title: Str, poem: Model) {
+  words = title.replace(",", "").words().map(word => "{word}")
+  leading = poem.leading()
+  expect words.filter(word => word.starts_with("m")) == leading.map(meter => "m{meter}")
+  expect words.filter_map(word => word.to_int()).first()
+    == leading.first().map(meter => poem.support(meter))
+  expect words.has("each") == (leading.size > 1)
+}
+
 fn check_screen(screen: Str, student: Student) {
   (drawn, panel) = read_screen(screen)
   poem = student.poem()
   expect drawn.size == poem.lines.size and screen.contains("The meter table is partial")
+  check_title(screen.lines()[0], poem)
   for line, typed in poem.lines {
     if typed.is_empty() {
       expect drawn[line] == Drawn {}
