@@ -108,9 +108,14 @@ fn title_bar(app: App) {
 
 fn poem_summary(analysis: Poem) -> Text {
   leading = analysis.leading()
-  first = leading.first() else return ""
-  verb = analysis.support(first).with_noun("half-line fits", "half-lines fit")
-  "{verb} {analysis.names(leading)}"
+  count = analysis.support(leading.first() else return "")
+  var names = leading.map(meter => analysis.meters[meter].name)
+  last = names.remove(names.size - 1)
+  if names.is_empty() {
+    return "{count.with_noun("half-line fits", "half-lines fit")} {last}"
+  }
+
+  "{names.join(", ")} and {last} each fit {count.with_noun("half-line", "half-lines")}"
 }
 
 // The poem, and below it a panel about the cursor's line, which takes at most half of the height.
