@@ -141,6 +141,20 @@ test "when meters tie, the title bar says that its count is for each of them" {
   expect screen.lines()[0].ends_with(" tawil and kamil each fit 2 half-lines")
 }
 
+fn title_after_edit(name: Str, lines: [Text], columns: Int) -> Text {
+  table = OpenFile.new("meters.txt", meter_table.starter_text())
+  var app = App.new(OpenFile.new("./{name}", lines.join("\n")), table)
+  var session = ui.Session.new((columns, 24))
+  session.send_keys("\r")
+  render(edit session, edit app).text().lines()[0]
+}
+
+test "the poem's meters don't crowd its name or its unsaved mark out of the title bar" {
+  title =
+    title_after_edit("exercises-for-the-third-week.txt", [tawil_line, kamil_line, rajaz_line], 80)
+  expect title.starts_with(" exercises-for-the-third-week.txt (unsaved)")
+}
+
 test "a line in another meter than its poem's is pointed out" {
   screen = screen_after("{tawil_line}\r{tawil_line}\r{kamil_line}")
   expect screen.contains("Fits kamil. More of the poem fits tawil.")
