@@ -155,6 +155,13 @@ test "the poem's meters don't crowd its name or its unsaved mark out of the titl
   expect title.starts_with(" exercises-for-the-third-week.txt (unsaved)")
 }
 
+test "unsaved work is marked whatever the name, the meters and the width" {
+  name = "n".repeat(each(1, 30, 70, 200))
+  lines: List<Text> = [tawil_line, kamil_line, rajaz_line]
+  title = title_after_edit(name, lines[..each(0..=3)], each(16, 40, 80, 120))
+  expect title.starts_with(" n") and title.contains("(unsaved)")
+}
+
 test "a line in another meter than its poem's is pointed out" {
   screen = screen_after("{tawil_line}\r{tawil_line}\r{kamil_line}")
   expect screen.contains("Fits kamil. More of the poem fits tawil.")
