@@ -18,6 +18,8 @@ const name_margin = 8
 // The panel is at least this tall, so that the poem doesn't jump about as it's typed.
 const panel_rows = 5
 
+const unsaved_mark = "(unsaved)"
+
 pub fn show(edit app: App) {
   // The editor quits only if everything is saved, or if the student answers n when asked to save.
   claim before ui.quit() {
@@ -98,11 +100,15 @@ fn overwrite_dialog(edit app: App) {
   })
 }
 
+// If there isn't room, the meters are cut off first and then the name, but never the unsaved mark.
 fn title_bar(app: App) {
-  ui.row(gap: 2, padding: (1, 0), style: Style { reverse: true }, () => {
+  ui.row(gap: 1, padding: (1, 0), style: Style { reverse: true }, () => {
     file = app.file(app.screen)
-    ui.label(if file.is_unsaved() { "{file.name()} (unsaved)" } else { file.name() }, width: :fill)
-    if app.screen is :verse { ui.label(poem_summary(app.poem)) }
+    ui.label(file.name())
+    if file.is_unsaved() { ui.label(unsaved_mark, width: :fixed(unsaved_mark.size)) }
+    if app.screen is :verse {
+      ui.label(poem_summary(app.poem), align: :right, width: :fill)
+    }
   })
 }
 
