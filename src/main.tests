@@ -11,6 +11,7 @@ const overwrite = "\x0f"
 const quit = "\x11"
 const escape = "\x1b"
 const switch = "\x14"
+const guide = "\x07"
 const ctrl_c = "\x03"
 const leave_full_screen = "\x1b[?1049l"
 
@@ -191,6 +192,15 @@ test "no other key answers the question about quitting, and Escape goes back" wi
   })
 }
 
+test "Ctrl-Z in the guide doesn't put the editor away" with scenarios {
+  scene(() => {
+    editor = start("a.txt")
+    press(editor, "laa" + guide, "undo and redo")
+    expect ends_with(editor, "\x1a") is none
+    expect not editor.terminal_output().contains(leave_full_screen)
+  })
+}
+
 test "a file's own marks and line endings survive an edit" with scenarios {
   scene(() => {
     text = "\u{feff}# قصيدة \r\n{tawil_line}\t\r\n\r\nlaa\rlii\0\n"
@@ -216,7 +226,7 @@ fn rescued() -> List<Text> {
 test "if the terminal closes, the unsaved poem and table are both kept" with scenarios {
   scene(() => {
     editor = start("a.txt")
-    press(editor, "laa{switch}#mine" + each("", quit, "\x07"), "(unsaved)")
+    press(editor, "laa{switch}#mine" + each("", quit, guide), "(unsaved)")
     editor.close_input()
     expect editor.wait_for_exit(6s) is not none
     expect rescued().sorted() == ["#mine" + meter_table.starter_text(), "laa"]
