@@ -201,6 +201,18 @@ test "Ctrl-Z in the guide doesn't put the editor away" with scenarios {
   })
 }
 
+test "no control key puts away an editor that has unsaved work, whatever is open" with scenarios {
+  scene(() => {
+    editor = start("a.txt")
+    write_file("a.txt", "theirs")
+    opening = each("", switch, guide, quit, save)
+    press(editor, "laa", "(unsaved)")
+    editor.type_text(opening)
+    expect ends_with(editor, "{Char(u8(each(0..32)))}") is none
+    expect not editor.terminal_output().contains(leave_full_screen)
+  })
+}
+
 test "a file's own marks and line endings survive an edit" with scenarios {
   scene(() => {
     text = "\u{feff}# قصيدة \r\n{tawil_line}\t\r\n\r\nlaa\rlii\0\n"
