@@ -40,5 +40,6 @@
 - A save asks before it overwrites what another program wrote. Only Ctrl-O or Escape answers that,
   so that a student who goes on typing can't.
 - After a save that failed or was refused, the file counts as unsaved even if it hasn't been edited.
-- Ctrl-Q and Ctrl-C ask about unsaved work, and do nothing while a question or the guide is open.
+- Ctrl-Q and Ctrl-C ask about unsaved work. They and Ctrl-Z do nothing while a question or the guide
+  is open.
 - A file that isn't UTF-8 is refused.

@@ -59,6 +59,11 @@ pub fn show(edit app: App) {
   ui.on_event(event => app.handle(event))
   ui.row(padding: (1, 0), ui.key_help)
 
+  // A dialog keeps Ctrl-Z from the text, and term_ui would then suspend the editor.
+  if app.shows_help or app.question is not none {
+    ui.intercept_keys(event => event is :key(:char('z'), :ctrl))
+  }
+
   if app.shows_help { help_dialog(edit app) }
   match app.question {
     some(:save_before_quitting) => quit_dialog(edit app)
