@@ -230,6 +230,13 @@ test "a meter that's added to the table is matched at once" {
   expect screen_after(line + ctrl_t + added + ctrl_t).contains("Fits hazaj.")
 }
 
+test "a meter can be added at the top of a table that begins with a byte-order mark" {
+  table = OpenFile.new("meters.txt", "\u{feff}" + meter_table.starter_text())
+  var app = App.new(OpenFile.new("poem.txt", "laa"), table), session = ui.Session.new((80, 24))
+  session.send_keys("{ctrl_t}meter tiny\r1 | - | fa` | one long\r{ctrl_t}")
+  expect render(edit session, edit app).text().contains("Fits tiny.")
+}
+
 // The rows of the column of meters, on a screen of 80 columns that gives it a quarter of them.
 fn wide_side(screen: Str) -> List<Text> {
   rows = screen.lines()[1..].filter_map(row => {
