@@ -43,3 +43,12 @@ test "no key for moving, and no key without a job, changes the text" (text: Text
   whole = "qifaa\r\n{text}\n\nnabki "
   expect after_keys(whole, choices.map(choice => keys[choice % keys.size])).text() == whole
 }
+
+test "a byte-order mark stays at the start, and makes no difference to any key" (choices: [u8]) {
+  moves: [Key] = [:left, :right, :up, :down, :home, :end]
+  edits: [Key] = [:char('a'), :enter, :backspace, :delete]
+  keys = choices.map(choice => (moves + edits)[choice % 10])
+  (plain, marked) = (after_keys("# ab\ncd", keys), after_keys("\u{feff}# ab\ncd", keys))
+  expect marked.text() == "\u{feff}{plain.text()}"
+  expect marked.lines() == plain.lines() and marked.line_head() == plain.line_head()
+}
