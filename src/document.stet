@@ -3,19 +3,22 @@ import extra/tui { Editor, Event }
 
 const page_lines = 8
 
-pub type Document { editor: Editor }
+// `mark` is the text's byte-order mark, if it has one. It's kept out of the cursor's reach, since
+// it can't be seen and has to stay first.
+pub type Document { mark: Text, editor: Editor }
 
 // The cursor starts at the top.
 pub fn Document.new(text: Str) -> Document {
-  var editor = Editor.with_text(text, [])
+  body = text.strip_prefix("\u{feff}") else text
+  var editor = Editor.with_text(body, [])
   editor.set_cursor(0)
-  Document { editor }
+  Document { mark: text[..text.size - body.size], editor }
 }
 
-pub fn Document.text(self) -> Text { @editor.text() }
+pub fn Document.text(self) -> Text { @mark + @editor.text() }
 
 // There's always at least one line. The CR of a CR LF stays in the text, but isn't part of a line.
-pub fn Document.lines(self) -> List<Text> { lines_of(@text()) }
+pub fn Document.lines(self) -> List<Text> { lines_of(@editor.text()) }
 
 fn lines_of(text: Str) -> List<Text> { text.split('\n').map(line => "{line.trim_suffix("\r")}") }
 
@@ -32,7 +35,7 @@ pub fn Document.line_head(self) -> Str {
 pub fn Document.go_to_line(edit self, index: Int) {
   claim @text() == (old self).text()
 
-  text = @text()
+  text = @editor.text()
   lines = text.split('\n').list()
   target = index.clamp(0, lines.size - 1)
   start = lines[..target].sum(line => line.size + 1)
