@@ -3,9 +3,24 @@
 ## Open questions
 - **Does a foot's "position" include which half of the verse it's in?** Here it's only the foot's
   number in its half-line, since a student may type any half-line alone. So the last foot may take
-  the endings of either half, and nothing checks that a poem keeps to one ending.
+  the endings of either half, and nothing checks that a poem keeps to one ending. A line of kamil
+  that has lost its last two syllables still fits, as Hadhadh, among lines of full length.
 - **What if a poem's lines disagree?** One mistyped line shouldn't rule out the poem's meter, so the
   choice is narrowed to the meters that fit the most half-lines, and not to those that fit them all.
+- **Should the poem's meter come first for a half-typed line?** Here the cost decides, and one break
+  costs less than stopping. So in a poem in tawil, the sound start "qifaa nabki min dhikraa Habiibin"
+  is shown as wafir with a syllable missing, until it's typed further or Tab is pressed.
+- **Should discarding be harder?** Here n answers "Save before quitting?", and no copy is kept. A
+  student who presses Ctrl-C to copy, and types on without looking, loses their unsaved work. It
+  could take a control key, as overwriting does.
+- **Should quitting look at the disk?** Here another program's change is noticed only by a save. If a
+  saved poem's file is then replaced or removed, Ctrl-Q closes the editor without asking.
+- **Should rescued work be offered at the next start?** Here its place is printed, which nobody sees
+  if the terminal has closed. After a kill or a power cut there's no copy.
+- **Does it have to work in a low window?** Here the panel takes at most half of the height and
+  doesn't scroll. At 80 columns, tawil's fourth foot is explained only with 13 rows or more.
+- **May meters.txt be a link to a file elsewhere?** Here the limits in package.stet forbid that, so
+  the editor says so and doesn't start. Allowing it means moving the rescued copies to a subfolder.
 
 ## Rules that must always hold
 1. A syllable is marked short only if it's a consonant with a short vowel, and isn't the last of its
@@ -42,4 +57,4 @@
 - After a save that failed or was refused, the file counts as unsaved even if it hasn't been edited.
 - Ctrl-Q and Ctrl-C ask about unsaved work. They and Ctrl-Z do nothing while a question or the guide
   is open.
-- A file that isn't UTF-8 is refused.
+- A file that isn't UTF-8 is refused. A byte-order mark is kept, and can't be edited.
