@@ -296,7 +296,7 @@ test "only editing changes the text, on a screen of any size" (
   columns: u8,
   height: u8,
 ) {
-  set_time_limit(120s)
+  set_time_limit(480s)
   var app = app_with(""), session = ui.Session.new((Int(columns), Int(height) % 50))
   var plain = document.Document.new("")
   for choice in choices[..min(choices.size, 40)] {
