@@ -23,3 +23,6 @@ pub const tawil_line = "qifaa nabki min dhikraa Habiibin wa-manzili"
 pub const kamil_line = "hal ghaadara sh-shu`araa'u min mutaraddami"
 pub const rajaz_line = "qaala muHammadun huwa bnu maaliki"
 pub const kamil_or_rajaz_line = "'inni mru'un min khayri `absin manSiban"
+
+pub const tawil_poem =
+  "bi-siqTi l-liwaa bayna d-dakhuuli fa-Hawmalii\nfa-tuuDiHa fa-l-miqraati lam ya`fu rasmuhaa\n"

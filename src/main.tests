@@ -4,7 +4,7 @@ import extra/tui
 import server/scenarios {
   HostProcess, becomes_true, read_file, run_command, start_command, write_file,
 }
-import ./helpers { tawil_line }
+import ./helpers { tawil_line, tawil_poem }
 
 const save = "\x13"
 const overwrite = "\x0f"
@@ -63,6 +63,20 @@ test "quitting with unsaved work asks first, and does as it's told" with scenari
     press(editor, "new " + each(quit, ctrl_c), "Save before quitting?")
     (answer, expected) = each(("y", "new old"), ("n", "old"))
     expect ends_with(editor, answer) == 0 and read_file("a.txt") == expected
+  })
+}
+
+test "typing on after Ctrl-C leaves the question open and the poem alone" with scenarios {
+  scene(() => {
+    write_file("a.txt", tawil_poem)
+    editor = start("a.txt")
+    expect ends_with(editor, "x{ctrl_c}min wa-yawma\r") is none
+    expect shows(editor, "Save before quitting?")
+
+    expect ends_with(editor, escape) is none and not screen(editor).contains("quitting")
+    expect shows(editor, "a.txt (unsaved)") and read_file("a.txt") == tawil_poem
+    press(editor, save, "Saved")
+    expect read_file("a.txt") == "x{tawil_poem}"
   })
 }
 
