@@ -312,33 +312,56 @@ test "only editing changes the text, on a screen of any size" (
   }
 }
 
-// Every key that types, edits or moves, and a paste.
-fn editing_events() -> List<Event> {
+// Every key of a plain keyboard, with any modifiers, and pastes that look like answers.
+fn every_event() -> List<Event> {
   var keys: List<Key> = [:enter, :backspace, :delete, :insert, :left, :right, :up, :down]
-  keys.extend([Key.home, Key.end, Key.page_up, Key.page_down])
+  keys.extend([Key.home, Key.end, Key.page_up, Key.page_down, Key.tab, Key.escape])
+  for number in 1..=12 { keys.push(:function(number)) }
   for code in u8(32)..127 { keys.push(:char(Char(code))) }
 
-  events = keys.flat_map(key => Mods.all.map(mods => Event.key(key, mods))) + [Event.paste("y")]
-  events.filter(event => {
+  pastes = ["y", "n", "\x13", "\x04", "\x0f", "\x1b"].map(text => Event.paste(text))
+  keys.flat_map(key => Mods.all.map(mods => Event.key(key, mods))) + pastes[..]
+}
+
+// Those that type, edit or move.
+fn editing_events() -> List<Event> {
+  every_event().filter(event => {
     var plain = document.Document.new("laa")
     plain.handle(event)
   })
 }
 
-test "no key that's meant for the text answers the question about overwriting" {
-  (path, keys) = each(("poem.txt", "laa\x13"), ("meters.txt", "{ctrl_t}#\x13"))
-  Fs.files[path] = copy "theirs".bytes
+test "no key that's meant for the text answers a question, or closes the editor under one" {
+  for path in ["poem.txt", "meters.txt"] { Fs.files[path] = copy "theirs".bytes }
+  (asking, question) = each(
+    ("\x13", "Overwrite"),
+    ("\x11", "Save before quitting?"),
+    ("\x03", "Save before quitting?"),
+  )
   var app = app_with(""), session = ui.Session.new((80, 24))
-  session.send_keys(keys)
+  session.send_keys(each("laa", "{ctrl_t}#") + asking)
   asked = render(edit session, edit app).text()
-  expect asked.contains("Overwrite")
+  expect asked.contains(question)
 
   answer = editing_events().first_where(event => {
     session.send_event(event)
-    render(edit session, edit app).text() != asked
+    render(edit session, edit app).text() != asked or session.has_quit()
   })
 
-  expect answer == none and Fs.files[path] == "theirs"
+  expect answer == none and Fs.files["poem.txt"] == "theirs" and Fs.files["meters.txt"] == "theirs"
+}
+
+test "no key that's meant for the text closes the editor, even with nothing to save" {
+  opening = each("", ctrl_t, "\x07")
+  closer = editing_events().first_where(event => {
+    var app = app_with("laa"), session = ui.Session.new((80, 24))
+    session.send_keys(opening)
+    session.send_event(event)
+    _ = render(edit session, edit app)
+    session.has_quit()
+  })
+
+  expect closer == none
 }
 
 test "an empty line shows an example, and the guide takes no typing" {
