@@ -10,9 +10,6 @@
 - **Should the poem's meter come first for a half-typed line?** Here the cost decides, and one break
   costs less than stopping. So in a poem in tawil, the sound start "qifaa nabki min dhikraa Habiibin"
   is shown as wafir with a syllable missing, until it's typed further or Tab is pressed.
-- **Should discarding be harder?** Here n answers "Save before quitting?", and no copy is kept. A
-  student who presses Ctrl-C to copy, and types on without looking, loses their unsaved work. It
-  could take a control key, as overwriting does.
 - **Should quitting look at the disk?** Here another program's change is noticed only by a save. If a
   saved poem's file is then replaced or removed, Ctrl-Q closes the editor without asking.
 - **Should rescued work be offered at the next start?** Here its place is printed, which nobody sees
@@ -32,6 +29,7 @@
 5. My text changes only when I edit it.
 6. What I save is what I reopen, and my work is never thrown away unless I say so.
 7. The screen says that the table is partial.
+8. No key that types or edits text ever closes the editor, or answers a question.
 
 ## Other rules
 - A spelling that can't be recited is pointed out and never guessed at: an unknown letter, two
@@ -52,9 +50,10 @@
 - If a line fits one meter in several ways, the rows that come first in the table win.
 - While the table has a mistake, nothing is matched, though it can still be saved. A last foot that
   ends short is a mistake, since no line could take it.
-- A save asks before it overwrites what another program wrote. Only Ctrl-O or Escape answers that,
-  so that a student who goes on typing can't.
+- A save asks before it overwrites what another program wrote. Only Ctrl-O or Escape answers that.
 - After a save that failed or was refused, the file counts as unsaved even if it hasn't been edited.
 - Ctrl-Q and Ctrl-C ask about unsaved work. They and Ctrl-Z do nothing while a question or the guide
   is open.
+- "Save before quitting?" takes only Ctrl-S to save, Ctrl-D to discard and Escape to go back. A save
+  that fails or is refused keeps the editor open, and no copy is kept of what's discarded.
 - A file that isn't UTF-8 is refused. A byte-order mark is kept, and can't be edited.

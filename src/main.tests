@@ -7,6 +7,7 @@ import server/scenarios {
 import ./helpers { tawil_line, tawil_poem }
 
 const save = "\x13"
+const discard = "\x04"
 const overwrite = "\x0f"
 const quit = "\x11"
 const escape = "\x1b"
@@ -58,11 +59,11 @@ test "a poem is saved and reopened" with scenarios {
 
 test "quitting with unsaved work asks first, and does as it's told" with scenarios {
   scene(() => {
-    write_file("a.txt", "old")
+    write_file("a.txt", tawil_poem)
     editor = start("a.txt")
-    press(editor, "new " + each(quit, ctrl_c), "Save before quitting?")
-    (answer, expected) = each(("y", "new old"), ("n", "old"))
-    expect ends_with(editor, answer) == 0 and read_file("a.txt") == expected
+    press(editor, "x" + each(quit, ctrl_c), "Save before quitting?")
+    (answer, added) = each((save, "x"), (discard, ""))
+    expect ends_with(editor, answer) == 0 and read_file("a.txt") == added + tawil_poem
   })
 }
 
@@ -83,7 +84,7 @@ test "typing on after Ctrl-C leaves the question open and the poem alone" with s
 test "if the save fails, the editor says so and stays open" with scenarios {
   scene(() => {
     editor = start("no-folder/a.txt")
-    press(editor, "laa" + each(save, quit + "y"), "Not saved")
+    press(editor, "laa" + each(save, quit + save), "Not saved")
     expect editor.exit_code() is none and shows(editor, "(unsaved)")
   })
 }
@@ -176,7 +177,7 @@ test "an edited table is saved along with the poem, and is used for other poems"
   scene(() => {
     editor = start("a.txt")
     press(editor, "laa\x14meter tiny\r1 | - | fa` | one long\r" + quit, "meters.txt has unsaved")
-    expect ends_with(editor, "y") == 0 and read_file("a.txt") == "laa"
+    expect ends_with(editor, save) == 0 and read_file("a.txt") == "laa"
     press(start("b.txt"), "lii", "Fits tiny.")
   })
 }
@@ -186,7 +187,7 @@ test "a table that can't be saved stops the quit, and stays on the screen" with 
     editor = start("a.txt")
     press(editor, "laa{switch}#mine{switch}{quit}", "meters.txt has unsaved")
     write_file("/home/student/.local/share/scansion/meters.txt", "#theirs")
-    press(editor, "y", "Another program has changed meters.txt")
+    press(editor, save, "Another program has changed meters.txt")
     press(editor, escape, "#mine")
     expect editor.exit_code() is none and shows(editor, "meters.txt (unsaved)")
     expect read_file("a.txt") == "laa"
@@ -215,15 +216,18 @@ test "Ctrl-Z in the guide doesn't put the editor away" with scenarios {
   })
 }
 
-test "no control key puts away an editor that has unsaved work, whatever is open" with scenarios {
+test "no control key but the answer to discard puts away an editor with unsaved work"
+    with scenarios {
   scene(() => {
     editor = start("a.txt")
     write_file("a.txt", "theirs")
     opening = each("", switch, guide, quit, save)
     press(editor, "laa", "(unsaved)")
     editor.type_text(opening)
-    expect ends_with(editor, "{Char(u8(each(0..32)))}") is none
-    expect not editor.terminal_output().contains(leave_full_screen)
+    key = "{Char(u8(each(0..32)))}"
+    is_discarding = opening == quit and key == discard
+    expect ends_with(editor, key) == if is_discarding { 0 } else { none }
+    expect editor.terminal_output().contains(leave_full_screen) == is_discarding
   })
 }
 

@@ -21,7 +21,7 @@ const panel_rows = 5
 const unsaved_mark = "(unsaved)"
 
 pub fn show(edit app: App) {
-  // The editor quits only if everything is saved, or if the student answers n when asked to save.
+  // The editor quits only if everything is saved, or if the student chooses to discard their work.
   claim before ui.quit() {
     last App.ask_to_quit returned true
       or last App.save_all returned true
@@ -65,6 +65,8 @@ pub fn show(edit app: App) {
   }
 
   if app.shows_help { help_dialog(edit app) }
+
+  // The student may not expect a question and may type on, so no key for the text answers one.
   match app.question {
     some(:save_before_quitting) => quit_dialog(edit app)
     some(:overwrite) => overwrite_dialog(edit app)
@@ -86,16 +88,15 @@ fn help_dialog(edit app: App) {
 fn quit_dialog(edit app: App) {
   ui.dialog("quit", "Save before quitting?", () => {
     for screen in app.unsaved() { ui.text("{app.file(screen).name()} has unsaved changes.") }
-    if ui.is_pressed(:char('y'), help: "save") and app.save_all() { ui.quit() }
+    if ui.is_pressed(:char('s'), mods: :ctrl, help: "save") and app.save_all() { ui.quit() }
     if wants_to_discard() { ui.quit() }
     if ui.is_pressed(:escape, help: "go back") { app.cancel_question() }
     ui.key_help()
   })
 }
 
-fn wants_to_discard() -> Bool { ui.is_pressed(:char('n'), help: "discard") }
+fn wants_to_discard() -> Bool { ui.is_pressed(:char('d'), mods: :ctrl, help: "discard") }
 
-// The student doesn't expect this question and may still be typing, so no letter answers it.
 fn overwrite_dialog(edit app: App) {
   ui.dialog("overwrite", "Overwrite the other changes?", () => {
     ui.text("Another program has changed {app.file(app.screen).name()}.")

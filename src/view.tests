@@ -351,6 +351,26 @@ test "no key that's meant for the text answers a question, or closes the editor 
   expect answer == none and Fs.files["poem.txt"] == "theirs" and Fs.files["meters.txt"] == "theirs"
 }
 
+test "the question about quitting takes no key or paste but its three answers" {
+  answers: List<Event> = [:key(:char('s'), :ctrl), :key(:char('d'), :ctrl), :key(:escape, :plain)]
+  var app = app_with(""), session = ui.Session.new((80, 24))
+  session.send_keys("laa\x11")
+  asked = render(edit session, edit app).text()
+
+  other = every_event().filter(event => not answers.has(event)).first_where(event => {
+    session.send_event(event)
+    render(edit session, edit app).text() != asked or session.has_quit()
+  })
+
+  expect other == none and app.verse.document.text() == "laa" and Fs.files.is_empty()
+}
+
+test "the question about quitting names its keys, and so does the bottom row" {
+  rows = screen_after("laa\x11").lines().map(row => "{row}")
+  keys = "ctrl+s save  ctrl+d discard  escape go back"
+  expect rows[..23].any(row => row.contains(keys)) and rows[23].trim() == keys
+}
+
 test "no key that's meant for the text closes the editor, even with nothing to save" {
   opening = each("", ctrl_t, "\x07")
   closer = editing_events().first_where(event => {
