@@ -2,7 +2,7 @@
 import system { FakeDisk }
 import extra/tui { Event, Frame, Key, Mods }
 import ./document
-import ./helpers { kamil_line, kamil_or_rajaz_line, rajaz_line, tawil_line }
+import ./helpers { kamil_line, kamil_or_rajaz_line, rajaz_line, tawil_line, tawil_poem }
 import ./meter_table
 import ./open_file { OpenFile }
 
@@ -207,6 +207,49 @@ test "a half-typed line isn't sound if its last syllable has to be short and can
   as_tawil = screen_after(line + "\t")
   expect as_tawil.contains("Read as tawil, it breaks in foot 2.")
   expect as_tawil.contains(`"kii" is long, but should be short`)
+}
+
+// The tawil poem, and then the start of a line, as they're typed.
+fn under_tawil(start: Str) -> Text { tawil_poem.replace("\n", "\r") + start }
+
+const three_tawil_feet = "qifaa nabki min dhikraa Habiibin"
+
+test "a sound start is shown in its poem's meter, though one break would make it another" {
+  screen = screen_after(under_tawil(three_tawil_feet))
+  rows = screen.lines()
+  expect screen.contains("No meter fits. The nearest is tawil, which is sound so far.")
+  expect rows[7].ends_with(" no fit") and rows[8].ends_with("▸ near tawil")
+  expect rows[9].words().list().join(" ") == "u - - │ u - - - │ u - -" and rows[10].is_blank()
+  expect rows[0].ends_with(" 2 half-lines fit tawil")
+
+  next = screen_after(under_tawil(three_tawil_feet + "\t"))
+  expect next.contains("▸ not wafir") and next.contains("Read as wafir, it breaks in foot 1.")
+
+  from_above = screen_after(under_tawil(three_tawil_feet + up + up))
+  expect from_above.lines()[7..11] == rows[7..11]
+}
+
+test "a sound start has no break, though one would complete it in its poem's meter" {
+  screen = screen_after(under_tawil("{three_tawil_feet} wa-man"))
+  expect screen.contains("The nearest is tawil, which is sound so far.")
+  expect screen.lines().any(row => row.starts_with(" foot 4") and row.contains("stops here"))
+  expect screen_after(under_tawil("{three_tawil_feet} wa-manzilii")).contains("Fits tawil.")
+}
+
+test "a sound start of basit, in a poem in basit, isn't near kamil" {
+  first = "wa-s-sayfu wa-r-rumHu wa-l-qirTaasu wa-l-qalamuu"
+  screen = screen_after("{first}\r'al-khaylu wa-l-laylu wa-l-baydaa'u")
+  expect screen.contains("The nearest is basit, which is sound so far.")
+  expect screen.contains("▸ near basit") and not screen.contains("kamil")
+}
+
+test "a line that's no sound start of its poem's meter is nearest to whatever costs least" {
+  (keys, foot) = each(
+    ("{three_tawil_feet}", 1),
+    ("'alaa hubbii bi-SaHniki fa-SbaHiinaa\r{three_tawil_feet}", 1),
+    (under_tawil("qifaa nabkii min dhikraa Habiibin"), 2),
+  )
+  expect screen_after(keys).contains("The nearest is wafir, which breaks in foot {foot}.")
 }
 
 test "Tab shows where a line breaks its poem's meter" {
