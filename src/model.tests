@@ -141,15 +141,33 @@ pub fn Model.leading(self) -> List<Size> { @most_supported(@indexes()) }
 
 pub fn Model.favored(self, line: Size) -> List<Size> { @most_supported(@fits(line)) }
 
+// Whether a line that fits nothing is the start of a longer one in a meter of the poem's.
+pub fn Model.begins_own(self, line: Size, meter: Size) -> Bool {
+  typed = @lines[line]
+  last = typed.size - 1
+  @fits(line).is_empty() and @leading().has(meter) and every_pattern(@table[meter]).any(pattern => {
+    pattern.size > typed.size
+      and pattern[..last] == typed[..last]
+      and (pattern[last] is :long or typed[last] is :short)
+  })
+}
+
 // The meters that Tab goes through, in order, each with "fit", "nearest" or "miss".
 pub fn Model.turns(self, line: Size) -> List<(Size, Text)> {
   if @lines[line].is_empty() { return [] }
   (fits, favored) = (@fits(line), @favored(line))
   if fits.is_empty() {
     costs = @table.map(meter => model_cost(meter, @lines[line]) else panic("a meter has a pattern"))
-    return @indexes()
-      .sorted_by(meter => (costs[meter], -@support(meter), meter))
-      .map(meter => (meter, Text(if costs[meter] == costs.min() { "nearest" } else { "miss" })))
+    by_cost = @indexes().sorted_by(meter => (costs[meter], -@support(meter), meter))
+    begun = @indexes().filter(meter => @begins_own(line, meter))
+    nearest = if begun.is_empty() {
+      by_cost.filter(meter => costs[meter] == costs.min())
+    } else {
+      begun
+    }
+
+    return nearest.map(meter => (meter, "nearest"))
+      + by_cost.filter(meter => not nearest.has(meter)).map(meter => (meter, "miss"))
   }
 
   own = @leading()

@@ -55,22 +55,70 @@ fn can_be_finished(meter: Meter, text: Str) -> Bool {
   })
 }
 
+// Short half-lines, with each kind of ending.
+fn short_starts() -> List<Text> {
+  endings = ["ta", "ta ", "taa", "tan", "tan ", "tash", "taan", "tans", "tas-h"]
+  ([""] + model.every_line(3).map(model.spelled)).flat_map(
+    start => endings.map(last => "{start} {last}")
+  )
+}
+
 test "a line is sound so far only if it can be finished, and then costs at most a stop" (
   seed: u64,
 ) {
   var rng = random.new(seed)
   meter = model.random_meter(edit rng, "test")
-  for start in [""] + model.every_line(3).map(model.spelled) {
-    for last in ["ta", "ta ", "taa", "tan", "tan ", "tash", "taan", "tans", "tas-h"] {
-      text = "{start} {last}"
-      shown = readings(Poem.new([meter], [text]), 0, poem.scan_line(text))[0]
-      is_sound_so_far =
-        shown.standing is not :fit and not shown.alignment.feet.any(foot => foot.is_broken())
-      if can_be_finished(meter, text) {
-        expect is_sound_so_far or shown.alignment.cost <= 2
-      } else {
-        expect not is_sound_so_far
-      }
+  for text in short_starts() {
+    shown = readings(Poem.new([meter], [text]), 0, poem.scan_line(text))[0]
+    is_sound_so_far =
+      shown.standing is not :fit and not shown.alignment.feet.any(foot => foot.is_broken())
+    if can_be_finished(meter, text) {
+      expect is_sound_so_far or shown.alignment.cost <= 2
+    } else {
+      expect not is_sound_so_far
     }
+  }
+}
+
+test "a line that can be finished in its poem's meter is first shown so, and doesn't fit" (
+  seed: u64,
+) {
+  var rng = random.new(seed)
+  table = model.random_table(edit rng)
+  verse = List.filled_by(1 + rng.below(2), _ => {
+    patterns = model.every_pattern(table[rng.below(table.size)])
+    model.spelled(patterns[rng.below(patterns.size)])
+  })
+
+  own = Poem.new(table, verse).leading()
+  for text in short_starts() {
+    scanned = poem.scan_line(text)
+    if table.any(meter => model.every_pattern(meter).has(scanned.weights())) { continue }
+    begun = own.filter(meter => can_be_finished(table[meter], text))
+    if begun.is_empty() { continue }
+
+    analysis = Poem.new(table, [text] + verse)
+    nearest = readings(analysis, 0, scanned)[..begun.size]
+    expect nearest.map(reading => reading.meter) == begun
+    expect nearest.all(reading => not reading.alignment.feet.any(foot => foot.is_broken()))
+    expect nearest.all(reading => reading.standing is :nearest) and analysis.fits[0].is_empty()
+  }
+}
+
+test "no start of a line that the starter table permits is shown broken in a poem like it" {
+  table = starter_meters()
+  meter = each(0..5)
+  patterns = model.every_pattern(table[meter])
+  own = patterns.first_where(pattern => table.count(other => other.fit(pattern) is not none) == 1)
+    else panic("each meter has a line of its own")
+  starts = Set.of(patterns.flat_map(pattern => {
+    List.filled_by(pattern.size - 1, last => model.spelled(pattern[..=last]))
+  }))
+
+  for text in starts {
+    analysis = Poem.new(table, [text, model.spelled(own)])
+    shown = readings(analysis, 0, poem.scan_line(text))[0]
+    expect shown.standing is :fit or shown.meter == meter
+    expect not shown.alignment.feet.any(foot => foot.is_broken())
   }
 }

@@ -100,7 +100,8 @@ fn first_division(meter: Meter, weights: [Weight]) -> List<Form> {
 }
 
 // `rows` are the text, its syllables, their marks and any pointers, all without spaces.
-fn check_notation(rows: [Text], meter: Meter, typed: [Weight], is_fit: Bool) {
+fn check_notation(rows: [Text], poem: Model, line: Size, shown: Size, is_fit: Bool) {
+  (meter, typed) = (poem.table[shown], poem.lines[line])
   weights = model.heard(typed)
   expect rows[1].replace("│", "").replace("(?)", "").trim_suffix("...") == rows[0]
   if is_fit {
@@ -109,7 +110,12 @@ fn check_notation(rows: [Text], meter: Meter, typed: [Weight], is_fit: Bool) {
   } else {
     expect rows[2].replace("│", "").replace("(u)", "").replace("(-)", "") == model.marks(weights)
     breaks = rows.get(3)?.size else 0
-    expect 2 * breaks + 3 * rows[1].count("...") == model.model_cost(meter, typed)
+    stops = rows[1].count("...")
+    if poem.begins_own(line, shown) {
+      expect breaks == 0 and stops == 1
+    } else {
+      expect 2 * breaks + 3 * stops == model.model_cost(meter, typed)
+    }
   }
 }
 
@@ -172,7 +178,7 @@ fn check_screen(screen: Str, student: Student) {
     packed = drawn[line].left.map(row => row.replace(" ", ""))
     expect packed[0] == model.spelled(typed).replace(" ", "")
     expect drawn[line].side == expected_side(poem, line, meter, standing)
-    check_notation(packed, poem.table[meter], typed, standing == "fit")
+    check_notation(packed, poem, line, meter, standing == "fit")
     if line == student.line {
       check_panel(panel, poem.table[meter], model.heard(typed), standing)
       if standing != "fit" { check_broken_feet(panel[0], drawn[line].left) }
