@@ -7,9 +7,6 @@
   that has lost its last two syllables still fits, as Hadhadh, among lines of full length.
 - **What if a poem's lines disagree?** One mistyped line shouldn't rule out the poem's meter, so the
   choice is narrowed to the meters that fit the most half-lines, and not to those that fit them all.
-- **Should the poem's meter come first for a half-typed line?** Here the cost decides, and one break
-  costs less than stopping. So in a poem in tawil, the sound start "qifaa nabki min dhikraa Habiibin"
-  is shown as wafir with a syllable missing, until it's typed further or Tab is pressed.
 - **Should quitting look at the disk?** Here another program's change is noticed only by a save. If a
   saved poem's file is then replaced or removed, Ctrl-Q closes the editor without asking.
 - **Should rescued work be offered at the next start?** Here its place is printed, which nobody sees
@@ -30,6 +27,9 @@
 6. What I save is what I reopen, and my work is never thrown away unless I say so.
 7. The screen says that the table is partial.
 8. No key that types or edits text ever closes the editor, or answers a question.
+9. A line that fits nothing, but is a sound start in my poem's meter, is never first shown with a
+   break.
+10. A line that's only sound so far never counts as fitting.
 
 ## Other rules
 - A spelling that can't be recited is pointed out and never guessed at: an unknown letter, two
@@ -38,10 +38,14 @@
 - A vowel after a space or a hyphen is such a slip, since it may or may not have a hamza. At the
   very start of a half-line the hamza is implied.
 - A closed syllable with a long vowel is simply long.
-- The nearest meter needs the fewest syllables changed, added or dropped. Stopping early counts as
-  one and a half of those, however much is left. The last syllable may then stand in a short place,
-  but only if more letters could make it short. A tie goes to the meter that more of the poem fits,
-  and then to the first in the table.
+- A line is sound so far in a meter if it stops early there, with no break. Its last syllable may
+  then stand in a short place, but only if more letters could make it short.
+- The poem's meters are those that the title bar names. If a line fits nothing but is sound so far
+  in any of them, just those are the nearest, in the table's order. It's shown there with no break,
+  wherever the cursor is, and even if one break would complete it.
+- Otherwise the nearest meter needs the fewest syllables changed, added or dropped. Stopping early
+  counts as one and a half of those, however much is left. A tie goes to the meter that more of the
+  poem fits, and then to the first in the table. The meters after the nearest come in that order too.
 - Tab goes through the meters that fit, and then the poem's own meter if that isn't one of them. If
   none fits, it goes through every meter, the nearest first. An edit, moving to another line or
   opening the table goes back to the first.

@@ -27,6 +27,8 @@ pub fn Foot.is_broken(self) -> Bool { @steps.any(step => step.is_break()) }
 // `feet` ends early if one of them has a `:stop`.
 pub data Alignment { feet: List<Foot>, cost: Int }
 
+pub fn Alignment.is_broken(self) -> Bool { @feet.any(foot => foot.is_broken()) }
+
 // The alignment of a half-line that `Meter.fit` found these forms for.
 pub fn exact(forms: [Form]) -> Alignment {
   claim result.feet.map(foot => foot.form) == forms
@@ -38,18 +40,36 @@ pub fn exact(forms: [Form]) -> Alignment {
 // For each place in the half-line, the least that it costs to go on from there.
 type Costs = List<Int>
 
+// A half-line to line up, and what each of its breaks costs.
+type Search { weights: [Weight], last_can_be_short: Bool, break_cost: Int }
+
 // `last_can_be_short` says that the last syllable is long only for being last.
 pub fn nearest(meter: Meter, weights: [Weight], last_can_be_short: Bool) -> Alignment {
+  cheapest(meter, Search { weights, last_can_be_short, break_cost })
+}
+
+// Lines the half-line up with no break, though it may stop early. Returns none if it has to break.
+pub fn sound_start(meter: Meter, weights: [Weight], last_can_be_short: Bool) -> Alignment? {
+  claim if result is some(aligned) { not aligned.is_broken() }
+
+  // A break costs more than stopping here, so one is chosen only if there's no other way.
+  aligned = cheapest(meter, Search { weights, last_can_be_short, break_cost: stop_cost + 1 })
+  if aligned.is_broken() { none } else { aligned }
+}
+
+fn cheapest(meter: Meter, search: Search) -> Alignment {
   require meter.feet.size > 0 and meter.feet.all(forms => forms.size > 0)
+
+  weights = search.weights
 
   // from_foot[n] has the costs at the start of foot n. After the last foot, all is extra.
   var from_foot: List<Costs> = [
-    List.filled_by(weights.size + 1, at => (weights.size - at) * break_cost),
+    List.filled_by(weights.size + 1, at => (weights.size - at) * search.break_cost),
   ]
   for forms in reverse meter.feet {
     var best = List.filled(weights.size + 1, Int.max_value())
     for form in forms {
-      costs = form_costs(form, weights, last_can_be_short, from_foot[0])[0]
+      costs = form_costs(form, search, from_foot[0])[0]
       for at, cost in costs { best[at] = min(best[at], cost) }
     }
 
@@ -59,7 +79,7 @@ pub fn nearest(meter: Meter, weights: [Weight], last_can_be_short: Bool) -> Alig
   var feet = List<Foot>(), at = 0
   for index, forms in meter.feet {
     (cost, rest) = (from_foot[index][at], from_foot[index + 1])
-    foot = best_foot(forms, weights, last_can_be_short, at, cost, rest)
+    foot = best_foot(forms, search, at, cost, rest)
     at += foot.steps.count(step => step.takes_syllable())
     feet.push(foot)
     if foot.steps.has(:stop) { break }
@@ -70,20 +90,21 @@ pub fn nearest(meter: Meter, weights: [Weight], last_can_be_short: Bool) -> Alig
 }
 
 // Returns the costs at each place in the form, and last of all `rest`, which are those after it.
-fn form_costs(form: Form, weights: [Weight], last_can_be_short: Bool, rest: Costs) -> List<Costs> {
+fn form_costs(form: Form, search: Search, rest: Costs) -> List<Costs> {
+  (weights, per_break) = (search.weights, search.break_cost)
   var rows: List<Costs> = [rest]
   for wanted in reverse form.pattern {
     next = rows[0]
-    var row = next.map(cost => cost + break_cost)  // The syllable is missing.
+    var row = next.map(cost => cost + per_break)  // The syllable is missing.
     for at in reverse 0..weights.size {
-      as_placed = next[at + 1] + if weights[at] == wanted { 0 } else { break_cost }
-      as_extra = row[at + 1] + break_cost
+      as_placed = next[at + 1] + if weights[at] == wanted { 0 } else { per_break }
+      as_extra = row[at + 1] + per_break
       row[at] = min(row[at], min(as_placed, as_extra))
 
       // The line may stop here. It's a break as well, if its last syllable can't take this weight.
       if at == weights.size - 1 {
-        is_sound = wanted is :long or last_can_be_short
-        row[at] = min(row[at], stop_cost + if is_sound { 0 } else { break_cost })
+        is_sound = wanted is :long or search.last_can_be_short
+        row[at] = min(row[at], stop_cost + if is_sound { 0 } else { per_break })
       }
     }
 
@@ -94,29 +115,23 @@ fn form_costs(form: Form, weights: [Weight], last_can_be_short: Bool, rest: Cost
 }
 
 // Of the forms that lead to the least cost, chooses the one that breaks latest, if at all.
-fn best_foot(
-  forms: [Form],
-  weights: [Weight],
-  last_can_be_short: Bool,
-  at: Int,
-  cost: Int,
-  rest: Costs,
-) -> Foot {
+fn best_foot(forms: [Form], search: Search, at: Int, cost: Int, rest: Costs) -> Foot {
   candidates = forms.filter_map(form => {
-    rows = form_costs(form, weights, last_can_be_short, rest)
+    rows = form_costs(form, search, rest)
     if rows[0][at] == cost {
-      Foot { form, steps: cheapest_steps(form, weights, at, rows) }
+      Foot { form, steps: cheapest_steps(form, search, at, rows) }
     } else {
       none
     }
   })
 
   candidates.min_by(
-    foot => -(foot.steps.find_where(step => step is not :kept) else weights.size + 1)
+    foot => -(foot.steps.find_where(step => step is not :kept) else search.weights.size + 1)
   ) else panic("the least cost came from one of these forms")
 }
 
-fn cheapest_steps(form: Form, weights: [Weight], start: Int, rows: [Costs]) -> List<Step> {
+fn cheapest_steps(form: Form, search: Search, start: Int, rows: [Costs]) -> List<Step> {
+  (weights, per_break) = (search.weights, search.break_cost)
   var steps = List<Step>(), place = 0, at = start
   while place < form.pattern.size {
     cost = rows[place][at]
@@ -124,14 +139,14 @@ fn cheapest_steps(form: Form, weights: [Weight], start: Int, rows: [Costs]) -> L
     found = weights.get(at)
     if at == weights.size - 1 {
       if cost == stop_cost { return steps + [Step.kept, Step.stop] }
-      if cost == stop_cost + break_cost { return steps + [Step.swapped, Step.stop] }
+      if cost == stop_cost + per_break { return steps + [Step.swapped, Step.stop] }
     }
 
     step: Step = if found == wanted and cost == rows[place + 1][at + 1] {
       :kept
-    } else if found is not none and cost == rows[place + 1][at + 1] + break_cost {
+    } else if found is not none and cost == rows[place + 1][at + 1] + per_break {
       :swapped
-    } else if cost == rows[place + 1][at] + break_cost {
+    } else if cost == rows[place + 1][at] + per_break {
       :missing(wanted)
     } else {
       :extra

@@ -106,6 +106,22 @@ test "every line that the table permits fits, and one change to it is at most on
   }
 }
 
+test "with any forms in the table, a sound start is real, and has the nearest's feet if it can" (
+  seed: u64,
+) {
+  var rng = random.new(seed)
+  meter = random_meter(edit rng, "test")
+  for typed in every_line(6) {
+    aligned = nearest_to(meter, typed)
+    start = sound_start(meter, heard(typed), last_can_be_short: typed.last() == :short)
+    if not aligned.is_broken() {
+      expect start == aligned
+    } else if start is some(sound) {
+      expect replayed_cost(meter, typed, sound) == 3
+    }
+  }
+}
+
 test "with any forms in the table, the breaks are real and no choice has fewer" (seed: u64) {
   var rng = random.new(seed)
   meter = random_meter(edit rng, "test")

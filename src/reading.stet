@@ -53,7 +53,7 @@ pub spec fn is_division(meter: Meter, weights: [Weight], aligned: Alignment) -> 
     and aligned.feet.map(foot => foot.form).flat_map(form => form.pattern) == weights
 }
 
-// Each meter is there once, in order, and just those that cost the least are called the nearest.
+// Each meter is there once, in order, and just those as near as the first are called the nearest.
 pub spec fn is_by_nearness(analysis: Poem, scanned: Scan, found: [Reading]) -> Bool {
   found.size == analysis.meters.size
     and (every meter in 0..analysis.meters.size {
@@ -61,37 +61,84 @@ pub spec fn is_by_nearness(analysis: Poem, scanned: Scan, found: [Reading]) -> B
     })
     and (every reading in found {
       reading.meter < analysis.meters.size
-        and reading.alignment == alignment.nearest(
-          analysis.meters[reading.meter],
-          scanned.weights(),
-          scanned.last_can_be_short,
-        )
+        and is_lined_up(analysis, scanned, reading)
         and reading.standing
-          == if reading.alignment.cost == found[0].alignment.cost { :nearest } else { :miss }
+          == if is_as_near(analysis, reading, found[0]) { :nearest } else { :miss }
     })
     and every later in 0..found.size {
       every at in 0..later { is_nearer(analysis, found[at], found[later]) }
     }
 }
 
-// A tie goes to the meter that more of the poem fits, and then to the first in the table.
+// Only in the poem's own meters does a sound start take the place of the cheapest breaks.
+pub spec fn is_lined_up(analysis: Poem, scanned: Scan, reading: Reading) -> Bool {
+  (meter, weights) = (analysis.meters[reading.meter], scanned.weights())
+  start = alignment.sound_start(meter, weights, scanned.last_can_be_short)
+  if analysis.leading().has(reading.meter) and start is not none {
+    reading.alignment == start
+  } else {
+    reading.alignment == alignment.nearest(meter, weights, scanned.last_can_be_short)
+  }
+}
+
+pub spec fn is_own_start(analysis: Poem, reading: Reading) -> Bool {
+  analysis.leading().has(reading.meter) and not reading.alignment.is_broken()
+}
+
+pub spec fn is_as_near(analysis: Poem, a: Reading, b: Reading) -> Bool {
+  is_own_start(analysis, a) == is_own_start(analysis, b) and a.alignment.cost == b.alignment.cost
+}
+
+// A sound start in one of the poem's meters comes first, and then the cost decides. A tie goes to
+// the meter that more of the poem fits, and then to the first in the table.
 pub spec fn is_nearer(analysis: Poem, a: Reading, b: Reading) -> Bool {
+  if is_own_start(analysis, a) != is_own_start(analysis, b) { return is_own_start(analysis, a) }
   if a.alignment.cost != b.alignment.cost { return a.alignment.cost < b.alignment.cost }
   (for_a, for_b) = (analysis.support(a.meter), analysis.support(b.meter))
   if for_a != for_b { for_a > for_b } else { a.meter < b.meter }
 }
 
+// In that order, a line that's a sound start in one of the poem's meters is first shown in one of
+// them, with no break.
+pub proof fn sound_start_is_first(analysis: Poem, scanned: Scan, found: [Reading], meter: Size) {
+  require is_by_nearness(analysis, scanned, found) and analysis.leading().has(meter)
+  claim if alignment.sound_start(
+    analysis.meters[meter],
+    scanned.weights(),
+    scanned.last_can_be_short,
+  ) is not none {
+    found[0].standing is :nearest and is_own_start(analysis, found[0])
+  }
+}
+
 fn by_nearness(analysis: Poem, scanned: Scan) -> List<Reading> {
   claim is_by_nearness(analysis, scanned, result)
 
-  var found = analysis.meter_indexes().map(meter => miss(analysis, meter, scanned))
-  found.sort_by(reading => (reading.alignment.cost, -analysis.support(reading.meter)))
-  least = found.first()?.alignment.cost
+  own = analysis.leading()
+  var found = analysis.meter_indexes().map(meter => {
+    aligned = line_up(analysis.meters[meter], scanned, is_own: own.has(meter))
+    Reading { meter, standing: :miss, alignment: aligned }
+  })
+
+  found.sort_by(reading => (reading.distance(own), -analysis.support(reading.meter)))
+  least = found.first()?.distance(own)
   for edit reading in found {
-    if reading.alignment.cost == least { reading.standing = :nearest }
+    if reading.distance(own) == least { reading.standing = :nearest }
   }
 
   found
+}
+
+// In one of the poem's own meters, a line that fits nothing stops early if that spares it a break.
+fn line_up(meter: Meter, scanned: Scan, is_own: Bool) -> Alignment {
+  (weights, can_be_short) = (scanned.weights(), scanned.last_can_be_short)
+  if is_own and alignment.sound_start(meter, weights, can_be_short) is some(start) { return start }
+  alignment.nearest(meter, weights, can_be_short)
+}
+
+// The least is the nearest. `own` has the poem's meters.
+fn Reading.distance(self, own: [Size]) -> (Bool, Int) {
+  (not own.has(@meter) or @alignment.is_broken(), @alignment.cost)
 }
 
 fn fit(analysis: Poem, meter: Size, weights: [Weight]) -> Reading {

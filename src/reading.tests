@@ -70,8 +70,7 @@ test "a line is sound so far only if it can be finished, and then costs at most 
   meter = model.random_meter(edit rng, "test")
   for text in short_starts() {
     shown = readings(Poem.new([meter], [text]), 0, poem.scan_line(text))[0]
-    is_sound_so_far =
-      shown.standing is not :fit and not shown.alignment.feet.any(foot => foot.is_broken())
+    is_sound_so_far = shown.standing is not :fit and not shown.alignment.is_broken()
     if can_be_finished(meter, text) {
       expect is_sound_so_far or shown.alignment.cost <= 2
     } else {
@@ -100,7 +99,7 @@ test "a line that can be finished in its poem's meter is first shown so, and doe
     analysis = Poem.new(table, [text] + verse)
     nearest = readings(analysis, 0, scanned)[..begun.size]
     expect nearest.map(reading => reading.meter) == begun
-    expect nearest.all(reading => not reading.alignment.feet.any(foot => foot.is_broken()))
+    expect nearest.all(reading => not reading.alignment.is_broken())
     expect nearest.all(reading => reading.standing is :nearest) and analysis.fits[0].is_empty()
   }
 }
@@ -119,6 +118,6 @@ test "no start of a line that the starter table permits is shown broken in a poe
     analysis = Poem.new(table, [text, model.spelled(own)])
     shown = readings(analysis, 0, poem.scan_line(text))[0]
     expect shown.standing is :fit or shown.meter == meter
-    expect not shown.alignment.feet.any(foot => foot.is_broken())
+    expect not shown.alignment.is_broken()
   }
 }
