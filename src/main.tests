@@ -242,16 +242,14 @@ test "a file's own marks and line endings survive an edit" with scenarios {
   })
 }
 
-// The texts of the copies of unsaved work.
-fn rescued() -> List<Text> {
-  scenarios.main_host().edit_disk((edit disk) => {
-    disk.files.filter_map((path, bytes) => if path.contains("/unsaved-") {
-      bytes.utf8_lossy()
-    } else {
-      none
-    })
-  })
+// The paths of the copies of unsaved work.
+fn copy_paths() -> List<Text> {
+  scenarios.main_host()
+    .edit_disk((edit disk) => { disk.files.keys().filter(path => path.contains("/unsaved-")) })
 }
+
+// Their texts.
+fn rescued() -> List<Text> { copy_paths().filter_map(path => read_file(path)) }
 
 test "if the terminal closes, the unsaved poem and table are both kept" with scenarios {
   scene(() => {
@@ -273,5 +271,24 @@ test "if there's no room for the copy, the unsaved work is printed" with scenari
     (_, some(printed)) =
       editor.terminal_output().cut_text("so here it is") else panic("it said nothing")
     expect printed.contains(tawil_line)
+  })
+}
+
+test "the next start tells of a rescued copy, until the copy is deleted" with scenarios {
+  scene(() => {
+    closed = start("a.txt")
+    press(closed, tawil_line, "Fits tawil.")
+    closed.close_input()
+    expect closed.wait_for_exit(6s) is not none
+    [path] = copy_paths() else panic("there isn't one copy")
+
+    editor = start("a.txt")
+    expect shows(editor, "1 rescued copy") and shows(editor, path) and shows(editor, "Deleting")
+    press(editor, "q", "  1 q ")
+    expect not screen(editor).contains("rescued") and read_file(path) == tawil_line
+    expect ends_with(editor, quit + discard) == 0 and rescued() == [tawil_line]
+
+    scenarios.main_host().edit_disk((edit disk) => { _ = disk.files.swap_remove(path) })
+    expect not screen(start("a.txt")).contains("rescued")
   })
 }
