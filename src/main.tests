@@ -1,4 +1,6 @@
 // These tests run the real main on a simulated machine with a terminal.
+import random
+import tasks
 import unix
 import extra/tui
 import server/scenarios {
@@ -15,6 +17,7 @@ const switch = "\x14"
 const guide = "\x07"
 const ctrl_c = "\x03"
 const leave_full_screen = "\x1b[?1049l"
+const data_folder = "/home/student/.local/share/scansion"
 
 fn screen(editor: HostProcess) -> Text {
   var pane = tui.Pane.new(80, 24, 0)
@@ -290,5 +293,74 @@ test "the next start tells of a rescued copy, until the copy is deleted" with sc
 
     scenarios.main_host().edit_disk((edit disk) => { _ = disk.files.swap_remove(path) })
     expect not screen(start("a.txt")).contains("rescued")
+  })
+}
+
+// Whether the whole notice is on the screen, however its rows wrap.
+fn tells_of(editor: HostProcess, count: Int, newest: Str) -> Bool {
+  shown = screen(editor).lines().map(row => row.trim()).join("")
+  shown.contains(if count == 1 { "is 1 rescued copy" } else { "are {count} rescued copies" })
+    and shown.contains(newest)
+    and shown.contains("Deleting the copies ends this notice.")
+    and shown.contains("The meter table is partial")
+}
+
+test "however work was rescued, the next start counts every copy and names the newest"
+    with scenarios {
+  scene(() => {
+    (edits, copies_each) = each(("laa", 1), ("{switch}#mine", 1), ("laa{switch}#mine", 2))
+    signal = each(none, some(unix.SignalKind.term), some(unix.SignalKind.hup))
+    for round in 1..=3 {
+      earlier = copy_paths()
+      closed = start("{round}.txt")
+      press(closed, edits, "(unsaved)")
+      if signal is some(kind) { closed.signal(kind) } else { closed.close_input() }
+      expect closed.wait_for_exit(6s) is not none
+
+      editor = start("other.txt")
+      latest = copy_paths().filter(path => not earlier.has(path))
+      expect latest.any(path => tells_of(editor, round * copies_each, path))
+      expect ends_with(editor, quit) == 0
+      _ = tasks.sleep(1s)
+    }
+  })
+}
+
+test "whatever else is in their folder, just the copies are told of, and nothing there changes" (
+  seed: u64,
+) with scenarios {
+  scene(() => {
+    var rng = random.new(seed)
+    times = Set.of(List.filled_by(rng.below(5), _ => rng.below(10.pow(1 + rng.below(11))))).keys()
+    names = times.map(time => "unsaved-{time}-{rng.below(1_000_000)}.txt")
+    others = [
+      "notes.txt",
+      "unsaved-ideas.txt",
+      "unsaved-999999999999-1.txt~",
+      "old-unsaved-999999999999-1.txt",
+      "unsaved-999999999999-1.txt/unsaved-999999999999-2.txt",
+    ].filter_map(name => if rng.below(2) == 0 { "{name}" } else { none })
+    for name in names + others { write_file("{data_folder}/{name}", name) }
+
+    editor = start("a.txt")
+    if times.find_max_by(time => time) is some(newest) {
+      expect tells_of(editor, names.size, "{data_folder}/{names[newest]}")
+    } else {
+      expect not screen(editor).contains("rescued")
+    }
+
+    expect ends_with(editor, "laa" + save + quit) == 0 and read_file("a.txt") == "laa"
+    for name in names + others { expect read_file("{data_folder}/{name}") == name }
+  })
+}
+
+test "all of the notice can be read at 80 by 24, with a long path and a full screen"
+    with scenarios {
+  home = each("/d", "/" + "d".repeat(200), "/folder-with-a-long-name".repeat(40))
+  scenarios.run(main, autostart: false, settings: ["XDG_DATA_HOME={home}"], scene: () => {
+    path = "{home}/scansion/unsaved-1800000000-123456.txt"
+    write_file(path, "laa")
+    write_file("a.txt", "{tawil_line} {tawil_line}\n".repeat(20))
+    expect tells_of(start("a.txt"), 1, path)
   })
 }
