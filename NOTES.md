@@ -1,6 +1,9 @@
 # Notes
 
 ## Open questions
+- **Should the editor start if it can't get into its own folder at all?** It starts as usual if it
+  only can't list the rescued copies. But if it can't read meters.txt either, for any reason other
+  than that it's missing, it says so and doesn't start, since the student's table may be there.
 - **Does a foot's "position" include which half of the verse it's in?** Here it's only the foot's
   number in its half-line, since a student may type any half-line alone. So the last foot may take
   the endings of either half, and nothing checks that a poem keeps to one ending. A line of kamil
@@ -9,8 +12,6 @@
   choice is narrowed to the meters that fit the most half-lines, and not to those that fit them all.
 - **Should quitting look at the disk?** Here another program's change is noticed only by a save. If a
   saved poem's file is then replaced or removed, Ctrl-Q closes the editor without asking.
-- **Should rescued work be offered at the next start?** Here its place is printed, which nobody sees
-  if the terminal has closed. After a kill or a power cut there's no copy.
 - **Does it have to work in a low window?** Here the panel takes at most half of the height and
   doesn't scroll. At 80 columns, tawil's fourth foot is explained only with 13 rows or more.
 - **May meters.txt be a link to a file elsewhere?** Here the limits in package.stet forbid that, so
@@ -60,4 +61,11 @@
   is open.
 - "Save before quitting?" takes only Ctrl-S to save, Ctrl-D to discard and Escape to go back. A save
   that fails or is refused keeps the editor open, and no copy is kept of what's discarded.
+- If there are rescued copies at the start, the screen says how many, gives the newest's whole path,
+  and says that deleting them ends the notice. All of that can be read at 80 by 24. It goes at the
+  first edit or move, in the poem or the table, and swallows no key. Other keys leave it there.
+- A copy is a plain file that's named unsaved-SECONDS-NUMBER.txt, whichever poem or table it came
+  from. The newest has the latest time in its name, and a tie goes to the one that was written last.
+- The editor never opens, changes or removes a copy unasked. If it can't look for copies, it starts
+  as usual. After a kill or a power cut there's no copy.
 - A file that isn't UTF-8 is refused. A byte-order mark is kept, and can't be edited.

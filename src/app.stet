@@ -1,6 +1,7 @@
 // The state of the editor, and what the student can do to it.
 import io
 import extra/tui { Event }
+import ./copies { Copies }
 import ./document { Document }
 import ./meter_table { Mistake }
 import ./meters { Meter }
@@ -22,8 +23,9 @@ pub type App {
   pub readonly screen: Screen = :verse,
   pub readonly question: Question? = none,
   pub shows_help: Bool = false,
-  pub readonly notice: Notice? = none,  // shown until the next edit or move
-  pub readonly choice: Size = 0,        // which reading of the cursor's line is shown
+  pub readonly notice: Notice? = none,   // shown until the next edit or move
+  pub readonly rescued: Copies? = none,  // shown until the first edit or move
+  pub readonly choice: Size = 0,         // which reading of the cursor's line is shown
 }
   // What's scanned is what's in the editor, and it's matched against the table as that stands.
   claim @poem.texts == @verse.document.lines()
@@ -39,10 +41,13 @@ pub type App {
       and @table.document.text() == (old @table).document.text()
   }
 
-pub fn App.new(take verse: OpenFile, take table: OpenFile) -> App {
+  // Nor do they take away the notice of rescued copies.
+  claim every method except [handle] { @rescued == old @rescued }
+
+pub fn App.new(take verse: OpenFile, take table: OpenFile, take rescued: Copies? = none) -> App {
   found = read_table(table.document.text())
   analysis = Poem.new(found.meters, verse.document.lines())
-  App { verse, table, poem: analysis, mistake: found.mistake }
+  App { verse, table, poem: analysis, mistake: found.mistake, rescued }
 }
 
 pub fn App.file(self, screen: Screen) -> read OpenFile {
@@ -85,8 +90,11 @@ pub fn App.handle(edit self, event: Event) -> Bool {
   claim @choice
     == if is_at_same_place(@verse.document, (old @verse).document) { old @choice } else { 0 }
 
+  // The notice of rescued copies goes at the first edit or move.
+  claim @rescued == if result { none } else { old @rescued }
+
   is_handled = if @screen is :verse { @edit_verse(event) } else { @edit_table(event) }
-  if is_handled { @notice = none }
+  if is_handled { (@notice, @rescued) = (none, none) }
   is_handled
 }
 

@@ -8,6 +8,7 @@ import settings
 import terminal
 import extra/term_ui as ui
 import ./app { App }
+import ./copies
 import ./meter_table
 import ./open_file { OpenFile }
 import ./view
@@ -30,7 +31,7 @@ fn own_folder() -> Path {
 fn load(poem_path: Path, folder: Path) -> App {
   var table = open_file.open("{folder}/meters.txt", meter_table.starter_text())
   table.own_folder = folder
-  App.new(open_file.open(poem_path, ""), table)
+  App.new(open_file.open(poem_path, ""), table, rescued: copies.find(folder))
 }
 
 // Takes over the terminal, runs the view until it ends, and then puts the terminal back.
@@ -49,7 +50,7 @@ fn run_on_screen(edit app: App) -> ui.Ending {
 // Keeps a copy of work that the student had no chance to save or discard. It doesn't go in their
 // own file, since they may not have wanted it there.
 fn rescue(file: OpenFile, folder: Path) {
-  copy_path: Path = "{folder}/unsaved-{Clock.now().seconds()}-{Random.below(1_000_000)}.txt"
+  copy_path = copies.new_path(folder)
   {
     io.make_folders(folder)
     io.save_new(copy_path, file.document.text())

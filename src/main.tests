@@ -1,4 +1,5 @@
 // These tests run the real main on a simulated machine with a terminal.
+import file_details
 import random
 import tasks
 import unix
@@ -287,7 +288,7 @@ test "the next start tells of a rescued copy, until the copy is deleted" with sc
 
     editor = start("a.txt")
     expect shows(editor, "1 rescued copy") and shows(editor, path) and shows(editor, "Deleting")
-    press(editor, "q", "  1 q ")
+    press(editor, "q", "\n  1 q\n")
     expect not screen(editor).contains("rescued") and read_file(path) == tawil_line
     expect ends_with(editor, quit + discard) == 0 and rescued() == [tawil_line]
 
@@ -323,6 +324,17 @@ test "however work was rescued, the next start counts every copy and names the n
       expect ends_with(editor, quit) == 0
       _ = tasks.sleep(1s)
     }
+  })
+}
+
+test "two editors that are closed at once leave a copy each, and both are counted" with scenarios {
+  scene(() => {
+    editors = [start("a.txt"), start("a.txt")]
+    for editor in editors { press(editor, "laa", "(unsaved)") }
+    for editor in editors { editor.signal(:hup) }
+    for editor in editors { expect editor.wait_for_exit(6s) == 129 }
+    next = start("a.txt")
+    expect copy_paths().any(path => tells_of(next, 2, path))
   })
 }
 
@@ -362,5 +374,20 @@ test "all of the notice can be read at 80 by 24, with a long path and a full scr
     write_file(path, "laa")
     write_file("a.txt", "{tawil_line} {tawil_line}\n".repeat(20))
     expect tells_of(start("a.txt"), 1, path)
+  })
+}
+
+test "if it can't look for copies, the editor starts as usual" with scenarios {
+  scene(() => {
+    write_file("{data_folder}/unsaved-1-1.txt", "laa")
+    write_file("{data_folder}/meters.txt", "meter tiny\n1 | - | fa` | one long")
+    scenarios.main_host()
+      .edit_disk((edit disk) => with Fs, Disk, FileInfo, FileControl = edit disk {
+        file_details.chmod(data_folder, 0o300)
+      })
+
+    editor = start("a.txt")
+    expect not screen(editor).contains("rescued")
+    press(editor, "laa", "Fits tiny.")
   })
 }

@@ -2,6 +2,7 @@
 import extra/term_ui as ui
 import extra/tui { Frame, Run, Style }
 import ./app { App }
+import ./copies { Copies }
 import ./explanation
 import ./help
 import ./notation
@@ -30,6 +31,7 @@ pub fn show(edit app: App) {
 
   title_bar(app)
   if app.screen is :verse { verse_screen(app) } else { table_screen(app) }
+  if app.rescued is some(rescued) { rescued_notice(rescued) }
   match app.notice {
     some(:saved) => ui.label(" Saved.", style: good)
     some(:not_saved(reason)) => ui.text(" Not saved: {reason}", style: page.wrong)
@@ -72,6 +74,19 @@ pub fn show(edit app: App) {
     some(:overwrite) => overwrite_dialog(edit app)
     none => {}
   }
+}
+
+// The path begins a row, so that it wraps only if it's wider than the screen.
+fn rescued_notice(rescued: Copies) {
+  opening = if rescued.count == 1 {
+    "There is 1 rescued copy of unsaved work:"
+  } else {
+    "There are {rescued.count} rescued copies of unsaved work. The newest is:"
+  }
+
+  ui.column(padding: (1, 0), () => {
+    ui.text("{opening}\n{rescued.newest}\nDeleting the copies ends this notice.", style: caution)
+  })
 }
 
 fn help_dialog(edit app: App) {

@@ -427,6 +427,41 @@ test "no key that's meant for the text closes the editor, even with nothing to s
   expect closer == none
 }
 
+fn app_with_copies(text: Str) -> App {
+  plain = app_with(text)
+  App.new(plain.verse, plain.table, rescued: Copies { count: 2, newest: "/data/unsaved-1-1.txt" })
+}
+
+test "the notice of rescued copies goes at any edit or move, which does what it always does" {
+  opening = each("", ctrl_t)
+  swallowed = editing_events().first_where(event => {
+    frames = [app_with("laa\nlii"), app_with_copies("laa\nlii")].map(start => {
+      var app = copy start, session = ui.Session.new((80, 24))
+      session.send_keys(opening)
+      session.send_event(event)
+      frame = render(edit session, edit app)
+      (frame.text(), frame.cursor)
+    })
+
+    frames[0] != frames[1]
+  })
+
+  expect swallowed == none
+}
+
+test "other keys work under the notice of rescued copies, and leave it there" {
+  (keys, expected) = each(
+    ("\t", "▸ rajaz"),
+    ("\x13", "Saved."),
+    (ctrl_t, "The table has no mistakes."),
+    ("\x07x\x07", "▸ kamil"),
+  )
+  var app = app_with_copies(kamil_or_rajaz_line), session = ui.Session.new((80, 24))
+  session.send_keys(keys)
+  screen = render(edit session, edit app).text()
+  expect screen.contains(expected) and screen.contains("There are 2 rescued copies")
+}
+
 test "an empty line shows an example, and the guide takes no typing" {
   expect screen_after("").contains(tawil_line)
   expect screen_after("\x07")
