@@ -4,18 +4,6 @@
 - **Should the editor start if it can't get into its own folder at all?** It starts as usual if it
   only can't list the rescued copies. But if it can't read meters.txt either, for any reason other
   than that it's missing, it says so and doesn't start, since the student's table may be there.
-- **Does a foot's "position" include which half of the verse it's in?** Here it's only the foot's
-  number in its half-line, since a student may type any half-line alone. So the last foot may take
-  the endings of either half, and nothing checks that a poem keeps to one ending. A line of kamil
-  that has lost its last two syllables still fits, as Hadhadh, among lines of full length.
-- **What if a poem's lines disagree?** One mistyped line shouldn't rule out the poem's meter, so the
-  choice is narrowed to the meters that fit the most half-lines, and not to those that fit them all.
-- **Should quitting look at the disk?** Here another program's change is noticed only by a save. If a
-  saved poem's file is then replaced or removed, Ctrl-Q closes the editor without asking.
-- **Does it have to work in a low window?** Here the panel takes at most half of the height and
-  doesn't scroll. At 80 columns, tawil's fourth foot is explained only with 13 rows or more.
-- **May meters.txt be a link to a file elsewhere?** Here the limits in package.stet forbid that, so
-  the editor says so and doesn't start. Allowing it means moving the rescued copies to a subfolder.
 
 ## Rules that must always hold
 1. A syllable is marked short only if it's a consonant with a short vowel, and isn't the last of its
@@ -39,6 +27,10 @@
 - A vowel after a space or a hyphen is such a slip, since it may or may not have a hamza. At the
   very start of a half-line the hamza is implied.
 - A closed syllable with a long vowel is simply long.
+- A foot's position is its number in its half-line, whichever half of the verse that is. So the last
+  foot may take the endings of either half, and nothing checks that a poem keeps to one ending.
+- Narrowing keeps the meters that the most half-lines fit, so one mistyped line can't rule out the
+  poem's meter.
 - A line is sound so far in a meter if it stops early there, with no break. Its last syllable may
   then stand in a short place, but only if more letters could make it short.
 - The poem's meters are those that the title bar names. If a line fits nothing but is sound so far
@@ -46,7 +38,8 @@
   wherever the cursor is, and even if one break would complete it.
 - Otherwise the nearest meter needs the fewest syllables changed, added or dropped. Stopping early
   counts as one and a half of those, however much is left. A tie goes to the meter that more of the
-  poem fits, and then to the first in the table. The meters after the nearest come in that order too.
+  poem fits, and then to the first in the table. The meters after the nearest come in that order
+  too.
 - Tab goes through the meters that fit, and then the poem's own meter if that isn't one of them. If
   none fits, it goes through every meter, the nearest first. An edit, moving to another line or
   opening the table goes back to the first.
@@ -61,6 +54,7 @@
   is open.
 - "Save before quitting?" takes only Ctrl-S to save, Ctrl-D to discard and Escape to go back. A save
   that fails or is refused keeps the editor open, and no copy is kept of what's discarded.
+- Quitting doesn't look at the disk again. Another program's change is noticed only by a save.
 - If there are rescued copies at the start, the screen says how many, gives the newest's whole path,
   and says that deleting them ends the notice. All of that can be read at 80 by 24. It goes at the
   first edit or move, in the poem or the table, and swallows no key. Other keys leave it there.
@@ -68,4 +62,5 @@
   from. The newest has the latest time in its name, and a tie goes to the one that was written last.
 - The editor never opens, changes or removes a copy unasked. If it can't look for copies, it starts
   as usual. After a kill or a power cut there's no copy.
+- The panel needn't scroll in a low window, and meters.txt may not be a link to a file elsewhere.
 - A file that isn't UTF-8 is refused. A byte-order mark is kept, and can't be edited.
