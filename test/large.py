@@ -10,7 +10,7 @@ import termios
 import time
 
 
-def edit(name, text):
+def edit(name, text, opening=b"partial"):
     with open(name, "w", newline="") as file:
         file.write(text)
 
@@ -31,7 +31,7 @@ def edit(name, text):
         print(f"{name}: {expected.decode()} after {time.monotonic() - started:.3f} s")
 
     try:
-        press(b"", b"partial")
+        press(b"", opening)
         press(b"l", b"unsaved")
         press(b"aa \x13", b"Saved")
         os.write(keyboard, b"\x11")
@@ -50,3 +50,9 @@ edit("poem.txt", "".join(
     for n in range(20_000)
 ))
 edit("line.txt", "qifaa nabki min dhikraa Habiibin wa-manzili " * 500)
+
+# A rescued copy a day for 27 years.
+os.makedirs("scansion", exist_ok=True)
+for day in range(10_000):
+    open(f"scansion/unsaved-{day * 86400}-1.txt", "w").close()
+edit("short.txt", "", opening=b"10000 rescued copies")
