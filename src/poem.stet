@@ -92,7 +92,9 @@ pub fn Poem.ranked_fits(self, line: Size) -> List<Size> {
 
 // The meters that the most half-lines fit, or none if no half-line fits any.
 pub fn Poem.leading(self) -> List<Size> {
-  @narrow(@meter_indexes()).filter(meter => @support(meter) > 0)
+  counts = @meter_indexes().map(meter => @support(meter))
+  most = counts.max()
+  @meter_indexes().filter(meter => counts[meter] > 0 and counts[meter] == most)
 }
 
 pub fn Poem.meter_indexes(self) -> List<Size> { List.filled_by(@meters.size, index => index) }
