@@ -1,9 +1,9 @@
 # Notes
 
 ## Open questions
-- **Should the editor start if it can't get into its own folder at all?** It starts as usual if it
-  only can't list the rescued copies. But if it can't read meters.txt either, for any reason other
-  than that it's missing, it says so and doesn't start, since the student's table may be there.
+- **Is the y or w of a closing ay or aw the rhyme's consonant?** The guide lists ay and aw among the
+  vowels, but they're weighed as a vowel and a consonant. The rhyme takes them that way too, so
+  `laday` rhymes on `y`, with `'ilay`, and not on `day`.
 
 ## Rules that must always hold
 1. A syllable is marked short only if it's a consonant with a short vowel, and isn't the last of its
@@ -19,6 +19,39 @@
 9. A line that fits nothing, but is a sound start in my poem's meter, is never first shown with a
    break.
 10. A line that's only sound so far never counts as fitting.
+11. A half-line is marked exactly when the rules for verses say so, for the text and the table as
+    they now stand.
+12. Endings and rhyme never change which meters fit, are listed or are nearest.
+13. Ctrl-X reaches every problem, stops nowhere else, and never changes my text.
+
+## Rules for verses
+- Every line is a half-line, even a misspelled one, unless it's a note or has only silent
+  characters. Half-lines pair off in order, afresh after a note or a blank line. The panel says
+  "first half", "second half" or that there's no partner, whatever state the table is in.
+- A verse row is a mistake unless it has two sides, each with one or more patterns that its meter's
+  last foot permits. Commas divide the patterns. The row may stand anywhere under its meter.
+- Endings and rhyme are checked only if the title bar names just one meter, and that has verse rows.
+  Otherwise the panel says why not, on any line that fits. Only half-lines that have a partner and
+  fit that meter are checked or counted. The partner needn't fit.
+- A half-line's rhyme is its last consonant with any vowel after it, counted long. `3` and the
+  backtick are one consonant, and an implied hamza counts. The poem's rhyme is the commonest among
+  second halves, and a tie goes to the earliest. A second half with another is marked "rhyme?", and
+  the panel gives both.
+- A half-line keeps a verse row if its last foot, as drawn in the poem's meter, is listed for its
+  half. A first half may also take a second half's pattern, if it has the poem's rhyme or the poem
+  has none yet. The panel calls that taSrii`, unless the pattern is listed for a first half too.
+- The poem's row is the one that the most half-lines keep. A tie goes to the one whose first
+  exception comes latest, and then to the table's first. A half-line that doesn't keep it is marked
+  "ending?". The panel gives its pattern, and each one with which it would keep the row.
+- A line that fits something, but none of the poem's meters, is always marked "meter?".
+- Marks stand beside the line, below its meters, in a warning color. Tab doesn't change them.
+- A problem is a half-line that has a mark or fits nothing, even one that's sound so far. If there
+  are any, the poem's screen counts them and names Ctrl-X. While the table has a mistake or is empty,
+  there are no marks or problems.
+- Ctrl-X moves to the start of the first problem below the cursor's line, or else of the poem's
+  first, and is a move like any other. With none, or outside the poem, it does nothing.
+- All of that can be read at 80 by 24. If the panel is short of room, what it says of the feet is
+  cut off first, but not to less than five rows.
 
 ## Other rules
 - A spelling that can't be recited is pointed out and never guessed at: an unknown letter, two
@@ -27,8 +60,8 @@
 - A vowel after a space or a hyphen is such a slip, since it may or may not have a hamza. At the
   very start of a half-line the hamza is implied.
 - A closed syllable with a long vowel is simply long.
-- A foot's position is its number in its half-line, whichever half of the verse that is. So the last
-  foot may take the endings of either half, and nothing checks that a poem keeps to one ending.
+- A foot's position is its number in its half-line, whichever half of the verse that is. So a line fits
+  with the endings of either half, even where it's marked for that.
 - Narrowing keeps the meters that the most half-lines fit, so one mistyped line can't rule out the
   poem's meter.
 - A line is sound so far in a meter if it stops early there, with no break. Its last syllable may
@@ -62,5 +95,7 @@
   from. The newest has the latest time in its name, and a tie goes to the one that was written last.
 - The editor never opens, changes or removes a copy unasked. If it can't look for copies, it starts
   as usual. After a kill or a power cut there's no copy.
+- If meters.txt can't be read, for any reason other than that it's missing, the editor says so and
+  doesn't start.
 - The panel needn't scroll in a low window, and meters.txt may not be a link to a file elsewhere.
 - A file that isn't UTF-8 is refused. A byte-order mark is kept, and can't be edited.
