@@ -1,5 +1,5 @@
 // Reads the table of meters, whose format is described at the top of meters.txt.
-import ./meters { Form, Meter }
+import ./meters { Form, Meter, VerseRow }
 import ./syllables { Weight }
 
 const starter_bytes: [u8] = embed "meters.txt"
@@ -15,12 +15,20 @@ pub table MistakeKind | advice: Str {
   bad_pattern         | "A pattern is made of u for short and - for long."
   missing_foot        | "This meter needs a form for each foot, from 1 to its last."
   short_ending        | "A last foot has to end in -, since a final syllable counts as long."
+  bad_verse_row       | "A verse row has patterns on two sides, as in: verse uu- | uu-, --"
+  unknown_ending      | "A verse row may list only patterns of this meter's last foot."
 }
 
 pub data Mistake { line_index: Size, kind: MistakeKind }
 
 type Row { line_index: Size, feet: List<Int>, form: Form }
-type Section { line_index: Size, name: Text, rows: List<Row> = [] }
+
+type Section {
+  line_index: Size,
+  name: Text,
+  rows: List<Row> = [],
+  verse_rows: List<(Size, VerseRow)> = [],  // each with the index of its line
+}
 
 pub fn parse(text: Str) -> List<Meter> fails Mistake {
   var sections = List<Section>()
@@ -38,7 +46,12 @@ pub fn parse(text: Str) -> List<Meter> fails Mistake {
       sections.push(Section { line_index, name })
     } else {
       if sections.is_empty() { fail Mistake { line_index, kind: :no_heading } }
-      sections[sections.size - 1].rows.push(parse_row(line_index, line))
+      edit section = sections[sections.size - 1]
+      if line.words().first() == "verse" {
+        section.verse_rows.push((line_index, parse_verse_row(line_index, line)))
+      } else {
+        section.rows.push(parse_row(line_index, line))
+      }
     }
   }
 
@@ -54,14 +67,31 @@ fn parse_row(line_index: Size, line: Str) -> Row {
     numbers.words().map(word => word.to_int() else fail Mistake { line_index, kind: :bad_feet })
   if feet.is_empty() or feet.any(foot => foot < 1) { fail Mistake { line_index, kind: :bad_feet } }
 
+  Row {
+    line_index,
+    feet,
+    form: Form { pattern: parse_pattern(line_index, marks), name, explanation },
+  }
+}
+
+fn parse_verse_row(line_index: Size, line: Str) -> VerseRow {
+  sides = line.trim_prefix("verse").split('|').map(side => {
+    if side.is_blank() { fail Mistake { line_index, kind: :bad_verse_row } }
+    side.split(',').map(marks => parse_pattern(line_index, marks.trim()))
+  })
+
+  [first, second] = sides else fail Mistake { line_index, kind: :bad_verse_row }
+  VerseRow { first, second }
+}
+
+fn parse_pattern(line_index: Size, marks: Str) -> List<Weight> {
   pattern = marks.chars.filter(mark => mark != ' ').map(mark => {
     Weight.all.first_where(weight => weight.mark == "{mark}")
       else fail Mistake { line_index, kind: :bad_pattern }
   })
 
   if pattern.is_empty() { fail Mistake { line_index, kind: :bad_pattern } }
-
-  Row { line_index, feet, form: Form { pattern, name, explanation } }
+  pattern
 }
 
 fn assemble(section: Section) -> Meter {
@@ -81,6 +111,16 @@ fn assemble(section: Section) -> Meter {
     }
   }
 
+  // The verse rows are kept in order, and list only what the last foot permits.
+  claim if succeeds {
+    result.verse_rows == section.verse_rows.map(entry => entry.1)
+      and every row in result.verse_rows {
+        every pattern in row.first + row.second {
+          any form in result.feet[result.feet.size - 1] { form.pattern == pattern }
+        }
+      }
+  }
+
   numbers = Set.of(section.rows.flat_map(row => row.feet))
   foot_count = numbers.size
   if numbers.keys().max() != foot_count {
@@ -97,5 +137,12 @@ fn assemble(section: Section) -> Meter {
     section.rows.filter(row => row.feet.has(index + 1)).map(row => row.form)
   })
 
-  Meter { name: section.name, feet }
+  endings = feet[foot_count - 1].map(form => form.pattern)
+  for (line_index, row) in section.verse_rows {
+    if not (row.first + row.second).all(pattern => endings.has(pattern)) {
+      fail Mistake { line_index, kind: :unknown_ending }
+    }
+  }
+
+  Meter { name: section.name, feet, verse_rows: section.verse_rows.map(entry => entry.1) }
 }

@@ -60,6 +60,35 @@ test "a mistake is reported with its line" {
   expect mistake_in("meter a\n1 2|-u|x|y") == (1, :short_ending)
 }
 
+test "a verse row lists patterns for each half, wherever it stands under its meter" {
+  [meter] = parse("meter a\nverse\tu -,\t-|-\r\n1|-|x|y\n1|u-|x|y\n verse - | u- ")
+    else panic("there's one meter")
+  (long, iamb) = (weights_of("-"), weights_of("u-"))
+  expect meter.verse_rows == [
+    VerseRow { first: [iamb, long], second: [long] },
+    VerseRow { first: [long], second: [iamb] },
+  ]
+}
+
+test "a verse row needs two sides, each with patterns that the last foot permits" {
+  (row, kind) = each(
+    ("verse u-u- | uu-", MistakeKind.unknown_ending),
+    ("verse u-u- |", MistakeKind.bad_verse_row),
+    ("verse u-u-", MistakeKind.bad_verse_row),
+    ("verse", MistakeKind.bad_verse_row),
+    ("verse | u-u-", MistakeKind.bad_verse_row),
+    ("verse u-- | u-- | u--", MistakeKind.bad_verse_row),
+    ("verse u--, | u--", MistakeKind.bad_pattern),
+    ("verse u-- | u-x", MistakeKind.bad_pattern),
+    ("verse u--, u--u | u--", MistakeKind.unknown_ending),
+    ("verse u-- u--- | u--", MistakeKind.unknown_ending),
+  )
+  text = starter_text().replace("meter tawil\n", "meter tawil\n{row}\n")
+  expect mistake_in(text) == (text.lines().find(row) else panic("it was added"), kind)
+}
+
+expect mistake_in("verse - | -\nmeter a\n1|-|x|y") == (0, :no_heading)
+
 test "a damaged table is refused, or has a form for every foot" (
   at: u16,
   removed: u8,

@@ -5,8 +5,12 @@ import ./syllables { Weight }
 // from the basic form.
 pub data Form { pattern: List<Weight>, name: Text, explanation: Text }
 
-// `feet` has, for each position in a half-line, the forms that are permitted there.
-pub data Meter { name: Text, feet: List<List<Form>> }
+// The patterns that the last foot may take in each half of a verse.
+pub data VerseRow { first: List<List<Weight>>, second: List<List<Weight>> }
+
+// `feet` has, for each position in a half-line, the forms that are permitted there. `verse_rows`
+// have no say in whether a half-line fits.
+pub data Meter { name: Text, feet: List<List<Form>>, verse_rows: List<VerseRow> = [] }
 
 // Whether the weights from `at` on can be divided among the feet from `foot` on, with none left
 // over, so that each of those feet takes one of its own forms.

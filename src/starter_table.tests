@@ -154,3 +154,24 @@ test "a line isn't called sound if one of its feet has a form from another place
   )
   expect syllables.scan(line).slip is none and Poem.new(starter_meters(), [line]).fits[0].is_empty()
 }
+
+test "the verse rows are the owner's, in order" {
+  found = starter_meters().flat_map(meter => meter.verse_rows.map(row => {
+    sides = [row.first, row.second].map(side => side.map(syllables.marks).join(", "))
+    "{meter.name} {sides.join(" | ")}"
+  }))
+
+  expect found == [
+    "tawil u-u- | u-u-",
+    "tawil u-u- | u---",
+    "tawil u-u- | u--",
+    "kamil uu-u-, --u- | uu-u-, --u-",
+    "kamil uu-u-, --u- | uu--, ---",
+    "kamil uu-u-, --u- | --",
+    "kamil uu- | uu-",
+    "kamil uu- | --",
+    "wafir u-- | u--",
+    "basit uu- | uu-",
+    "basit uu- | --",
+  ]
+}
