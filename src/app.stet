@@ -9,6 +9,7 @@ import ./open_file { OpenFile }
 import ./poem { Poem }
 import ./reading { Reading }
 import ./syllables { Scan }
+import ./verses { Verses }
 
 pub type Screen = verse | table
 pub type Question = save_before_quitting | overwrite
@@ -19,6 +20,7 @@ pub type App {
   pub readonly verse: OpenFile,
   pub readonly table: OpenFile,
   pub readonly poem: Poem,
+  pub readonly verses: Verses,
   pub readonly mistake: Mistake? = none,
   pub readonly screen: Screen = :verse,
   pub readonly question: Question? = none,
@@ -31,6 +33,7 @@ pub type App {
   claim @poem.texts == @verse.document.lines()
   claim @mistake == read_table(@table.document.text()).mistake
   claim if @screen is :verse { @poem.meters == read_table(@table.document.text()).meters }
+  claim @verses == verses.check(@poem)
 
   // The choice is always one that the cursor's line has.
   claim @choice == 0 or @choice < reading_count(@poem, @verse.document.line_index())
@@ -47,7 +50,14 @@ pub type App {
 pub fn App.new(take verse: OpenFile, take table: OpenFile, take rescued: Copies? = none) -> App {
   found = read_table(table.document.text())
   analysis = Poem.new(found.meters, verse.document.lines())
-  App { verse, table, poem: analysis, mistake: found.mistake, rescued }
+  App {
+    verse,
+    table,
+    poem: analysis,
+    verses: verses.check(analysis),
+    mistake: found.mistake,
+    rescued,
+  }
 }
 
 pub fn App.file(self, screen: Screen) -> read OpenFile {
@@ -62,7 +72,10 @@ pub fn App.show(edit self, screen: Screen) {
 
   (@screen, @notice, @choice) = (screen, none, 0)
   match screen {
-    :verse => @poem = Poem.new(read_table(@table.document.text()).meters, @verse.document.lines())
+    :verse => {
+      @poem = Poem.new(read_table(@table.document.text()).meters, @verse.document.lines())
+      @verses = verses.check(@poem)
+    }
     :table => if @mistake is some(mistake) { @table.document.go_to_line(mistake.line_index) }
   }
 }
@@ -107,7 +120,11 @@ fn App.edit_verse(edit self, event: Event) -> Bool {
   if not @verse.document.handle(event) { return false }
 
   lines = @verse.document.lines()
-  if lines != before { @poem.update(lines) }
+  if lines != before {
+    @poem.update(lines)
+    @verses = verses.check(@poem)
+  }
+
   if lines != before or @verse.document.line_index() != line { @choice = 0 }
   true
 }

@@ -5,6 +5,7 @@ import ./page { Row, caution, good, muted, wrong }
 import ./poem { Poem }
 import ./reading { Reading }
 import ./syllables { Scan, Slip }
+import ./verses { Verses }
 
 pub fn of_slip(text: Str, slip: Slip) -> List<Row> {
   if slip.kind is :no_vowel { return [page.row(slip.kind.advice, muted)] }
@@ -113,4 +114,16 @@ fn remark(foot: Foot, scanned: Scan, start: Int) -> Run {
   }
 
   Run { text: faults.join("; "), style: if foot.is_broken() { wrong } else { muted } }
+}
+
+// How a line stands in its verse. There's nothing to say of a note or a blank line.
+pub fn of_verse(found: Verses, line: Size) -> List<Row> {
+  half = found.halves[line] else return []
+  place = match half {
+    :first => "This is a first half."
+    :second => "This is a second half."
+    :unpaired => "This half-line has no partner."
+  }
+
+  [page.row(place, Style {})]
 }

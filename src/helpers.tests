@@ -26,3 +26,17 @@ pub const kamil_or_rajaz_line = "'inni mru'un min khayri `absin manSiban"
 
 pub const tawil_poem =
   "bi-siqTi l-liwaa bayna d-dakhuuli fa-Hawmalii\nfa-tuuDiHa fa-l-miqraati lam ya`fu rasmuhaa\n"
+
+pub const kamil_verses: List<Text> = [
+  "hal ghaadara sh-shu`araa'u min mutaraddamii",
+  "'am hal `arafta d-daara ba`da tawahhumi",
+  "Huyyiita min Talalin taqaadama `ahduhuu",
+  "'aqwaa wa-'aqfara ba`da 'ummi l-haythamii",
+]
+
+pub const tawil_verses: List<Text> = [
+  "TaHaa bika qalbun fi l-Hisaani Taruubuu",
+  "bu`ayda sh-shabaabi `aSra Haana mashiibuu",
+  "yukallifunii laylaa wa-qad shaTTa walyuhaa",
+  "wa-`aadat `awaadin baynanaa wa-khuTuubuu",
+]

@@ -3,15 +3,21 @@
 import ./meters { Meter }
 import ./syllables { Scan }
 
+// What the rules for verses need to know of a line. It's a half-line unless it's a note or blank.
+pub data Outline { is_half_line: Bool }
+
 // Remembers what each line fits, so that a key costs little in a long poem.
 pub type Poem {
   pub readonly meters: List<Meter>,
   pub readonly fits: List<List<Size>> = [],
+  pub readonly outlines: List<Outline> = [],
   pub readonly texts: List<Text> = [],
 }
   // What's remembered is never stale.
   claim @fits.size == @texts.size
   claim every at, text in @texts { @fits[at] == fitting(@meters, scan_line(text)) }
+  claim @outlines.size == @texts.size
+  claim every at, text in @texts { @outlines[at] == outline(text) }
 
 pub fn Poem.new(take table: List<Meter>, lines: [Text]) -> Poem {
   var poem = Poem { meters: table }
@@ -22,16 +28,32 @@ pub fn Poem.new(take table: List<Meter>, lines: [Text]) -> Poem {
 pub fn Poem.update(edit self, lines: [Text]) {
   claim @texts == lines and @meters == old @meters
 
-  var known = Map<Text, List<Size>>()
-  for at, text in @texts { known[text] = @fits[at] }
-  @fits = lines.map(text => known.get(text) else fitting(@meters, scan_line(text)))
-  @texts = copy lines
+  var known = Map<Text, Size>()
+  for at, text in @texts { known[text] = at }
+
+  var fits = List<List<Size>>(), outlines = List<Outline>()
+  for text in lines {
+    if known.get(text) is some(at) {
+      fits.push(@fits[at])
+      outlines.push(@outlines[at])
+    } else {
+      fits.push(fitting(@meters, scan_line(text)))
+      outlines.push(outline(text))
+    }
+  }
+
+  (@fits, @outlines, @texts) = (fits, outlines, copy lines)
 }
 
 // A line that begins with # is a title or a note, and has no syllables.
 pub fn scan_line(text: Str) -> Scan {
   is_note = text.trim_prefix("\u{feff}").trim_start().starts_with("#")
   if is_note { Scan { syllables: [] } } else { syllables.scan(text) }
+}
+
+fn outline(text: Str) -> Outline {
+  scanned = scan_line(text)
+  Outline { is_half_line: scanned.slip is not none or not scanned.syllables.is_empty() }
 }
 
 fn fitting(table: [Meter], scanned: Scan) -> List<Size> {

@@ -16,8 +16,11 @@ const side_width = 14
 // The columns that "▸ near " and the margin take, beside a meter's name.
 const name_margin = 8
 
+// The panel keeps this many rows for a line's meter and its feet, whatever else it has to say.
+const scansion_rows = 5
+
 // The panel is at least this tall, so that the poem doesn't jump about as it's typed.
-const panel_rows = 5
+const panel_rows = scansion_rows + 1
 
 const unsaved_mark = "(unsaved)"
 
@@ -146,14 +149,26 @@ fn poem_summary(analysis: Poem) -> Text {
 }
 
 // The poem, and below it a panel about the cursor's line, which takes at most half of the height.
+// A line may have any number of breaks, so those are cut off to leave room for its verse.
 fn verse_screen(app: App) {
   ui.with_size((columns, height) => {
-    rows = explain(app).flat_map(runs => tui.wrap(runs, max(columns - 2, 1)))
+    width = max(columns - 2, 1)
+    scansion = explain(app).flat_map(runs => tui.wrap(runs, width))
+    verse = explanation.of_verse(app.verses, app.verse.document.line_index())
+      .flat_map(runs => tui.wrap(runs, width))
+    room = min(max(scansion.size + verse.size, panel_rows), height / 2)
+    upper = min(min(scansion.size, room), max(room - verse.size, scansion_rows))
+
     ui.canvas((edit frame) => draw_verse(edit frame, app))
     ui.separator()
-    ui.column(height: :fixed(min(max(rows.size, panel_rows), height / 2)), padding: (1, 0), () => {
-      for runs in rows { ui.styled_text(runs, wraps: false) }
-    })
+    panel_part(scansion, upper)
+    panel_part(verse, room - upper)
+  })
+}
+
+fn panel_part(rows: [Row], height: Size) {
+  ui.column(height: :fixed(height), padding: (1, 0), () => {
+    for runs in rows { ui.styled_text(runs, wraps: false) }
   })
 }
 
