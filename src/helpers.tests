@@ -21,6 +21,7 @@ pub fn starter_meters() -> List<Meter> { meter_table.parse(meter_table.starter_t
 
 pub const tawil_line = "qifaa nabki min dhikraa Habiibin wa-manzili"
 pub const kamil_line = "hal ghaadara sh-shu`araa'u min mutaraddami"
+pub const wafir_line = "'alaa hubbii bi-SaHniki fa-SbaHiinaa"
 pub const rajaz_line = "qaala muHammadun huwa bnu maaliki"
 pub const kamil_or_rajaz_line = "'inni mru'un min khayri `absin manSiban"
 

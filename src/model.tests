@@ -175,3 +175,10 @@ pub fn Model.turns(self, line: Size) -> List<(Size, Text)> {
   fits.sorted_by(meter => not favored.has(meter)).map(meter => (meter, "fit"))
     + others.map(meter => (meter, "miss"))
 }
+
+// The marks that stand beside a line.
+pub fn Model.line_marks(self, line: Size) -> List<Text> {
+  fits = @fits(line)
+  if fits.size > 0 and @leading().all(meter => not fits.has(meter)) { return ["meter?"] }
+  []
+}

@@ -3,9 +3,10 @@ import system { FakeDisk }
 import extra/term_ui as ui
 import extra/tui { Frame }
 import ./app { App }
-import ./helpers { kamil_verses, tawil_line, tawil_verses }
+import ./helpers { kamil_verses, tawil_line, tawil_verses, wafir_line }
 import ./meter_table
 import ./open_file { OpenFile }
+import ./page
 import ./view
 
 with Fs, Disk, FileInfo, FileControl = FakeDisk.new()
@@ -44,6 +45,31 @@ fn Editor.panel(edit self, number: Int) -> Text {
   panel.words().list().join(" ")
 }
 
+// The rows of the column of meters that stand beside a line, from the top down.
+fn beside(screen: Str, number: Int) -> List<Text> {
+  rows = screen.lines()
+  top = rows.find_where(row => row.starts_with("{number}".pad_start(3)))
+    else panic("it isn't shown")
+  below =
+    rows[top + 1..].find_where(row => not row.starts_with("    ")) else panic("there's no panel")
+  rows[top..=top + below].filter_map(row => {
+    side = row.pad_end(66).char_list()[66..].map(char => "{char}").join("")
+    if side.is_blank() { none } else { "{side.trim()}" }
+  })
+}
+
+// Goes through the poem, and returns each mark that's drawn, after its line's number.
+fn Editor.marks(edit self) -> List<Text> {
+  var found = List<Text>()
+  for number in 1..=@app.verse.document.lines().size {
+    for row in beside(@visit(number), number) {
+      if row.ends_with("?") and row != "spelling?" { found.push("{number} {row}") }
+    }
+  }
+
+  found
+}
+
 test "the panel says which half a line is, even if it's misspelled or the table is unusable" {
   table = each(none, some("oops"), some(""))
   var editor = Editor.new([kamil_verses[0], "yaa daarx", "yaa daara", "# note"], table)
@@ -56,4 +82,19 @@ test "the panel says which half a line is, even if it's misspelled or the table 
 test "a long list of breaks doesn't crowd the half out of the panel" {
   var editor = Editor.new([tawil_verses[0], "{tawil_line} ".repeat(4)])
   expect editor.panel(2).contains("too many") and editor.panel(2).contains("second half")
+}
+
+test "a line in another meter is marked below its meters, in a warning color, whatever Tab shows" {
+  var editor = Editor.new(kamil_verses + [wafir_line])
+  expect editor.marks() == ["5 meter?"]
+  expect beside(editor.visit(5), 5) == ["▸ wafir", "meter?"]
+  expect beside(editor.press("\t"), 5) == ["wafir", "▸ not kamil", "meter?"]
+
+  runs = editor.frame_after("").runs().flat_map(row => row)
+  expect runs.first_where(run => run.text.contains("meter?"))?.style == page.caution
+}
+
+test "a line in any of several meters that tie has no mark" {
+  var editor = Editor.new(kamil_verses[..2] + tawil_verses[..2] + [wafir_line])
+  expect editor.marks() == ["5 meter?"]
 }

@@ -2,11 +2,25 @@
 import ./poem { Outline, Poem }
 
 pub type Half = first | second | unpaired
+pub type Mark = meter
 
-// `halves` has an item for each line, which is none for a note or a blank line.
-pub data Verses { halves: List<Half?> }
+// `halves` and `marks` have an item for each line. A note or a blank line is no half.
+pub data Verses { halves: List<Half?>, marks: List<List<Mark>> }
 
-pub fn check(analysis: Poem) -> Verses { Verses { halves: pair_off(analysis.outlines) } }
+pub fn check(analysis: Poem) -> Verses {
+  own = analysis.leading()
+  Verses {
+    halves: pair_off(analysis.outlines),
+    marks: analysis.fits.map(fits => marks_of(fits, own)),
+  }
+}
+
+// `fits` has the line's meters, and `own` has the poem's.
+fn marks_of(fits: [Size], own: [Size]) -> List<Mark> {
+  var marks = List<Mark>()
+  if not fits.is_empty() and not fits.any(meter => own.has(meter)) { marks.push(:meter) }
+  marks
+}
 
 fn pair_off(lines: [Outline]) -> List<Half?> {
   claim result.size == lines.size

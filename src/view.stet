@@ -9,6 +9,7 @@ import ./notation
 import ./page { Block, Row, caution, good, muted }
 import ./poem { Poem }
 import ./reading { Reading }
+import ./verses { Mark }
 
 // The column of meters is at least this wide, if the screen has room.
 const side_width = 14
@@ -216,20 +217,23 @@ fn draw_verse(edit frame: Frame, app: App) {
 
 // What's drawn below and beside one line of the poem.
 fn verse_block(app: App, line: Size, text: Str, width: Size) -> Block {
-  // A line of verse always has its list of meters, whichever reading Tab has come to.
+  // A line of verse always has its meters and then its marks, whichever reading Tab has come to.
   spec verse = poem.scan_line(text)
   claim if app.poem.texts.get(line) == text
       and verse.slip is none
       and not verse.syllables.is_empty()
       and not app.poem.meters.is_empty() {
     app.shown_reading(line, verse) is some(shown)
-      and result.beside == meter_list(app.poem, line, shown)
+      and result.beside == meter_list(app.poem, line, shown) + mark_list(app.verses.marks[line])
   }
 
   scanned = poem.scan_line(text)
   shown = app.shown_reading(line, scanned)
   var block = Block { below: notation.rows(scanned, shown?.alignment, width) }
-  if shown is some(current) { block.beside = meter_list(app.poem, line, current) }
+  if shown is some(current) {
+    block.beside = meter_list(app.poem, line, current) + mark_list(app.verses.marks[line])
+  }
+
   if scanned.slip is some(slip) and slip.kind is not :no_vowel {
     block.beside = [page.row("  spelling?", page.wrong)]
     block.flagged = (slip.start, slip.end)
@@ -237,6 +241,8 @@ fn verse_block(app: App, line: Size, text: Str, width: Size) -> Block {
 
   block
 }
+
+fn mark_list(marks: [Mark]) -> List<Row> { marks.map(mark => page.row("  {mark.name}?", caution)) }
 
 // Lists every meter that a line fits, and points at the one whose feet are drawn. Those that the
 // other lines speak against are in parentheses.
