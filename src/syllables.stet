@@ -228,3 +228,19 @@ pub fn Scan.weights(self) -> List<Weight> {
 }
 
 pub fn marks(weights: [Weight]) -> Text { weights.map(weight => weight.mark).join("") }
+
+// The last consonant of a half-line that has no slip, with any vowel after it, counted long. A
+// rhyme has one spelling, however it was typed. It isn't read from the last syllable's text, in
+// which "s-h" looks like "sh".
+pub fn rhyme(text: Str) -> Text {
+  var consonant: Str = "'", vowel: Str = ""  // A vowel at the very start has its hamza.
+  for letter in letters(text) {
+    match letter.sound {
+      :consonant => (consonant, vowel) = (text[letter.start..letter.end], "")
+      :short_vowel | :long_vowel => vowel = text[letter.start..letter.start + 1]
+      :silence | :unknown => {}
+    }
+  }
+
+  consonant.replace("3", "`") + vowel.repeat(2)
+}

@@ -102,3 +102,23 @@ test "a key that's neither a letter nor punctuation is a slip, and is never skip
     expect (char, slip_in("lil{char}")?.0 == :unknown_letter) == (char, not is_known)
   }
 }
+
+test "a rhyme is the last consonant with any vowel after it, counted long" {
+  expect rhyme(each("tawahhumi", "haythamii", "'ummi", "dami!) ")) == "mii"
+  expect rhyme(each("ka-staqim", "kalaam", "`ilm.")) == "m"
+  expect rhyme("walyuhaa") == "haa" and rhyme("laday") == "y"
+}
+
+test "a rhyme goes by the sounds, and not by how they're typed" {
+  expect rhyme("yamshii") == "shii" and rhyme("yas-huu") == "huu"
+  expect rhyme("`ash") == "sh" and rhyme("`as-h") == "h"
+  expect rhyme(each("yajza`u", "yajza3uu")) == "`uu"
+  expect rhyme(each("aa", "'a")) == "'aa"
+}
+
+test "any consonant can be a rhyme, with any vowel or with none" {
+  consonant = consonant_spellings.words().list()[each(0..29)]
+  (vowel, long) = each(("", ""), ("a", "aa"), ("i", "ii"), ("u", "uu"), ("aa", "aa"), ("uu", "uu"))
+  expect rhyme("qul-la{consonant}{vowel}")
+    == (if consonant == "3" { "`" } else { consonant }) + long
+}
