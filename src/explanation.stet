@@ -117,7 +117,7 @@ fn remark(foot: Foot, scanned: Scan, start: Int) -> Run {
 }
 
 // How a line stands in its verse. There's nothing to say of a note or a blank line.
-pub fn of_verse(found: Verses, line: Size) -> List<Row> {
+pub fn of_verse(analysis: Poem, found: Verses, line: Size) -> List<Row> {
   half = found.halves[line] else return []
   place = match half {
     :first => "This is a first half."
@@ -125,5 +125,25 @@ pub fn of_verse(found: Verses, line: Size) -> List<Row> {
     :unpaired => "This half-line has no partner."
   }
 
-  [page.row(place, Style {})]
+  var rows: List<Row> = [page.row(place, Style {})]
+  if analysis.fits[line].is_empty() { return rows }
+  kept = found.scheme else return rows + [why_unchecked(analysis, found.meters)]
+  ending = verses.ending_of(analysis, found.meters[0], line, half) else return rows
+
+  if found.marks[line].has(:rhyme) {
+    rhyme = kept.rhyme else panic("a second half gives the poem a rhyme")
+    rows.push(page.row("Its rhyme is {ending.rhyme}, but the poem's is {rhyme}.", caution))
+  }
+
+  rows
+}
+
+fn why_unchecked(analysis: Poem, meters: [Size]) -> Row {
+  reason: Text = if meters.size > 1 {
+    "the poem has more than one meter"
+  } else {
+    "the table has no verse rows for {analysis.names(meters)}"
+  }
+
+  page.row("Endings and rhyme aren't checked, since {reason}.", muted)
 }

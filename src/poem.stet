@@ -4,7 +4,8 @@ import ./meters { Meter }
 import ./syllables { Scan }
 
 // What the rules for verses need to know of a line. It's a half-line unless it's a note or blank.
-pub data Outline { is_half_line: Bool }
+// The rest is only of use if it fits a meter.
+pub data Outline { is_half_line: Bool, rhyme: Text }
 
 // Remembers what each line fits, so that a key costs little in a long poem.
 pub type Poem {
@@ -53,7 +54,10 @@ pub fn scan_line(text: Str) -> Scan {
 
 fn outline(text: Str) -> Outline {
   scanned = scan_line(text)
-  Outline { is_half_line: scanned.slip is not none or not scanned.syllables.is_empty() }
+  Outline {
+    is_half_line: scanned.slip is not none or not scanned.syllables.is_empty(),
+    rhyme: syllables.rhyme(text),
+  }
 }
 
 fn fitting(table: [Meter], scanned: Scan) -> List<Size> {

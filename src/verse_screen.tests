@@ -3,7 +3,7 @@ import system { FakeDisk }
 import extra/term_ui as ui
 import extra/tui { Frame }
 import ./app { App }
-import ./helpers { kamil_verses, tawil_line, tawil_verses, wafir_line }
+import ./helpers { kamil_or_rajaz_line, kamil_verses, tawil_line, tawil_verses, wafir_line }
 import ./meter_table
 import ./open_file { OpenFile }
 import ./page
@@ -97,4 +97,43 @@ test "a line in another meter is marked below its meters, in a warning color, wh
 test "a line in any of several meters that tie has no mark" {
   var editor = Editor.new(kamil_verses[..2] + tawil_verses[..2] + [wafir_line])
   expect editor.marks() == ["5 meter?"]
+}
+
+// Replaces the end of a line by typing.
+fn Editor.retype(edit self, number: Int, ending: Str, replacement: Str) {
+  expect @app.verse.document.lines()[number - 1].ends_with(ending)
+  _ = @visit(number)
+  _ = @press("\x05" + "\x7f".repeat(ending.size) + replacement)
+}
+
+test "a second half with another rhyme is marked, until that's undone" {
+  var editor = Editor.new(kamil_verses)
+  editor.retype(4, "ii", "uu")
+  expect editor.marks() == ["4 rhyme?"]
+  expect editor.panel(4).contains("Its rhyme is muu, but the poem's is mii.")
+
+  _ = editor.press("\x1a".repeat(4))
+  expect editor.app.verse.document.lines() == kamil_verses and editor.marks().is_empty()
+}
+
+const unchecked = "Endings and rhyme aren't checked, since"
+
+test "rajaz may change its rhyme, since it has no verse rows" {
+  var editor = Editor.new([
+    "qaala muHammadun huwa bnu maalikii",
+    "'aHmadu rabbi llaaha khayra maalikii",
+    "kalaamunaa lafZun mufiidun ka-staqim",
+    "wa-smun wa-fi`lun thumma Harfuni l-kalim",
+  ])
+  expect editor.marks().is_empty() and editor.press("").contains("4 half-lines fit rajaz")
+  expect editor.panel(each(1..=4)).contains("{unchecked} the table has no verse rows for rajaz.")
+}
+
+test "rhyme isn't checked until the poem has just one meter" {
+  opening: List<Text> = [kamil_or_rajaz_line, "shaTrii wa-'aHmii saa'irii bi-l-munSulii"]
+  var alone = Editor.new(opening), longer = Editor.new(opening + kamil_verses)
+  number = each(1, 2)
+  expect alone.marks().is_empty() and beside(alone.press(""), number) == ["▸ kamil", "rajaz"]
+  expect alone.panel(number).contains("{unchecked} the poem has more than one meter.")
+  expect longer.marks() == ["2 rhyme?"] and not longer.panel(number).contains(unchecked)
 }

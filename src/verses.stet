@@ -1,24 +1,47 @@
 // Checks a poem as verses, each of which is a pair of half-lines.
 import ./poem { Outline, Poem }
+import ./scheme { Ending, Scheme }
 
 pub type Half = first | second | unpaired
-pub type Mark = meter
+pub type Mark = meter | rhyme
 
 // `halves` and `marks` have an item for each line. A note or a blank line is no half.
-pub data Verses { halves: List<Half?>, marks: List<List<Mark>> }
-
-pub fn check(analysis: Poem) -> Verses {
-  own = analysis.leading()
-  Verses {
-    halves: pair_off(analysis.outlines),
-    marks: analysis.fits.map(fits => marks_of(fits, own)),
-  }
+pub data Verses {
+  meters: List<Size>,  // the poem's own, which the title bar names
+  halves: List<Half?>,
+  scheme: Scheme?,  // none if endings and rhyme aren't checked
+  marks: List<List<Mark>>,
 }
 
-// `fits` has the line's meters, and `own` has the poem's.
-fn marks_of(fits: [Size], own: [Size]) -> List<Mark> {
+pub fn check(analysis: Poem) -> Verses {
+  (meters, halves) = (analysis.leading(), pair_off(analysis.outlines))
+  kept = scheme_of(analysis, meters, halves)
+  marks = List.filled_by(halves.size, line => marks_of(analysis, meters, kept, line, halves[line]))
+  Verses { meters, halves, scheme: kept, marks }
+}
+
+fn scheme_of(analysis: Poem, meters: [Size], halves: [Half?]) -> Scheme? {
+  [meter] = meters else return none
+  if analysis.meters[meter].verse_rows.is_empty() { return none }
+
+  lines = List.filled_by(halves.size, line => line)
+  scheme.find(lines.filter_map(line => ending_of(analysis, meter, line, halves[line])))
+}
+
+// Returns none for a line that isn't checked, since it has no partner or doesn't fit the meter.
+pub fn ending_of(analysis: Poem, meter: Size, line: Size, half: Half?) -> Ending? {
+  if half is not some(:first | :second) or not analysis.fits[line].has(meter) { return none }
+  Ending { is_second: half == :second, rhyme: analysis.outlines[line].rhyme }
+}
+
+fn marks_of(analysis: Poem, meters: [Size], kept: Scheme?, line: Size, half: Half?) -> List<Mark> {
+  fits = analysis.fits[line]
   var marks = List<Mark>()
-  if not fits.is_empty() and not fits.any(meter => own.has(meter)) { marks.push(:meter) }
+  if not fits.is_empty() and not fits.any(meter => meters.has(meter)) { marks.push(:meter) }
+  if kept is some(own) and ending_of(analysis, meters[0], line, half) is some(ending) {
+    if ending.is_second and not own.admits_rhyme(ending.rhyme) { marks.push(:rhyme) }
+  }
+
   marks
 }
 

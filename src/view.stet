@@ -155,7 +155,7 @@ fn verse_screen(app: App) {
   ui.with_size((columns, height) => {
     width = max(columns - 2, 1)
     scansion = explain(app).flat_map(runs => tui.wrap(runs, width))
-    verse = explanation.of_verse(app.verses, app.verse.document.line_index())
+    verse = explanation.of_verse(app.poem, app.verses, app.verse.document.line_index())
       .flat_map(runs => tui.wrap(runs, width))
     room = min(max(scansion.size + verse.size, panel_rows), height / 2)
     upper = min(min(scansion.size, room), max(room - verse.size, scansion_rows))
