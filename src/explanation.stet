@@ -130,6 +130,16 @@ pub fn of_verse(analysis: Poem, found: Verses, line: Size) -> List<Row> {
   kept = found.scheme else return rows + [why_unchecked(analysis, found.meters)]
   ending = verses.ending_of(analysis, found.meters[0], line, half) else return rows
 
+  pattern = syllables.marks(ending.pattern)
+  if kept.is_tasri(ending) {
+    rows[0].push(Run { text: " Its ending {pattern} is taSrii`: it ends as the verses do." })
+  }
+
+  if found.marks[line].has(:ending) {
+    expected = kept.expected(ending).map(syllables.marks).join(" or ")
+    rows.push(page.row("Its ending is {pattern} where {expected} is expected.", caution))
+  }
+
   if found.marks[line].has(:rhyme) {
     rhyme = kept.rhyme else panic("a second half gives the poem a rhyme")
     rows.push(page.row("Its rhyme is {ending.rhyme}, but the poem's is {rhyme}.", caution))

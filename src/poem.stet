@@ -1,11 +1,15 @@
 // Which meters each half-line of a poem fits, and how the others narrow that choice. A meter is
 // named by its index in the table.
 import ./meters { Meter }
-import ./syllables { Scan }
+import ./syllables { Scan, Weight }
 
 // What the rules for verses need to know of a line. It's a half-line unless it's a note or blank.
 // The rest is only of use if it fits a meter.
-pub data Outline { is_half_line: Bool, rhyme: Text }
+pub data Outline {
+  is_half_line: Bool,
+  rhyme: Text,
+  last_feet: List<List<Weight>>,  // a pattern for each meter that it fits, in the same order
+}
 
 // Remembers what each line fits, so that a key costs little in a long poem.
 pub type Poem {
@@ -18,7 +22,7 @@ pub type Poem {
   claim @fits.size == @texts.size
   claim every at, text in @texts { @fits[at] == fitting(@meters, scan_line(text)) }
   claim @outlines.size == @texts.size
-  claim every at, text in @texts { @outlines[at] == outline(text) }
+  claim every at, text in @texts { @outlines[at] == outline(@meters, @fits[at], text) }
 
 pub fn Poem.new(take table: List<Meter>, lines: [Text]) -> Poem {
   var poem = Poem { meters: table }
@@ -38,8 +42,9 @@ pub fn Poem.update(edit self, lines: [Text]) {
       fits.push(@fits[at])
       outlines.push(@outlines[at])
     } else {
-      fits.push(fitting(@meters, scan_line(text)))
-      outlines.push(outline(text))
+      found = fitting(@meters, scan_line(text))
+      outlines.push(outline(@meters, found, text))
+      fits.push(found)
     }
   }
 
@@ -52,11 +57,15 @@ pub fn scan_line(text: Str) -> Scan {
   if is_note { Scan { syllables: [] } } else { syllables.scan(text) }
 }
 
-fn outline(text: Str) -> Outline {
+fn outline(table: [Meter], fits: [Size], text: Str) -> Outline {
   scanned = scan_line(text)
   Outline {
     is_half_line: scanned.slip is not none or not scanned.syllables.is_empty(),
     rhyme: syllables.rhyme(text),
+    last_feet: fits.map(meter => {
+      forms = table[meter].fit(scanned.weights()) else panic("it was found to fit")
+      forms[forms.size - 1].pattern
+    }),
   }
 }
 
@@ -76,6 +85,11 @@ fn fitting(table: [Meter], scanned: Scan) -> List<Size> {
   }
 
   found
+}
+
+// The pattern of a line's last foot, as it's drawn in a meter. It's none if the line doesn't fit.
+pub fn Poem.last_foot(self, line: Size, meter: Size) -> [Weight]? {
+  @outlines[line].last_feet[try @fits[line].find(meter)]
 }
 
 // How many half-lines fit a meter.

@@ -34,5 +34,6 @@ test "what's remembered is what a fresh look would find" (versions: List<List<u8
     lines = version.map(pick => "{samples[pick % 6]}")
     poem.update(lines)
     expect poem.fits == lines.map(text => fitting(poem.meters, scan_line(text)))
+    expect poem.outlines == lines.map(text => Poem.new(poem.meters, [text]).outlines[0])
   }
 }

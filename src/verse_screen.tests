@@ -11,6 +11,7 @@ import ./view
 
 with Fs, Disk, FileInfo, FileControl = FakeDisk.new()
 
+const ctrl_t = "\x14"
 const up = "\x1b[A"
 const down = "\x1b[B"
 
@@ -136,4 +137,62 @@ test "rhyme isn't checked until the poem has just one meter" {
   expect alone.marks().is_empty() and beside(alone.press(""), number) == ["▸ kamil", "rajaz"]
   expect alone.panel(number).contains("{unchecked} the poem has more than one meter.")
   expect longer.marks() == ["2 rhyme?"] and not longer.panel(number).contains(unchecked)
+}
+
+test "a kamil line that takes another ending still fits, but is marked" {
+  var editor = Editor.new(kamil_verses)
+  expect editor.marks().is_empty() and not editor.panel(1).contains("taSrii`")
+  expect editor.panel(3).contains("first half") and editor.panel(4).contains("second half")
+
+  editor.retype(4, "l-haythamii", "tamiimii")
+  expect editor.marks() == ["4 ending?"] and editor.press("").contains("4 half-lines fit kamil")
+  expect beside(editor.press(""), 4) == ["▸ kamil", "ending?"]
+  expect editor.panel(4).contains("Its ending is uu-- where uu-u- or --u- is expected.")
+}
+
+test "a table that was saved before there were verse rows loads, and checks no endings" {
+  saved = meter_table.starter_text().lines().filter(row => not row.starts_with("verse")).join("\n")
+  var editor = Editor.new(kamil_verses, saved)
+  editor.retype(4, "l-haythamii", "tamiimii")
+  expect editor.marks().is_empty()
+  expect editor.panel(4).contains("{unchecked} the table has no verse rows for kamil.")
+}
+
+test "a first half may end like a second only if it has the rhyme" {
+  var editor = Editor.new(tawil_verses)
+  expect editor.marks().is_empty() and editor.panel(1).contains("Its ending u-- is taSrii`")
+  expect not editor.panel(each(2, 3)).contains("taSrii`")
+
+  editor.retype(3, "walyuhaa", "walyii")
+  expect editor.marks() == ["3 ending?"]
+  expect editor.panel(3).contains("Its ending is u-- where u-u- is expected.")
+}
+
+const half_lost = tawil_verses[..3] + tawil_verses[2..]
+
+test "a lost half puts the next line out of step, unless a note or a blank line stands for it" {
+  var editor = Editor.new(half_lost)
+  expect editor.marks() == ["4 ending?", "4 rhyme?"] and editor.panel(5).contains("no partner")
+
+  editor.retype(3, "", each("\r# a half is lost", "\r"))
+  expect editor.marks().is_empty() and editor.panel(3).contains("no partner")
+}
+
+test "deleting a verse row changes the marks, but not what fits" {
+  var editor = Editor.new(tawil_verses)
+  row = "verse u-u- | u--"
+  index = meter_table.starter_text().lines().find(row) else panic("tawil has it")
+  screen = editor.press(ctrl_t + down.repeat(index) + "\x1b[3~".repeat(row.size) + ctrl_t)
+  expect screen.contains("4 half-lines fit tawil")
+  expect editor.marks() == ["1 ending?", "2 ending?", "4 ending?"]
+}
+
+test "a mistake in a verse row is shown at its line, and takes the marks away" {
+  var editor = Editor.new(half_lost)
+  row = each("verse u-u- | uu-", "verse u-u- |", "verse u-u-")
+  index = meter_table.starter_text().lines().find("meter tawil") else panic("it has tawil")
+  expect editor.press("{ctrl_t}{down.repeat(index + 1)}{row}\r")
+    .contains("Line {index + 2}: A verse row")
+  _ = editor.press(ctrl_t)
+  expect editor.marks().is_empty()
 }

@@ -3,7 +3,7 @@ import ./poem { Outline, Poem }
 import ./scheme { Ending, Scheme }
 
 pub type Half = first | second | unpaired
-pub type Mark = meter | rhyme
+pub type Mark = meter | ending | rhyme
 
 // `halves` and `marks` have an item for each line. A note or a blank line is no half.
 pub data Verses {
@@ -22,16 +22,16 @@ pub fn check(analysis: Poem) -> Verses {
 
 fn scheme_of(analysis: Poem, meters: [Size], halves: [Half?]) -> Scheme? {
   [meter] = meters else return none
-  if analysis.meters[meter].verse_rows.is_empty() { return none }
-
   lines = List.filled_by(halves.size, line => line)
-  scheme.find(lines.filter_map(line => ending_of(analysis, meter, line, halves[line])))
+  endings = lines.filter_map(line => ending_of(analysis, meter, line, halves[line]))
+  scheme.find(endings, analysis.meters[meter].verse_rows)
 }
 
 // Returns none for a line that isn't checked, since it has no partner or doesn't fit the meter.
 pub fn ending_of(analysis: Poem, meter: Size, line: Size, half: Half?) -> Ending? {
-  if half is not some(:first | :second) or not analysis.fits[line].has(meter) { return none }
-  Ending { is_second: half == :second, rhyme: analysis.outlines[line].rhyme }
+  if half is not some(:first | :second) { return none }
+  pattern = try analysis.last_foot(line, meter)
+  Ending { is_second: half == :second, rhyme: analysis.outlines[line].rhyme, pattern }
 }
 
 fn marks_of(analysis: Poem, meters: [Size], kept: Scheme?, line: Size, half: Half?) -> List<Mark> {
@@ -39,6 +39,7 @@ fn marks_of(analysis: Poem, meters: [Size], kept: Scheme?, line: Size, half: Hal
   var marks = List<Mark>()
   if not fits.is_empty() and not fits.any(meter => meters.has(meter)) { marks.push(:meter) }
   if kept is some(own) and ending_of(analysis, meters[0], line, half) is some(ending) {
+    if not own.admits_pattern(ending) { marks.push(:ending) }
     if ending.is_second and not own.admits_rhyme(ending.rhyme) { marks.push(:rhyme) }
   }
 
