@@ -98,6 +98,11 @@ pub fn App.handle(edit self, event: Event) -> Bool {
     @table.document.text() == (old @table).document.text()
   }
 
+  // Ctrl-X never changes the poem.
+  claim if event is :key(:char('x'), :ctrl) {
+    @verse.document.text() == (old @verse).document.text()
+  }
+
   // An edit of the poem, or a move to another line, goes back to the first reading. A move within
   // the line keeps it.
   claim @choice
@@ -117,7 +122,12 @@ pub spec fn is_at_same_place(a: Document, b: Document) -> Bool {
 
 fn App.edit_verse(edit self, event: Event) -> Bool {
   (line, before) = (@verse.document.line_index(), @verse.document.lines())
-  if not @verse.document.handle(event) { return false }
+  if event is :key(:char('x'), :ctrl) {
+    problem = @verses.problem_after(line) else return false
+    @verse.document.go_to_line(problem, column: 0)
+  } else if not @verse.document.handle(event) {
+    return false
+  }
 
   lines = @verse.document.lines()
   if lines != before {

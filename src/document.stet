@@ -31,15 +31,16 @@ pub fn Document.line_head(self) -> Str {
   after_break else all
 }
 
-// Moves to a line, or the closest one that exists, and keeps the column if that line has it.
-pub fn Document.go_to_line(edit self, index: Int) {
+// Moves to a line, or the closest one that exists, and to `column` or else the cursor's own if that
+// line has it.
+pub fn Document.go_to_line(edit self, index: Int, column: Size? = none) {
   claim @text() == (old self).text()
 
   text = @editor.text()
   lines = text.split('\n').list()
   target = index.clamp(0, lines.size - 1)
   start = lines[..target].sum(line => line.size + 1)
-  @editor.set_cursor(start + min(@line_head().size, lines[target].size))
+  @editor.set_cursor(start + min(column else @line_head().size, lines[target].size))
 }
 
 // Returns false if the event isn't one for editing or moving.

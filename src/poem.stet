@@ -139,6 +139,8 @@ pub fn Poem.leading(self) -> List<Size> {
 
 pub fn Poem.meter_indexes(self) -> List<Size> { List.filled_by(@meters.size, index => index) }
 
+pub fn Poem.line_indexes(self) -> List<Size> { List.filled_by(@texts.size, index => index) }
+
 pub fn Poem.names(self, indexes: [Size]) -> Text {
   indexes.map(index => @meters[index].name).join(" or ")
 }

@@ -3,6 +3,7 @@ import system { FakeDisk }
 import extra/term_ui as ui
 import extra/tui { Frame }
 import ./app { App }
+import ./copies { Copies }
 import ./helpers { kamil_or_rajaz_line, kamil_verses, tawil_line, tawil_verses, wafir_line }
 import ./meter_table
 import ./open_file { OpenFile }
@@ -12,6 +13,7 @@ import ./view
 with Fs, Disk, FileInfo, FileControl = FakeDisk.new()
 
 const ctrl_t = "\x14"
+const ctrl_x = "\x18"
 const up = "\x1b[A"
 const down = "\x1b[B"
 
@@ -69,6 +71,24 @@ fn Editor.marks(edit self) -> List<Text> {
   }
 
   found
+}
+
+// The count on the screen, which is none if it names neither problems nor Ctrl-X.
+fn Editor.problems(edit self) -> Int? {
+  screen = @press("")
+  (before, after) = screen.cut_text(" problem")
+  expect screen.contains("Ctrl-X") == (after is not none)
+  if after is none {
+    none
+  } else {
+    before.words().last()?.to_int() else panic("there's no count")
+  }
+}
+
+// The cursor's line, from 1, and the text before it there.
+fn Editor.cursor_after(edit self, keys: Str) -> (Int, Text) {
+  _ = @press(keys)
+  (@app.verse.document.line_index() + 1, "{@app.verse.document.line_head()}")
 }
 
 test "the panel says which half a line is, even if it's misspelled or the table is unusable" {
@@ -148,6 +168,7 @@ test "a kamil line that takes another ending still fits, but is marked" {
   expect editor.marks() == ["4 ending?"] and editor.press("").contains("4 half-lines fit kamil")
   expect beside(editor.press(""), 4) == ["▸ kamil", "ending?"]
   expect editor.panel(4).contains("Its ending is uu-- where uu-u- or --u- is expected.")
+  expect editor.problems() == 1
 }
 
 test "a table that was saved before there were verse rows loads, and checks no endings" {
@@ -173,9 +194,11 @@ const half_lost = tawil_verses[..3] + tawil_verses[2..]
 test "a lost half puts the next line out of step, unless a note or a blank line stands for it" {
   var editor = Editor.new(half_lost)
   expect editor.marks() == ["4 ending?", "4 rhyme?"] and editor.panel(5).contains("no partner")
+  expect editor.problems() == 1
 
   editor.retype(3, "", each("\r# a half is lost", "\r"))
   expect editor.marks().is_empty() and editor.panel(3).contains("no partner")
+  expect editor.problems() is none
 }
 
 test "deleting a verse row changes the marks, but not what fits" {
@@ -195,4 +218,64 @@ test "a mistake in a verse row is shown at its line, and takes the marks away" {
     .contains("Line {index + 2}: A verse row")
   _ = editor.press(ctrl_t)
   expect editor.marks().is_empty()
+}
+
+const with_strays =
+  kamil_verses + [wafir_line, kamil_verses[1], "yaa daarx", kamil_verses[1], "yaa daara"]
+
+test "Ctrl-X goes to the start of each problem in turn, and wraps around" {
+  line_end = each("", "\r")
+  lines = with_strays.map(line => line + line_end)
+  var editor = Editor.new(lines)
+  expect editor.marks() == ["5 meter?"] and editor.problems() == 3
+  expect editor.panel(6).contains("second half") and editor.panel(8).contains("second half")
+
+  _ = editor.visit(1)
+  for number in [5, 7, 9, 5] { expect editor.cursor_after("\x05{ctrl_x}") == (number, "") }
+  expect editor.app.verse.document.text() == lines.join("\n")
+}
+
+fn with_rescued_copy(lines: [Text], table: Str? = none) -> Editor {
+  var editor = Editor.new(lines, table)
+  rescued = Copies { count: 1, newest: "/data/unsaved-1-1.txt" }
+  editor.app = App.new(editor.app.verse, editor.app.table, rescued)
+  editor
+}
+
+test "Ctrl-X does nothing with no problems, or outside the poem" {
+  (lines, opening) = each((kamil_verses, ""), (with_strays, ctrl_t), (with_strays, "\x07"))
+  var editor = with_rescued_copy(lines)
+  before = editor.frame_after(each("", "{down}\x05") + opening)
+  place = editor.cursor_after("")
+  after = editor.frame_after(ctrl_x)
+  expect after.text() == before.text() and after.cursor == before.cursor
+  expect editor.cursor_after("") == place
+}
+
+test "there are no problems while the table has a mistake or is empty" {
+  var editor = Editor.new(with_strays, each("oops", "# nothing"))
+  expect editor.problems() is none and editor.cursor_after(ctrl_x) == (1, "")
+  expect editor.marks().is_empty()
+}
+
+test "like any move, Ctrl-X takes the notices away and goes back to the first meter" {
+  var editor = with_rescued_copy(["laa", "laa"]), plain = Editor.new(["laa", "laa"])
+  expect editor.press("\t\x13").contains("Saved.") and editor.press(ctrl_x) == plain.press(down)
+}
+
+test "on the only problem, Ctrl-X does what Home does, for Tab and for undo too" {
+  var editor = Editor.new([""]), plain = Editor.new([""])
+  rest = each("", "bi\x1a")
+  expect editor.press("laa\t{ctrl_x}{rest}") == plain.press("laa\t\x1b[H{rest}")
+  expect editor.cursor_after("") == (1, "")
+}
+
+test "a line's feet and both of its marks are explained, even under both notices" {
+  var editor = with_rescued_copy([tawil_verses[0], tawil_verses[2]] + tawil_verses)
+  var verse = copy editor.app.verse
+  verse.document.go_to_line(1)
+  editor.app = App.new(verse, editor.app.table, editor.app.rescued)
+  screen = editor.press("\x13")
+  parts = ["rescued", "Saved", "1 problem", "foot 4", "second half", "Its ending", "Its rhyme"]
+  expect parts.all(part => screen.contains(part)) and beside(screen, 2).size == 3
 }

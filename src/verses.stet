@@ -11,19 +11,30 @@ pub data Verses {
   halves: List<Half?>,
   scheme: Scheme?,  // none if endings and rhyme aren't checked
   marks: List<List<Mark>>,
+  problems: List<Size>,  // the lines that have a mark or fit nothing, in order
 }
 
 pub fn check(analysis: Poem) -> Verses {
   (meters, halves) = (analysis.leading(), pair_off(analysis.outlines))
   kept = scheme_of(analysis, meters, halves)
   marks = List.filled_by(halves.size, line => marks_of(analysis, meters, kept, line, halves[line]))
-  Verses { meters, halves, scheme: kept, marks }
+  problems = analysis.line_indexes().filter(line => {
+    fits_nothing = halves[line] is not none and analysis.fits[line].is_empty()
+    not analysis.meters.is_empty() and (fits_nothing or not marks[line].is_empty())
+  })
+
+  Verses { meters, halves, scheme: kept, marks, problems }
+}
+
+// The first problem below a line, or else the first in the poem.
+pub fn Verses.problem_after(self, line: Size) -> Size? {
+  @problems.first_where(problem => problem > line) else @problems.first()
 }
 
 fn scheme_of(analysis: Poem, meters: [Size], halves: [Half?]) -> Scheme? {
   [meter] = meters else return none
-  lines = List.filled_by(halves.size, line => line)
-  endings = lines.filter_map(line => ending_of(analysis, meter, line, halves[line]))
+  endings =
+    analysis.line_indexes().filter_map(line => ending_of(analysis, meter, line, halves[line]))
   scheme.find(endings, analysis.meters[meter].verse_rows)
 }
 

@@ -161,9 +161,24 @@ fn verse_screen(app: App) {
     upper = min(min(scansion.size, room), max(room - verse.size, scansion_rows))
 
     ui.canvas((edit frame) => draw_verse(edit frame, app))
-    ui.separator()
+    problem_rule(app.verses.problems.size)
     panel_part(scansion, upper)
     panel_part(verse, room - upper)
+  })
+}
+
+// The count is on the rule above the panel, so that the poem stays put as it comes and goes.
+fn problem_rule(count: Size) {
+  ui.canvas(height: :fixed(1), draw: (edit frame) => {
+    frame.put(0, 0, "─".repeat(frame.columns), muted)
+    if count > 0 {
+      frame.put(
+        2,
+        0,
+        " {count.with_noun("problem", "problems")}: Ctrl-X goes to the next ",
+        caution,
+      )
+    }
   })
 }
 
