@@ -1,7 +1,7 @@
 // A slow, plain model of the rules, and small inputs to try it on. It shares no code with the
 // program that it checks.
 import random { Rng }
-import ./meters { Form, Meter }
+import ./meters { Form, Meter, VerseRow }
 import ./syllables { Weight }
 
 // Every way to choose a form for each foot, with those that come first in the table first.
@@ -79,7 +79,25 @@ pub fn random_meter(edit rng: Rng, name: Str) -> Meter {
     feet.push(forms)
   }
 
-  Meter { name, feet }
+  last = feet[foot_count - 1]
+  verse_rows = List.filled_by(rng.below(5), _ => {
+    VerseRow { first: random_side(edit rng, last), second: random_side(edit rng, last) }
+  })
+
+  Meter { name, feet, verse_rows }
+}
+
+pub fn random_side(edit rng: Rng, forms: [Form]) -> List<List<Weight>> {
+  List.filled_by(1 + rng.below(2), _ => forms[rng.below(forms.size)].pattern)
+}
+
+// Most are in the table's first meter, with either rhyme. The rest are blank or may be anything.
+pub fn random_line(edit rng: Rng, table: [Meter]) -> List<Weight> {
+  if rng.below(8) == 0 { return [] }
+  if rng.below(6) == 0 { return random_weights(edit rng, 5) }
+  patterns = every_pattern(table[if rng.below(6) == 0 { rng.below(table.size) } else { 0 }])
+  pattern = patterns[rng.below(patterns.size)]
+  pattern[..pattern.size - 1] + random_weights(edit rng, 1)
 }
 
 pub fn random_weights(edit rng: Rng, most: Int) -> List<Weight> {
@@ -108,6 +126,10 @@ pub fn written(meter: Meter) -> Text {
     for form in forms {
       text.add("{foot + 1} | {marks(form.pattern)} | {form.name} | {form.explanation}\n")
     }
+  }
+
+  for row in meter.verse_rows {
+    text.add("verse {row.first.map(marks).join(", ")} | {row.second.map(marks).join(", ")}\n")
   }
 
   text
@@ -176,9 +198,81 @@ pub fn Model.turns(self, line: Size) -> List<(Size, Text)> {
     + others.map(meter => (meter, "miss"))
 }
 
-// The marks that stand beside a line.
-pub fn Model.line_marks(self, line: Size) -> List<Text> {
-  fits = @fits(line)
-  if fits.size > 0 and @leading().all(meter => not fits.has(meter)) { return ["meter?"] }
-  []
+// "first", "second" or "unpaired", or "" for a blank line.
+pub fn Model.half(self, line: Size) -> Text {
+  if @lines[line].is_empty() { return "" }
+  start = (@lines[..line].find_last_where(typed => typed.is_empty()) else -1) + 1
+  if (line - start) % 2 == 1 { return "second" }
+  if line + 1 < @lines.size and @lines[line + 1].size > 0 { "first" } else { "unpaired" }
+}
+
+// A half-line whose ending and rhyme are checked.
+data Checked { line: Size, is_first: Bool, foot: List<Weight>, rhyme: Text }
+
+fn Model.checked(self, meter: Meter) -> List<Checked> {
+  var found = List<Checked>()
+  choices = every_choice(meter)
+  for line, typed in @lines {
+    forms = choices.first_where(forms => forms.flat_map(form => form.pattern) == heard(typed))
+      else continue
+    if @half(line) == "unpaired" { continue }
+    found.push(Checked {
+      line,
+      is_first: @half(line) == "first",
+      foot: forms[forms.size - 1].pattern,
+      rhyme: if typed.last() == :short { "taa" } else { "naa" },
+    })
+  }
+
+  found
+}
+
+fn Checked.keeps(self, row: VerseRow, rhyme: Str?) -> Bool {
+  (@is_first and row.first.has(@foot))
+    or (row.second.has(@foot) and (not @is_first or rhyme is none or rhyme == @rhyme))
+}
+
+// Of the rows that are kept most, each half-line from the top strikes out those that it doesn't
+// keep, until one would strike them all out.
+fn poem_row(rows: [VerseRow], checked: [Checked], rhyme: Str?) -> VerseRow {
+  most = rows.map(row => checked.count(half => half.keeps(row, rhyme))).max()
+  var left = rows.filter(row => checked.count(half => half.keeps(row, rhyme)) == most)
+  for half in checked {
+    if not left.any(row => half.keeps(row, rhyme)) { break }
+    left.retain(row => half.keeps(row, rhyme))
+  }
+
+  left[0]
+}
+
+// The marks that stand beside each line.
+pub fn Model.line_marks(self) -> List<List<Text>> {
+  own = @leading()
+  var found = List.filled(@lines.size, List<Text>())
+  for line in 0..@lines.size {
+    fits = @fits(line)
+    if fits.size > 0 and own.all(meter => not fits.has(meter)) { found[line].push("meter?") }
+  }
+
+  if own.size != 1 or @table[own[0]].verse_rows.is_empty() { return found }
+  checked = @checked(@table[own[0]])
+  rhymes = checked.filter(half => not half.is_first).map(half => half.rhyme)
+  rhyme = rhymes.first_where(one => {
+    rhymes.all(other => rhymes.count(it => it == one) >= rhymes.count(it => it == other))
+  })
+
+  row = poem_row(@table[own[0]].verse_rows, checked, rhyme)
+  for half in checked {
+    if not half.keeps(row, rhyme) { found[half.line].push("ending?") }
+    if not half.is_first and half.rhyme != rhyme { found[half.line].push("rhyme?") }
+  }
+
+  found
+}
+
+pub fn Model.problems(self) -> List<Size> {
+  found = @line_marks()
+  List.filled_by(@lines.size, line => Size(line)).filter(line => {
+    found[line].size > 0 or (@lines[line].size > 0 and @fits(line).is_empty())
+  })
 }

@@ -91,7 +91,7 @@ fn expected_side(poem: Model, line: Size, shown: Size, standing: Str) -> List<Te
   if rows.is_empty() { rows.push("no fit") }
   if standing == "nearest" { rows.push("▸ near m{shown}") }
   if standing == "miss" { rows.push("▸ not m{shown}") }
-  rows + poem.line_marks(line)
+  rows + poem.line_marks()[line]
 }
 
 fn first_division(meter: Meter, weights: [Weight]) -> List<Form> {

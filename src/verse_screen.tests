@@ -1,4 +1,5 @@
 // What the student sees of verses, their marks and their problems, at 80 by 24.
+import random
 import system { FakeDisk }
 import extra/term_ui as ui
 import extra/tui { Frame }
@@ -6,6 +7,8 @@ import ./app { App }
 import ./copies { Copies }
 import ./helpers { kamil_or_rajaz_line, kamil_verses, tawil_line, tawil_verses, wafir_line }
 import ./meter_table
+import ./meters { VerseRow }
+import ./model { Model }
 import ./open_file { OpenFile }
 import ./page
 import ./view
@@ -278,4 +281,41 @@ test "a line's feet and both of its marks are explained, even under both notices
   screen = editor.press("\x13")
   parts = ["rescued", "Saved", "1 problem", "foot 4", "second half", "Its ending", "Its rhyme"]
   expect parts.all(part => screen.contains(part)) and beside(screen, 2).size == 3
+}
+
+fn check_against(edit editor: Editor, plain: Model) {
+  var expected = List<Text>()
+  for line, marks in plain.line_marks() { expected.append(marks.map(mark => "{line + 1} {mark}")) }
+  expect editor.marks() == expected
+
+  // The cursor is now on the last line, so Ctrl-X begins by wrapping around.
+  problems = plain.problems()
+  expect editor.problems() == if problems.is_empty() { none } else { problems.size }
+  for line in problems + problems.first_items(1) {
+    expect editor.cursor_after(ctrl_x) == (line + 1, "")
+  }
+
+  expect editor.app.verse.document.lines() == plain.lines.map(model.spelled)
+}
+
+test "after edits of the poem and the table, the marks and Ctrl-X follow the model" (seed: u64) {
+  set_time_limit(120s)
+  var rng = random.new(seed)
+  table = model.random_table(edit rng)
+  var plain = Model { table, lines: List.filled_by(6, _ => model.random_line(edit rng, table)) }
+  var editor = Editor.new(plain.lines.map(model.spelled), table.map(model.written).join(""))
+  for _ in 0..3 {
+    if rng.below(3) == 0 {
+      ending = model.random_side(edit rng, table[0].feet[table[0].feet.size - 1])[0]
+      plain.table[0].verse_rows.insert(0, VerseRow { first: [ending], second: [ending] })
+      row = "verse {model.marks(ending)} | {model.marks(ending)}"
+      _ = editor.press("{ctrl_t}{up}\x05\r\x1b[200~{row}\x1b[201~{ctrl_t}")
+    } else {
+      (line, typed) = (rng.below(6), model.random_line(edit rng, table))
+      editor.retype(line + 1, model.spelled(plain.lines[line]), model.spelled(typed))
+      plain.lines[line] = typed
+    }
+
+    check_against(edit editor, plain)
+  }
 }
