@@ -14,10 +14,15 @@ const topics = [
   ("", "A line that begins with # is a title or a note."),
   ("Marks", "u is short, - is long, │ ends a foot, and ^ is a break."),
   ("", "A meter in (parentheses) fits, but the poem favors another."),
-  ("Keys", "Tab and Shift-Tab  next and previous meter"),
-  ("", "Ctrl-Z and Ctrl-R  undo and redo"),
+  ("Verses", "Half-lines pair off, afresh after a note or a blank line."),
+  ("", "meter? marks a line that fits, but none of the poem's meters."),
+  ("", "If the poem has just one meter, with verse rows in the table,"),
+  ("", "ending? and rhyme? mark a last foot or rhyme unlike the rest."),
+  ("", "A first half that rhymes may end like a second: taSrii`."),
+  ("Keys", "Ctrl-X             next problem: a line with a mark or no fit"),
   ("", "Ctrl-T             the meter table, which you can edit"),
-  ("", "Ctrl-S and Ctrl-Q  save and quit"),
+  ("", "Tab and Shift-Tab  next and previous meter    Ctrl-S  save"),
+  ("", "Ctrl-Z and Ctrl-R  undo and redo              Ctrl-Q  quit"),
 ]
 
 pub fn guide() -> List<Row> {

@@ -5,6 +5,7 @@ import extra/term_ui as ui
 import extra/tui { Frame }
 import ./app { App }
 import ./copies { Copies }
+import ./help
 import ./helpers { kamil_or_rajaz_line, kamil_verses, tawil_line, tawil_verses, wafir_line }
 import ./meter_table
 import ./meters { VerseRow }
@@ -318,4 +319,12 @@ test "after edits of the poem and the table, the marks and Ctrl-X follow the mod
 
     check_against(edit editor, plain)
   }
+}
+
+test "the guide explains verses, and all of it can be read at once" {
+  var editor = Editor.new([""])
+  screen = editor.press("\x07")
+  topics = ["pair off", "verse rows", "meter?", "ending?", "rhyme?", "taSrii`", "Ctrl-X"]
+  expect topics.all(topic => screen.contains(topic))
+  expect help.guide().all(runs => screen.contains(runs.map(run => run.text).join("")))
 }
