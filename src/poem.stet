@@ -33,6 +33,15 @@ pub fn Poem.new(take table: List<Meter>, lines: [Text]) -> Poem {
 pub fn Poem.update(edit self, lines: [Text]) {
   claim @texts == lines and @meters == old @meters
 
+  // Most keys change just one line, and then the others needn't be looked up or copied.
+  if lines.size == @texts.size
+      and @line_indexes().filter(line => lines[line] != @texts[line]) is [line] {
+    found = fitting(@meters, scan_line(lines[line]))
+    @outlines[line] = outline(@meters, found, lines[line])
+    (@fits[line], @texts[line]) = (found, lines[line])
+    return
+  }
+
   var known = Map<Text, Size>()
   for at, text in @texts { known[text] = at }
 

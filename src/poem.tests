@@ -27,6 +27,14 @@ test "a note or a line with a slip fits nothing, even if its start would" {
   expect Poem.new(starter_meters(), ["laa"]).leading().is_empty()
 }
 
+test "changing one line leaves the poem as a fresh look would find it" {
+  var lines: List<Text> = [kamil_line, "", kamil_or_rajaz_line]
+  var poem = Poem.new(starter_meters(), lines)
+  lines[each(0..3)] = each("", "laax", kamil_line, tawil_line)
+  poem.update(lines)
+  expect poem == Poem.new(starter_meters(), lines)
+}
+
 test "what's remembered is what a fresh look would find" (versions: List<List<u8>>) {
   samples = ["", "laa", kamil_line, kamil_or_rajaz_line, rajaz_line, tawil_line]
   var poem = Poem.new(starter_meters(), [])

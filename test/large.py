@@ -49,6 +49,14 @@ edit("poem.txt", "".join(
     "qaala mu{}am{}a{}un {}uwa bnu maaliki\r\n".format(*(letters[n // 14**i % 14] for i in range(4)))
     for n in range(20_000)
 ))
+
+# The same length in kamil, whose verses are checked. Two second halves in five leave the rhyme.
+edit("verses.txt", "".join(
+    "hal {}aa{}a{}a sh-shu{}araa'u min mutaradda"
+    .format(*(letters[n // 14**i % 14] for i in range(4)))
+    + ("mii\n" if n % 10 < 6 else "buu\n")
+    for n in range(20_000)
+), opening=b"4,000 problems")
 edit("line.txt", "qifaa nabki min dhikraa Habiibin wa-manzili " * 500)
 
 # A rescued copy a day for 27 years.
