@@ -43,10 +43,18 @@ pub fn Poem.update(edit self, lines: [Text]) {
   }
 
   var known = Map<Text, Size>()
-  for at, text in @texts { known[text] = at }
+  for at, text in @texts {
+    invariant every key, index in known { index < @texts.size and @texts[index] == key }
+
+    known[text] = at
+  }
 
   var fits = List<List<Size>>(), outlines = List<Outline>()
-  for text in lines {
+  for done, text in lines {
+    invariant fits.size == done and outlines.size == done
+    invariant every at in 0..done { fits[at] == fitting(@meters, scan_line(lines[at])) }
+    invariant every at in 0..done { outlines[at] == outline(@meters, fits[at], lines[at]) }
+
     if known.get(text) is some(at) {
       fits.push(@fits[at])
       outlines.push(@outlines[at])

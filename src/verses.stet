@@ -15,6 +15,30 @@ pub data Verses {
 }
 
 pub fn check(analysis: Poem) -> Verses {
+  spec count = analysis.texts.size
+  claim result.meters == analysis.leading()
+  claim result.halves.size == count and result.marks.size == count
+  claim every line in 0..count { result.halves[line] == half_at(analysis.outlines, line) }
+
+  // Endings and rhyme are checked just when the poem has one meter, and that has verse rows.
+  claim (result.scheme is not none)
+    == (result.meters.size == 1 and not analysis.meters[result.meters[0]].verse_rows.is_empty())
+  claim result.scheme == scheme_of(analysis, result.meters, result.halves)
+
+  claim every line in 0..count {
+    result.marks[line]
+      == marks_of(analysis, result.meters, result.scheme, line, result.halves[line])
+  }
+
+  claim result.problems.is_sorted()
+  claim every line: Size {
+    result.problems.has(line)
+      == (line < count
+        and not analysis.meters.is_empty()
+        and (not result.marks[line].is_empty()
+          or (analysis.outlines[line].is_half_line and analysis.fits[line].is_empty())))
+  }
+
   (meters, halves) = (analysis.leading(), pair_off(analysis.outlines))
   kept = scheme_of(analysis, meters, halves)
   marks = List.filled_by(halves.size, line => marks_of(analysis, meters, kept, line, halves[line]))
@@ -28,6 +52,15 @@ pub fn check(analysis: Poem) -> Verses {
 
 // The first problem below a line, or else the first in the poem.
 pub fn Verses.problem_after(self, line: Size) -> Size? {
+  // It stops only at a problem, and passes over none on the way, even as it wraps around.
+  claim (result is none) == @problems.is_empty()
+  claim if result is some(next) { @problems.has(next) }
+  claim if result is some(next) and @problems.is_sorted() {
+    every other in @problems {
+      if next > line { other <= line or other >= next } else { next <= other <= line }
+    }
+  }
+
   @problems.first_where(problem => problem > line) else @problems.first()
 }
 
@@ -40,12 +73,30 @@ fn scheme_of(analysis: Poem, meters: [Size], halves: [Half?]) -> Scheme? {
 
 // Returns none for a line that isn't checked, since it has no partner or doesn't fit the meter.
 pub fn ending_of(analysis: Poem, meter: Size, line: Size, half: Half?) -> Ending? {
+  claim (result is not none) == (half is some(:first | :second) and analysis.fits[line].has(meter))
+  claim if result is some(ending) { ending.is_second == (half == :second) }
+
   if half is not some(:first | :second) { return none }
   pattern = try analysis.last_foot(line, meter)
   Ending { is_second: half == :second, rhyme: analysis.outlines[line].rhyme, pattern }
 }
 
 fn marks_of(analysis: Poem, meters: [Size], kept: Scheme?, line: Size, half: Half?) -> List<Mark> {
+  claim result.has(:meter)
+    == (analysis.fits[line].size > 0
+      and every meter in meters { not analysis.fits[line].has(meter) })
+  claim if kept is some(own) and ending_of(analysis, meters[0], line, half) is some(ending) {
+    result.has(:ending) == (not scheme.keeps(ending, own.row, own.rhyme))
+      and result.has(:rhyme)
+        == (half == :second and own.rhyme is some(rhyme) and rhyme != ending.rhyme)
+  } else {
+    not result.has(:ending) and not result.has(:rhyme)
+  }
+
+  // A line that's still being typed, or is in another meter, is never blamed for how it ends.
+  claim if analysis.fits[line].is_empty() { result.is_empty() }
+  claim if result.has(:meter) { result.size == 1 }
+
   fits = analysis.fits[line]
   var marks = List<Mark>()
   if not fits.is_empty() and not fits.any(meter => meters.has(meter)) { marks.push(:meter) }
