@@ -46,8 +46,8 @@
 - A line that fits something, but none of the poem's meters, is always marked "meter?".
 - Marks stand beside the line, below its meters, in a warning color. Tab doesn't change them.
 - A problem is a half-line that has a mark or fits nothing, even one that's sound so far. If there
-  are any, the poem's screen counts them and names Ctrl-X. While the table has a mistake or is empty,
-  there are no marks or problems.
+  are any, the poem's screen counts them and names Ctrl-X. While the table has a mistake or is
+  empty, there are no marks or problems.
 - Ctrl-X moves to the start of the first problem below the cursor's line, or else of the poem's
   first, and is a move like any other. With none, or outside the poem, it does nothing.
 - All of that can be read at 80 by 24. If the panel is short of room, what it says of the feet is
@@ -60,8 +60,8 @@
 - A vowel after a space or a hyphen is such a slip, since it may or may not have a hamza. At the
   very start of a half-line the hamza is implied.
 - A closed syllable with a long vowel is simply long.
-- A foot's position is its number in its half-line, whichever half of the verse that is. So a line fits
-  with the endings of either half, even where it's marked for that.
+- A foot's position is its number in its half-line, whichever half of the verse that is. So a line
+  fits with the endings of either half, even where it's marked for that.
 - Narrowing keeps the meters that the most half-lines fit, so one mistyped line can't rule out the
   poem's meter.
 - A line is sound so far in a meter if it stops early there, with no break. Its last syllable may
