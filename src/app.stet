@@ -219,12 +219,12 @@ pub fn App.save_all(edit self) -> Bool {
 
   screens = @unsaved()
   for at, screen in screens {
+    // Neither text changes, and any file that's still unsaved has its turn to come.
     invariant @verse.document.text() == (old @verse).document.text()
     invariant @table.document.text() == (old @table).document.text()
     invariant if @verse.is_unsaved() { screens[at..].has(:verse) }
     invariant if @table.is_unsaved() { screens[at..].has(:table) }
 
-    prove screens[at..] == [screen] + screens[at + 1..]
     @show(screen)
     if not @save() { return false }
   }
