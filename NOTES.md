@@ -1,9 +1,9 @@
 # Notes
 
 ## Open questions
-- **Is the y or w of a closing ay or aw the rhyme's consonant?** The guide lists ay and aw among the
-  vowels, but they're weighed as a vowel and a consonant. The rhyme takes them that way too, so
-  `laday` rhymes on `y`, with `'ilay`, and not on `day`.
+- **May a folded line take more than one row, if its meters and marks have no room beside its
+  text?** A folded line is meant to take one row, but rules 3 and 11 need every meter and mark shown.
+  Where one row can't hold them all, they're stacked as on an unfolded line, and none is left out.
 
 ## Rules that must always hold
 1. A syllable is marked short only if it's a consonant with a short vowel, and isn't the last of its
@@ -23,6 +23,8 @@
     they now stand.
 12. Endings and rhyme never change which meters fit, are listed or are nearest.
 13. Ctrl-X reaches every problem, stops nowhere else, and never changes my text.
+14. Folding and unfolding never change my text, or my cursor's place in it.
+15. After unfolding, every line is drawn as if I had never folded.
 
 ## Rules for verses
 - Every line is a half-line, even a misspelled one, unless it's a note or has only silent
@@ -34,9 +36,9 @@
   Otherwise the panel says why not, on any line that fits. Only half-lines that have a partner and
   fit that meter are checked or counted. The partner needn't fit.
 - A half-line's rhyme is its last consonant with any vowel after it, counted long. `3` and the
-  backtick are one consonant, and an implied hamza counts. The poem's rhyme is the commonest among
-  second halves, and a tie goes to the earliest. A second half with another is marked "rhyme?", and
-  the panel gives both.
+  backtick are one consonant, and an implied hamza counts. So does the y or w of a closing ay or aw.
+  The poem's rhyme is the commonest among second halves, and a tie goes to the earliest. A second
+  half with another is marked "rhyme?", and the panel gives both.
 - A half-line keeps a verse row if its last foot, as drawn in the poem's meter, is listed for its
   half. A first half may also take a second half's pattern, if it has the poem's rhyme or the poem
   has none yet. The panel calls that taSrii`, unless the pattern is listed for a first half too.
@@ -44,7 +46,7 @@
   exception comes latest, and then to the table's first. A half-line that doesn't keep it is marked
   "ending?". The panel gives its pattern, and each one with which it would keep the row.
 - A line that fits something, but none of the poem's meters, is always marked "meter?".
-- Marks stand beside the line, below its meters, in a warning color. Tab doesn't change them.
+- Marks stand beside the line, after its meters, in a warning color. Tab doesn't change them.
 - A problem is a half-line that has a mark or fits nothing, even one that's sound so far. If there
   are any, the poem's screen counts them and names Ctrl-X. While the table has a mistake or is
   empty, there are no marks or problems.
@@ -52,6 +54,18 @@
   first, and is a move like any other. With none, or outside the poem, it does nothing.
 - All of that can be read at 80 by 24. If the panel is short of room, what it says of the feet is
   cut off first, but not to less than five rows.
+
+## Rules for folding
+- Ctrl-V or F2 folds the poem, or unfolds it. Neither does anything in the table, or while the guide
+  or a question is open. Nothing else folds or unfolds it, and the editor always starts unfolded.
+- In a folded poem, a half-line that fits any meter loses its syllables and weights, unless it's the
+  cursor's. All other lines, the title bar and the panel are drawn in full.
+- A folded line's meters and marks stand side by side on its one row. If they're wider than their
+  column, they reach left toward the text. If they would touch it, they're stacked in their column.
+- Folding is neither an edit nor a move. It keeps the notices and the meter that Tab chose, and undo
+  takes no account of it. The cursor's line stays in view.
+- The guide names both keys, and all of it can be read at 80 by 24.
+- Typing is as responsive folded as unfolded, at 20,000 half-lines.
 
 ## Other rules
 - A spelling that can't be recited is pointed out and never guessed at: an unknown letter, two
