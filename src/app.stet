@@ -28,6 +28,7 @@ pub type App {
   pub readonly notice: Notice? = none,   // shown until the next edit or move
   pub readonly rescued: Copies? = none,  // shown until the first edit or move
   pub readonly choice: Size = 0,         // which reading of the cursor's line is shown
+  pub readonly is_folded: Bool = false,
 }
   // What's scanned is what's in the editor, and it's matched against the table as that stands.
   claim @poem.texts == @verse.document.lines()
@@ -46,6 +47,9 @@ pub type App {
 
   // Nor do they take away the notice of rescued copies.
   claim every method except [handle] { @rescued == old @rescued }
+
+  // The poem stays folded, or unfolded, whatever else is done.
+  claim every method except [toggle_fold] { @is_folded == old @is_folded }
 
 pub fn App.new(take verse: OpenFile, take table: OpenFile, take rescued: Copies? = none) -> App {
   found = read_table(table.document.text())
@@ -177,6 +181,18 @@ pub fn App.shown_reading(self, line: Size, scanned: Scan) -> Reading? {
 
   index = if line == @verse.document.line_index() { @choice } else { 0 }
   reading.readings(@poem, line, scanned).get(index)
+}
+
+pub fn App.toggle_fold(edit self) {
+  // Nothing else changes: not the text, the cursor, what can be undone, the reading or a notice.
+  claim identical(self, App { ..old self, is_folded: not old @is_folded })
+
+  @is_folded = not @is_folded
+}
+
+// Whether a line is drawn without its syllables and weights.
+pub fn App.is_line_folded(self, line: Size) -> Bool {
+  @is_folded and not @poem.fits[line].is_empty() and line != @verse.document.line_index()
 }
 
 // Saves the file that's on the screen. Returns false if it didn't, in which case there's a notice

@@ -7,7 +7,7 @@ import extra/tui
 import server/scenarios {
   HostProcess, becomes_true, read_file, run_command, start_command, write_file,
 }
-import ./helpers { tawil_line, tawil_poem }
+import ./helpers { kamil_verses, tawil_line, tawil_poem }
 
 const save = "\x13"
 const discard = "\x04"
@@ -16,6 +16,8 @@ const quit = "\x11"
 const escape = "\x1b"
 const switch = "\x14"
 const guide = "\x07"
+const fold = "\x16"
+const undo = "\x1a"
 const ctrl_c = "\x03"
 const leave_full_screen = "\x1b[?1049l"
 const data_folder = "/home/student/.local/share/scansion"
@@ -58,6 +60,19 @@ test "a poem is saved and reopened" with scenarios {
     expect ends_with(editor, quit) == 0 and read_file("poem.txt") == tawil_line
     expect editor.terminal_output().contains(leave_full_screen)
     expect shows(start("poem.txt"), "Fits tawil.")
+  })
+}
+
+test "folding isn't undone or saved, and the poem reopens unfolded" with scenarios {
+  scene(() => {
+    (text, second_scansion) = (kamil_verses.join("\n"), "'am hal `a raf │")
+    write_file("a.txt", text)
+    editor = start("a.txt")
+    press(editor, "\x05,{fold}", "mutaraddamii,")
+    press(editor, undo + save, "Saved")
+    expect not screen(editor).contains(second_scansion)
+    expect ends_with(editor, quit) == 0 and read_file("a.txt") == text
+    expect shows(start("a.txt"), second_scansion)
   })
 }
 

@@ -15,6 +15,9 @@ pub const wrong = Style { color: :red, bold: true }
 
 pub fn row(text: Str, style: Style) -> Row { [Run { text, style }] }
 
+// Leaves out the rows below the line.
+pub fn Block.folded(self) -> Block { Block { ..self, below: [] } }
+
 // Two names that were cut off could look alike, so nothing beside a line is ever cut off.
 fn Block.wrapped(self, side: Size) -> Block {
   Block { ..self, beside: @beside.flat_map(runs => tui.wrap(runs, max(side - 1, 1))) }

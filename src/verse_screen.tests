@@ -1,4 +1,4 @@
-// What the student sees of verses, their marks and their problems, at 80 by 24.
+// What the student sees of verses, their marks and their problems, folded or not, at 80 by 24.
 import random
 import system { FakeDisk }
 import extra/term_ui as ui
@@ -17,7 +17,9 @@ import ./view
 with Fs, Disk, FileInfo, FileControl = FakeDisk.new()
 
 const ctrl_t = "\x14"
+const ctrl_v = "\x16"
 const ctrl_x = "\x18"
+const f2 = "\x1bOQ"
 const up = "\x1b[A"
 const down = "\x1b[B"
 
@@ -52,14 +54,18 @@ fn Editor.panel(edit self, number: Int) -> Text {
   panel.words().list().join(" ")
 }
 
-// The rows of the column of meters that stand beside a line, from the top down.
-fn beside(screen: Str, number: Int) -> List<Text> {
+// The rows that a line takes. Those of the poem's last line include any empty ones below it.
+fn rows_of(screen: Str, number: Int) -> List<Text> {
   rows = screen.lines()
-  top = rows.find_where(row => row.starts_with("{number}".pad_start(3)))
-    else panic("it isn't shown")
+  top = rows.find_where(row => row.words().first() == "{number}") else panic("it isn't shown")
   below =
     rows[top + 1..].find_where(row => not row.starts_with("    ")) else panic("there's no panel")
-  rows[top..=top + below].filter_map(row => {
+  rows[top..=top + below].map(row => "{row}")
+}
+
+// The rows of the column of meters that stand beside a line, from the top down.
+fn beside(screen: Str, number: Int) -> List<Text> {
+  rows_of(screen, number).filter_map(row => {
     side = row.pad_end(66).char_list()[66..].map(char => "{char}").join("")
     if side.is_blank() { none } else { "{side.trim()}" }
   })
@@ -327,4 +333,107 @@ test "the guide explains verses, and all of it can be read at once" {
   topics = ["pair off", "verse rows", "meter?", "ending?", "rhyme?", "taSrii`", "Ctrl-X"]
   expect topics.all(topic => screen.contains(topic))
   expect help.guide().all(runs => screen.contains(runs.map(run => run.text).join("")))
+}
+
+fn kamil_times(count: Size) -> List<Text> { List.filled_by(4 * count, at => kamil_verses[at % 4]) }
+
+// How many rows each of the first `count` lines takes.
+fn heights(screen: Str, count: Size) -> List<Size> {
+  List.filled_by(count, at => rows_of(screen, at + 1).size)
+}
+
+test "folding shows twelve lines at once, and unfolding puts the screen back" {
+  var editor = Editor.new(kamil_times(3))
+  before = editor.frame_after("")
+  screen = editor.press(each(ctrl_v, f2))
+  expect heights(screen, 12) == [3, 1, 1, 1, 1, 1, 1, 1, 1, 1, 1, 1]
+  for number in 2..=12 {
+    text = "{number}".pad_start(3) + " {kamil_verses[(number - 1) % 4]}"
+    expect rows_of(screen, number) == ["{text.pad_end(67)}▸ kamil"]
+  }
+
+  expect screen.lines()[0].ends_with(" 12 half-lines fit kamil") and not screen.contains("unsaved")
+
+  after = editor.frame_after(each(ctrl_v, f2))
+  expect after.runs() == before.runs() and after.cursor == before.cursor
+}
+
+test "a line opens as the cursor moves onto it, and folds as it leaves" {
+  var editor = Editor.new(kamil_verses)
+  in_full = rows_of(editor.press(""), 2)
+  screen = editor.press(ctrl_v + down)
+  expect heights(screen, 3) == [1, 3, 1] and rows_of(screen, 2) == in_full
+  expect editor.panel(2).contains("This is a second half.")
+}
+
+test "lines that fit nothing aren't folded, and are still problems" {
+  var editor = Editor.new(kamil_verses + ["yaa daarx", "yaa daara"])
+  in_full = editor.visit(6)
+  _ = editor.visit(1)
+  screen = editor.press(ctrl_v)
+  expect heights(screen, 4) == [3, 1, 1, 1] and editor.problems() == 2
+  expect rows_of(screen, 5) == rows_of(in_full, 5)
+  expect rows_of(screen, 6).join("\n").trim_end() == rows_of(in_full, 6).join("\n").trim_end()
+  for number in [5, 6] { expect editor.cursor_after(ctrl_x) == (number, "") }
+}
+
+test "notes and blank lines keep their rows in a folded poem" {
+  var lines = copy kamil_verses
+  lines.insert(2, "")
+  lines.insert(0, "# a title")
+  var editor = Editor.new(lines)
+  screen = editor.press(ctrl_v)
+  expect heights(screen, 5) == [1, 1, 1, 1, 1]
+  expect rows_of(screen, 6)[1..].all(row => row.is_blank())
+}
+
+test "nothing folds while the table has a mistake or is empty, since nothing fits" {
+  var editor = Editor.new(kamil_verses, each("oops", "# nothing"))
+  before = editor.press("")
+  expect editor.press(ctrl_v) == before
+}
+
+test "the key for folding does nothing in the table, the guide or a question" {
+  Fs.files["poem.txt"] = copy "theirs".bytes
+  (opening, shown, closing) = each(
+    (ctrl_t, "The table has no mistakes.", ctrl_t),
+    ("\x07", "Guide", "\x1b"),
+    (",\x11", "Save before quitting?", "\x1b"),
+    (",\x13", "Overwrite", "\x1b"),
+  )
+  (start, height) = each(("", 3), (ctrl_v, 1))
+  var editor = with_rescued_copy(kamil_verses)
+  before = editor.press(start + opening)
+  expect before.contains(shown) and editor.press(each(ctrl_v, f2)) == before
+  expect heights(editor.press(closing), 3) == [3, height, height]
+  expect editor.app.table.document.text() == meter_table.starter_text()
+}
+
+test "folding keeps the notices, and the meter that Tab chose" {
+  var editor = with_rescued_copy([kamil_or_rajaz_line])
+  before = editor.press("\t\x13")
+  expect ["▸ rajaz", "Saved.", "rescued"].all(part => before.contains(part))
+  for _ in 0..2 { expect editor.press(ctrl_v) == before }
+}
+
+test "undo and redo take no account of folding" {
+  var editor = Editor.new([""]), plain = Editor.new([""])
+  for keys in ["la", "bi", "\x1a", "\x12"] {
+    expect editor.press(ctrl_v + keys) == plain.press(keys)
+  }
+}
+
+test "deep in a long poem, folding and unfolding keep the cursor's line and its place there" {
+  var editor = Editor.new(kamil_times(5_000))
+  var verse = copy editor.app.verse
+  verse.document.go_to_line(99, column: 7)
+  editor.app = App.new(verse, editor.app.table)
+  in_full = rows_of(editor.press(""), 100)
+  for neighbor_height in [1, 3] {
+    frame = editor.frame_after(ctrl_v)
+    (screen, (column, row)) = (frame.text(), frame.cursor else panic("there's no cursor"))
+    expect in_full.size == 3 and rows_of(screen, 100) == in_full
+    expect rows_of(screen, 99).size == neighbor_height
+    expect screen.lines()[row][..column] == "   100 'aqwaa "
+  }
 }

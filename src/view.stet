@@ -46,6 +46,7 @@ pub fn show(edit app: App) {
   if app.screen is :verse {
     if ui.is_pressed(:tab, help: "next meter") { app.cycle(1) }
     if ui.is_pressed(:tab, mods: :shift) { app.cycle(-1) }
+    if ui.is_pressed(:char('v'), mods: :ctrl) or ui.is_pressed(:function(2)) { app.toggle_fold() }
     if ui.is_pressed(:char('t'), mods: :ctrl, help: "meter table") { app.show(:table) }
   } else if ui.is_pressed(:char('t'), mods: :ctrl, help: "back to the poem")
       or ui.is_pressed(:escape) {
@@ -226,11 +227,16 @@ fn draw_verse(edit frame: Frame, app: App) {
     edit frame,
     app.verse.document,
     side,
-    (line, text) => verse_block(app, line, text, width),
+    (line, text) => shown_block(app, line, text, width),
   )
 }
 
-// What's drawn below and beside one line of the poem.
+fn shown_block(app: App, line: Size, text: Str, width: Size) -> Block {
+  block = verse_block(app, line, text, width)
+  if app.is_line_folded(line) { block.folded() } else { block }
+}
+
+// What's drawn below and beside one line of the poem, in full.
 fn verse_block(app: App, line: Size, text: Str, width: Size) -> Block {
   // A line of verse always has its meters and then its marks, whichever reading Tab has come to.
   spec verse = poem.scan_line(text)

@@ -332,7 +332,7 @@ const editing_keys = [
   kamil_or_rajaz_line,
 ]
 
-const viewing_keys = ["\t", shift_tab, "\x14\x14", "\x13"]
+const viewing_keys = ["\t", shift_tab, "\x14\x14", "\x13", "\x16"]
 
 test "only editing changes the text, on a screen of any size" (
   choices: List<u8>,
