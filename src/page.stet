@@ -6,7 +6,12 @@ pub type Row = List<Run>
 
 // What's drawn with a line. `beside` goes in a column on the right, and starts level with the line.
 // Its rows wrap if they have to. `flagged` is the range of the line's bytes to draw as a mistake.
-pub data Block { below: List<Row> = [], beside: List<Row> = [], flagged: (Size, Size)? = none }
+pub data Block {
+  below: List<Row> = [],
+  beside: List<Row> = [],
+  overhang: Size = 0,  // how far `beside` reaches to the left of its column
+  flagged: (Size, Size)? = none,
+}
 
 pub const muted = Style { dim: true }
 pub const good = Style { color: :green, bold: true }
@@ -15,12 +20,18 @@ pub const wrong = Style { color: :red, bold: true }
 
 pub fn row(text: Str, style: Style) -> Row { [Run { text, style }] }
 
-// Leaves out the rows below the line.
-pub fn Block.folded(self) -> Block { Block { ..self, below: [] } }
+// Leaves out the rows below the line, and joins those beside it into one, unless that would touch
+// the text. `side` is their column's width, and `gap` is the room between the text and that column.
+pub fn Block.folded(self, side: Size, gap: Size) -> Block {
+  joined = @beside.flat_map(runs => runs)
+  overhang = max(1 + joined.sum(run => tui.display_width(run.text)) - side, 0)
+  if overhang > gap { return Block { ..self, below: [] } }
+  Block { ..self, below: [], beside: [joined], overhang }
+}
 
 // Two names that were cut off could look alike, so nothing beside a line is ever cut off.
 fn Block.wrapped(self, side: Size) -> Block {
-  Block { ..self, beside: @beside.flat_map(runs => tui.wrap(runs, max(side - 1, 1))) }
+  Block { ..self, beside: @beside.flat_map(runs => tui.wrap(runs, max(side + @overhang - 1, 1))) }
 }
 
 fn Block.height(self) -> Int { max(1 + @below.size, @beside.size) }
@@ -60,12 +71,19 @@ pub fn draw(edit frame: Frame, document: Document, side: Size, block_of: fn(Size
     head = if index == current { document.line_head() } else { none }
     draw_line(edit left, top, gutter, index + 1, lines[index], head, block.flagged)
     for at, runs in block.below { left.put_row(gutter, top + 1 + at, runs) }
-    for at, runs in block.beside { frame.put_row(left.columns + 1, top + at, runs) }
     top += block.height()
   }
 
   frame.put_frame(0, 0, left)
   frame.cursor = left.cursor
+
+  // What's beside the lines goes on last, since it may overhang `left`.
+  top = 0
+  for block in blocks {
+    column = left.columns + 1 - block.overhang
+    for at, runs in block.beside { frame.put_row(column, top + at, runs) }
+    top += block.height()
+  }
 }
 
 // `head` is the text before the cursor, if that's on this line, which scrolls sideways to show it.

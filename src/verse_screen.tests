@@ -437,3 +437,44 @@ test "deep in a long poem, folding and unfolding keep the cursor's line and its 
     expect screen.lines()[row][..column] == "   100 'aqwaa "
   }
 }
+
+test "a folded line has all of its meters and marks on its one row, in their colors" {
+  (lines, number, expected) = each(
+    (kamil_verses + [kamil_or_rajaz_line], 5, "▸ kamil  (rajaz)"),
+    (kamil_verses + [wafir_line], 5, "▸ wafir  meter?"),
+    (half_lost, 4, "▸ tawil  ending?  rhyme?"),
+  )
+  var editor = Editor.new(lines + [""])
+  frame = editor.frame_after(ctrl_v)
+  text = "  {number} {lines[number - 1]}"
+  expect rows_of(frame.text(), number) == [text.pad_end(80 - expected.char_count()) + expected]
+  for run in frame.runs().flat_map(row => row) {
+    if run.text.ends_with("?") { expect run.style == page.caution }
+    if run.text.ends_with("(rajaz)") { expect run.style == page.muted }
+  }
+}
+
+test "a folded line's meters are stacked only if they would touch its text" {
+  size = each(58..=64)
+  text = kamil_or_rajaz_line.pad_end(size, '.')
+  var editor = Editor.new([kamil_verses[0], text, ""])
+  in_full = rows_of(editor.press(""), 2)
+  screen = editor.press(ctrl_v)
+  if size < 60 {
+    expect rows_of(screen, 2) == ["  2 {text.pad_end(60)}▸ kamil  (rajaz)"]
+  } else {
+    expect rows_of(screen, 2) == [in_full[0], "(rajaz)".pad_start(76)]
+  }
+}
+
+test "a line that's too long for the screen still folds to one row" {
+  var editor = Editor.new(["", kamil_verses[0].pad_end(100, '.'), ""])
+  in_full = rows_of(editor.press(""), 2)
+  expect rows_of(editor.press(ctrl_v), 2) == in_full[..1]
+}
+
+test "a long name that wraps beside an open line takes one row beside a folded one" {
+  name = "kamil majzuu' muraffal"
+  var editor = Editor.new(["", "laa", ""], "meter {name}\n1 | - | fa` | one long")
+  expect rows_of(editor.press(ctrl_v), 2) == ["  2 laa".pad_end(56) + "▸ {name}"]
+}

@@ -227,13 +227,14 @@ fn draw_verse(edit frame: Frame, app: App) {
     edit frame,
     app.verse.document,
     side,
-    (line, text) => shown_block(app, line, text, width),
+    (line, text) => shown_block(app, line, text, width, side),
   )
 }
 
-fn shown_block(app: App, line: Size, text: Str, width: Size) -> Block {
+fn shown_block(app: App, line: Size, text: Str, width: Size, side: Size) -> Block {
   block = verse_block(app, line, text, width)
-  if app.is_line_folded(line) { block.folded() } else { block }
+  if not app.is_line_folded(line) { return block }
+  block.folded(side, gap: max(width - tui.display_width(text), 0))
 }
 
 // What's drawn below and beside one line of the poem, in full.
