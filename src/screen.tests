@@ -3,6 +3,7 @@
 import random { Rng }
 import system { FakeDisk }
 import extra/term_ui as ui
+import extra/tui { Frame }
 import ./app { App }
 import ./meters { Form, Meter }
 import ./model { Model }
@@ -61,7 +62,7 @@ fn Student.act(edit self, action: Action, edit rng: Rng) -> Text {
   keys
 }
 
-// The rows that belong to one line, cut apart where the column of meters begins.
+// The rows that belong to one line, cut apart where its meters begin.
 data Drawn { left: List<Text> = [], side: List<Text> = [] }
 
 // Returns what's drawn for each line, and the rows below the poem.
@@ -72,7 +73,8 @@ fn read_screen(screen: Str) -> (List<Drawn>, List<Text>) {
   for row in rows[1..end] {
     if row.starts_with("  {lines.size + 1}") { lines.push(Drawn {}) }
     cells = row.pad_end(side_start).char_list().map(char => "{char}")
-    (left, side) = (cells[4..side_start].join(""), cells[side_start..].join(""))
+    cut = cells[..side_start].find("▸") else side_start
+    (left, side) = (cells[4..cut].join(""), cells[cut..].join(""))
     if not left.is_blank() { lines[lines.size - 1].left.push(left) }
     if not side.is_blank() { lines[lines.size - 1].side.push(side.trim()) }
   }
@@ -161,7 +163,18 @@ fn check_title(title: Str, poem: Model) {
   expect words.has("each") == (leading.size > 1)
 }
 
-fn check_screen(screen: Str, student: Student) {
+// A folded line has just its text, and all of `side` on the same row if there's room.
+fn check_folded(drawn: Drawn, typed: [Weight], side: [Text]) {
+  (text, joined) = (typed.map(weight => "{model.spelled([weight])} ").join(""), side.join("  "))
+  expect drawn.left.size == 1
+  if "  1 {text} {joined}".char_count() <= 80 {
+    expect drawn.side == [joined]
+  } else {
+    expect drawn.side == side
+  }
+}
+
+fn check_screen(screen: Str, student: Student, is_folded: Bool) {
   (drawn, panel) = read_screen(screen)
   poem = student.poem()
   expect drawn.size == poem.lines.size and screen.contains("The meter table is partial")
@@ -177,7 +190,13 @@ fn check_screen(screen: Str, student: Student) {
       turns[if line == student.line { student.tabs.floor_mod(turns.size) } else { 0 }]
     packed = drawn[line].left.map(row => row.replace(" ", ""))
     expect packed[0] == model.spelled(typed).replace(" ", "")
-    expect drawn[line].side == expected_side(poem, line, meter, standing)
+    side = expected_side(poem, line, meter, standing)
+    if is_folded and line != student.line and standing == "fit" {
+      check_folded(drawn[line], typed, side)
+      continue
+    }
+
+    expect drawn[line].side == side
     check_notation(packed, poem, line, meter, standing == "fit")
     if line == student.line {
       check_panel(panel, poem.table[meter], model.heard(typed), standing)
@@ -186,17 +205,32 @@ fn check_screen(screen: Str, student: Student) {
   }
 }
 
+fn frame_after(edit session: ui.Session, edit editor: App, keys: Str) -> Frame {
+  session.send_keys(keys)
+  session.render((edit provider) => with ui.View = edit provider { view.show(edit editor) })
+}
+
+// Two editors get the same keys, but one of them is also folded and unfolded now and then.
 test "after each key, every line is drawn as the model expects" (seed: u64) {
   set_time_limit(120s)
   var rng = random.new(seed)
   var student = Student { table: model.random_table(edit rng), typed: [[]] }
   table = OpenFile.new("meters.txt", student.table.map(model.written).join(""))
   var editor = App.new(OpenFile.new("poem.txt", ""), table), session = ui.Session.new((80, 56))
+  var folding = copy editor, folding_session = ui.Session.new((80, 56)), is_folded = false
   actions = Action.all[..] + [Action.add_long, Action.add_long, Action.next]
   for _ in 0..30 {
-    session.send_keys(student.act(actions[rng.below(actions.size)], edit rng))
-    frame =
-      session.render((edit provider) => with ui.View = edit provider { view.show(edit editor) })
-    check_screen(frame.text(), student)
+    var keys = student.act(actions[rng.below(actions.size)], edit rng)
+    never_folded = frame_after(edit session, edit editor, keys)
+    check_screen(never_folded.text(), student, is_folded: false)
+
+    if rng.below(4) == 0 { (keys, is_folded) = ("{keys}\x16", not is_folded) }
+    frame = frame_after(edit folding_session, edit folding, keys)
+    if is_folded {
+      check_screen(frame.text(), student, is_folded)
+      expect read_screen(frame.text()).1 == read_screen(never_folded.text()).1
+    } else {
+      expect frame.runs() == never_folded.runs() and frame.cursor == never_folded.cursor
+    }
   }
 }
