@@ -17,15 +17,18 @@ pub type Poem {
   pub readonly fits: List<List<Size>> = [],
   pub readonly outlines: List<Outline> = [],
   pub readonly texts: List<Text> = [],
+  supports: List<Size>,  // how many half-lines fit each meter
 }
   // What's remembered is never stale.
   claim @fits.size == @texts.size
   claim every at, text in @texts { @fits[at] == fitting(@meters, scan_line(text)) }
   claim @outlines.size == @texts.size
   claim every at, text in @texts { @outlines[at] == outline(@meters, @fits[at], text) }
+  claim @supports.size == @meters.size
+  claim every meter, count in @supports { count == @fits.count(line => line.has(meter)) }
 
 pub fn Poem.new(take table: List<Meter>, lines: [Text]) -> Poem {
-  var poem = Poem { meters: table }
+  var poem = Poem { supports: List.filled(table.size, 0), meters: table }
   poem.update(lines)
   poem
 }
@@ -39,6 +42,7 @@ pub fn Poem.update(edit self, lines: [Text]) {
     found = fitting(@meters, scan_line(lines[line]))
     @outlines[line] = outline(@meters, found, lines[line])
     (@fits[line], @texts[line]) = (found, lines[line])
+    @supports = count_supports(@fits, @meters.size)
     return
   }
 
@@ -66,6 +70,11 @@ pub fn Poem.update(edit self, lines: [Text]) {
   }
 
   (@fits, @outlines, @texts) = (fits, outlines, copy lines)
+  @supports = count_supports(@fits, @meters.size)
+}
+
+fn count_supports(fits: [List<Size>], meter_count: Size) -> List<Size> {
+  List.filled_by(meter_count, meter => fits.count(line => line.has(meter)))
 }
 
 // A line that begins with # is a title or a note, and has no syllables.
@@ -110,7 +119,7 @@ pub fn Poem.last_foot(self, line: Size, meter: Size) -> [Weight]? {
 }
 
 // How many half-lines fit a meter.
-pub fn Poem.support(self, meter: Size) -> Size { @fits.count(line => line.has(meter)) }
+pub fn Poem.support(self, meter: Size) -> Size { @supports[meter] }
 
 // Keeps those of the candidates that the most half-lines fit.
 pub fn Poem.narrow(self, candidates: [Size]) -> List<Size> {
@@ -149,9 +158,8 @@ pub fn Poem.ranked_fits(self, line: Size) -> List<Size> {
 
 // The meters that the most half-lines fit, or none if no half-line fits any.
 pub fn Poem.leading(self) -> List<Size> {
-  counts = @meter_indexes().map(meter => @support(meter))
-  most = counts.max()
-  @meter_indexes().filter(meter => counts[meter] > 0 and counts[meter] == most)
+  most = @supports.max()
+  @meter_indexes().filter(meter => @support(meter) > 0 and @support(meter) == most)
 }
 
 pub fn Poem.meter_indexes(self) -> List<Size> { List.filled_by(@meters.size, index => index) }

@@ -10,7 +10,7 @@ import termios
 import time
 
 
-def edit(name, text, opening=b"partial"):
+def edit(name, text, opening=b"partial", once_folded=None):
     with open(name, "w", newline="") as file:
         file.write(text)
 
@@ -32,6 +32,8 @@ def edit(name, text, opening=b"partial"):
 
     try:
         press(b"", opening)
+        if once_folded:
+            press(b"\x16", once_folded)
         press(b"l", b"unsaved")
         press(b"aa \x13", b"Saved")
         os.write(keyboard, b"\x11")
@@ -51,12 +53,14 @@ edit("poem.txt", "".join(
 ))
 
 # The same length in kamil, whose verses are checked. Two second halves in five leave the rhyme.
-edit("verses.txt", "".join(
+verses = "".join(
     "hal {}aa{}a{}a sh-shu{}araa'u min mutaradda"
     .format(*(letters[n // 14**i % 14] for i in range(4)))
     + ("mii\n" if n % 10 < 6 else "buu\n")
     for n in range(20_000)
-), opening=b"4,000 problems")
+)
+edit("verses.txt", verses, opening=b"4,000 problems")
+edit("folded.txt", verses, opening=b"4,000 problems", once_folded=b"Zaababa")  # from line 12
 edit("line.txt", "qifaa nabki min dhikraa Habiibin wa-manzili " * 500)
 
 # A rescued copy a day for 27 years.
