@@ -19,10 +19,10 @@ const topics = [
   ("", "If the poem has just one meter, with verse rows in the table,"),
   ("", "ending? and rhyme? mark a last foot or rhyme unlike the rest."),
   ("", "A first half that rhymes may end like a second: taSrii`."),
-  ("Keys", "Ctrl-X             next problem: a line with a mark or no fit"),
-  ("", "Ctrl-T             the meter table, which you can edit"),
-  ("", "Tab and Shift-Tab  next and previous meter    Ctrl-S  save"),
-  ("", "Ctrl-Z and Ctrl-R  undo and redo              Ctrl-Q  quit"),
+  ("Keys", "Ctrl-X          next problem: a line with a mark or no fit"),
+  ("", "Ctrl-V or F2    fold or unfold the poem    Ctrl-T  meter table"),
+  ("", "Tab, Shift-Tab  next and previous meter    Ctrl-S  save"),
+  ("", "Ctrl-Z, Ctrl-R  undo and redo              Ctrl-Q  quit"),
 ]
 
 pub fn guide() -> List<Row> {

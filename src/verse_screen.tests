@@ -327,11 +327,12 @@ test "after edits of the poem and the table, the marks and Ctrl-X follow the mod
   }
 }
 
-test "the guide explains verses, and all of it can be read at once" {
+test "the guide explains verses and folding, and all of it can be read at once" {
   var editor = Editor.new([""])
   screen = editor.press("\x07")
   topics = ["pair off", "verse rows", "meter?", "ending?", "rhyme?", "taSrii`", "Ctrl-X"]
   expect topics.all(topic => screen.contains(topic))
+  expect screen.contains("Ctrl-V or F2    fold or unfold the poem")
   expect help.guide().all(runs => screen.contains(runs.map(run => run.text).join("")))
 }
 
