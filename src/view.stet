@@ -232,6 +232,19 @@ fn draw_verse(edit frame: Frame, app: App) {
 }
 
 fn shown_block(app: App, line: Size, text: Str, width: Size, side: Size) -> Block {
+  // Just the lines that fit are folded, apart from the cursor's, and only while the poem is.
+  spec in_full = verse_block(app, line, text, width)
+  claim if app.is_folded
+      and app.poem.fits[line].size > 0
+      and line != app.verse.document.line_index() {
+    result.below.is_empty()
+  } else {
+    result == in_full
+  }
+
+  // Folding never hides a meter or a mark.
+  claim result.beside == in_full.beside or result.beside == [in_full.beside.flat_map(runs => runs)]
+
   block = verse_block(app, line, text, width)
   if not app.is_line_folded(line) { return block }
   block.folded(side, gap: max(width - tui.display_width(text), 0))
