@@ -479,3 +479,10 @@ test "a long name that wraps beside an open line takes one row beside a folded o
   var editor = Editor.new(["", "laa", ""], "meter {name}\n1 | - | fa` | one long")
   expect rows_of(editor.press(ctrl_v), 2) == ["  2 laa".pad_end(56) + "▸ {name}"]
 }
+
+test "a folded line's meters never cover its text, even if that has tabs" {
+  text =
+    ".".repeat(each(0..8)) + "\t".repeat(each(1, 2)) + kamil_or_rajaz_line + ".".repeat(each(0..3))
+  var editor = Editor.new([kamil_verses[0], text] + kamil_verses)
+  expect rows_of(editor.press(ctrl_v), 2)[0].contains("{text.cut_last('\t').1 else text} ")
+}
