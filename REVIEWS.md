@@ -47,3 +47,40 @@ These aren't written down, and may be as wanted.
 - A file whose lines end in CR alone is read as one line. With 20,000 half-lines, one key and a save
   then take 18 s. In a CR LF file, Enter adds a bare LF, so the saved file has both.
 - Saving a poem that has a second hard link leaves the old text under that other name.
+
+## 2027-01-06, a second look at the same code (0bb3be0)
+I read the code and drove the built program in a real terminal, where the review above didn't.
+I found one more small bug, and no wrong weight, fit or mark, lost edit or panic.
+
+- **Answers:** 2,291 half-lines in 120 generated poems, half of them with generated tables, against
+  a model that I wrote from NOTES.md. The screen agreed each time on the first or nearest meter, the
+  number of breaks, the marks, the half and the count of problems.
+- **Editing:** cutting, joining and putting back lines, undo across a save, a whole verse on one
+  line, sideways scrolling, invisible characters, 13 odd tables, and a table with a byte-order mark.
+- **Saving:** quitting after another program changed both files, a write that fails partway,
+  255-byte and non-UTF-8 names, a linked data folder, and an empty or relative XDG_DATA_HOME.
+  I too ran as root, so permissions are still untried.
+- **The rescue:** during a question, of both files, with no folder to use, and reopening a copy.
+- **Size:** after 25,000 keys in one sitting, a key takes under 1 ms. At 20,000 half-lines, pasting
+  them or returning from the table takes 0.2 s, and with 80 meters a key takes 40 ms.
+
+### Bug
+1. **An invisible character stops a line from scanning, and isn't pointed out.** Paste the text that
+   `printf 'qifaa nabki min dhikraa Habiibin\xe2\x80\x8f wa-manzili'` gives. That's the guide's own
+   example with a right-to-left mark (U+200F), as text copied from beside Arabic script may have.
+   - Right: the student can see what's wrong and where, since NOTES.md says that an unknown letter
+     "is pointed out". Or else the mark is silent, and the line fits tawil.
+   - Seen: the line looks correct and has nothing flagged in it, but gets "spelling?" and no meter.
+     The panel says `Check the spelling at "".` The same goes for U+200E, U+200B and U+202C. A line
+     that looks blank, or a title with U+200F before its `#`, also gets "spelling?" and counts as a
+     problem. Backspace does remove the character, if the student guesses its place.
+
+### For the owner to decide
+These follow README.md and NOTES.md, but each could hurt a student.
+- Writing `...` for a lost half-line makes a blank line, so the pairing starts afresh. With that in
+  place of the third half-line of `qifaa nabki`, the later halves are swapped. Sound first halves
+  get "rhyme?", and the real second halves' rhymes go unchecked.
+- In a poem that rhymes on aa alone, `fataa` after `hudaa` gets "Its rhyme is taa, but the poem's is
+  daa." README.md gives that limit, but the screen and the guide don't.
+- If the poem and the table are rescued together, the next start counts two copies and gives only
+  the table's path. Nothing there, or in the names, says that the other copy is the poem.
