@@ -486,3 +486,18 @@ test "a folded line's meters never cover its text, even if that has tabs" {
   var editor = Editor.new([kamil_verses[0], text] + kamil_verses)
   expect rows_of(editor.press(ctrl_v), 2)[0].contains("{text.cut_last('\t').1 else text} ")
 }
+
+// The text that's drawn as a mistake, without its spaces.
+fn flagged(frame: Frame) -> Text {
+  runs = frame.runs().flat_map(row => row).filter(run => run.style.underline)
+  runs.map(run => run.text).join("").replace(" ", "")
+}
+
+test "a misspelled line with a tab in it shows just its own letters" {
+  (start, gap) = each(("bi-qalb", 1), ("wa-l-qalb", 7))
+  var editor = Editor.new(["{start}\tmin dhikraa"])
+  (frame, shown) = (editor.frame_after("\x1b[F"), "  1 {start}{" ".repeat(gap)}min dhikraa")
+  expect rows_of(frame.text(), 1)[0] == "{shown.pad_end(69)}spelling?"
+  expect flagged(frame) == "lbm" and frame.cursor == (shown.size, 1)
+  expect editor.panel(1).contains("Three consonants meet.")
+}
