@@ -25,6 +25,8 @@
 13. Ctrl-X reaches every problem, stops nowhere else, and never changes my text.
 14. Folding and unfolding never change my text, or my cursor's place in it.
 15. After unfolding, every line is drawn as if I had never folded.
+16. Pointing out a mistake never changes how my line's text is laid out, or which of its letters I
+    see.
 
 ## Rules for verses
 - Every line is a half-line, even a misspelled one, unless it's a note or has only silent

@@ -1,5 +1,6 @@
 // Draws a document, in which each line may have more rows below it and beside it.
-import extra/tui { Frame, Run, Style }
+import unicode
+import extra/tui { Frame, Run, Style, StyledRange }
 import ./document { Document }
 
 pub type Row = List<Run>
@@ -103,12 +104,10 @@ fn draw_line(
     frame.cursor = (start + column, top)
   }
 
-  frame.put(start, top, text, Style { bold: head is not none })
-  if flagged is some((from, to)) {
-    frame.put(start + tui.display_width(text[..from]), top, text[from..to], Style {
-      ..wrong,
-      underline: true,
-    })
+  // The line is written in one go, since a tab's width depends on all that comes before it.
+  frame.put(start, top, "", Style {})
+  for run in styled(text, Style { bold: head is not none }, flagged) {
+    frame.append(run.text, run.style)
   }
 
   if start + tui.display_width(text) > frame.columns {
@@ -117,4 +116,17 @@ fn draw_line(
 
   label = "{number}".pad_start(gutter - 1) + if start < gutter { "…" } else { " " }
   frame.put(0, top, label, muted)
+}
+
+// A mistake in an accent is shown on the letter that carries it.
+fn styled(text: Str, style: Style, flagged: (Size, Size)?) -> Row {
+  (from, to) = flagged else return row(text, style)
+  tui.styled_runs(text, [
+    StyledRange { start: 0, end: text.size, style },
+    StyledRange {
+      start: unicode.grapheme_start(text, from),
+      end: to,
+      style: Style { ..wrong, underline: true },
+    },
+  ])
 }

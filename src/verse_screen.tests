@@ -501,3 +501,8 @@ test "a misspelled line with a tab in it shows just its own letters" {
   expect flagged(frame) == "lbm" and frame.cursor == (shown.size, 1)
   expect editor.panel(1).contains("Three consonants meet.")
 }
+
+test "an accent that's a slip is flagged on its letter" {
+  var editor = Editor.new(["qifa\u{304} nabki"])
+  expect flagged(editor.frame_after("")) == "a\u{304}"
+}
