@@ -506,3 +506,35 @@ test "an accent that's a slip is flagged on its letter" {
   var editor = Editor.new(["qifa\u{304} nabki"])
   expect flagged(editor.frame_after("")) == "a\u{304}"
 }
+
+const qifaa_verse: List<Text> = [
+  "qifaa nabki min dhikraa Habiibin wa-manzilii",
+  "bi-siqTi l-liwaa bayna d-dakhuuli fa-Hawmalii",
+]
+
+test "unseen characters don't stop a note, a blank line or a half-line, and are saved" {
+  half = "qifaa nabki min d\u{200d}hikra\u{ad}a Habiibin\u{200f} wa-manzilii"
+  lines: List<Text> = ["\u{200f}# title", "\u{200f}", half, qifaa_verse[1]]
+  var editor = Editor.new(lines)
+  expect editor.press("").contains("2 half-lines fit tawil") and editor.problems() is none
+  expect not editor.panel(1).contains("This") and not editor.panel(2).contains("This")
+  expect editor.panel(3).contains("first half") and editor.panel(4).contains("second half")
+
+  _ = editor.visit(each(1..=4))
+  expect editor.press(",\x7f\x13").contains("Saved.") and Fs.files["poem.txt"] == lines.join("\n")
+}
+
+test "the panel gives an unknown character's code, unless that's printable ASCII" {
+  (char, code) = each(
+    ("\u{2063}", " Its code is U+2063."),
+    ("ā", " Its code is U+0101."),
+    ("\x7f", " Its code is U+007F."),
+    ("\x01", " Its code is U+0001."),
+    ("👍", " Its code is U+1F44D."),
+    ("e", ""),
+    ("~", ""),
+  )
+  var editor = Editor.new(["qifaa{char} nabki"])
+  expect beside(editor.press(""), 1) == ["spelling?"]
+  expect editor.panel(1).contains("\".{code} This isn't a letter")
+}
