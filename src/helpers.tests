@@ -41,3 +41,7 @@ pub const tawil_verses: List<Text> = [
   "yukallifunii laylaa wa-qad shaTTa walyuhaa",
   "wa-`aadat `awaadin baynanaa wa-khuTuubuu",
 ]
+
+// The characters that a poem's line is read without.
+pub const unseen_chars = "\u{ad}\u{61c}\u{200b}\u{200c}\u{200d}\u{200e}\u{200f}"
+  + "\u{202a}\u{202b}\u{202c}\u{202d}\u{202e}\u{2060}\u{2066}\u{2067}\u{2068}\u{2069}\u{feff}"

@@ -1,4 +1,4 @@
-import ./helpers { kamil_line, kamil_or_rajaz_line, rajaz_line, starter_meters, tawil_line }
+import ./helpers { kamil_line, kamil_or_rajaz_line, rajaz_line, starter_meters, tawil_line, unseen_chars }
 
 // The meters that are left for the first line.
 fn choice(lines: [Text]) -> Text {
@@ -43,5 +43,13 @@ test "what's remembered is what a fresh look would find" (versions: List<List<u8
     poem.update(lines)
     expect poem.fits == lines.map(text => fitting(poem.meters, scan_line(text)))
     expect poem.outlines == lines.map(text => Poem.new(poem.meters, [text]).outlines[0])
+  }
+}
+
+test "beyond ASCII, any character that isn't a space or unseen is a slip" {
+  for code in u32(128)..0x10000 {
+    char = Char.of(code) else continue
+    is_passed_over = char.is_space() or unseen_chars.chars.has(char)
+    expect (code, scan_line("laa{char}").slip is none) == (code, is_passed_over)
   }
 }

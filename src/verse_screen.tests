@@ -6,7 +6,9 @@ import extra/tui { Frame }
 import ./app { App }
 import ./copies { Copies }
 import ./help
-import ./helpers { kamil_or_rajaz_line, kamil_verses, tawil_line, tawil_verses, wafir_line }
+import ./helpers {
+  kamil_or_rajaz_line, kamil_verses, tawil_line, tawil_verses, unseen_chars, wafir_line,
+}
 import ./meter_table
 import ./meters { VerseRow }
 import ./model { Model }
@@ -537,4 +539,56 @@ test "the panel gives an unknown character's code, unless that's printable ASCII
   var editor = Editor.new(["qifaa{char} nabki"])
   expect beside(editor.press(""), 1) == ["spelling?"]
   expect editor.panel(1).contains("\".{code} This isn't a letter")
+}
+
+fn without_unseen(text: Str) -> Text {
+  text.chars.filter(char => not unseen_chars.chars.has(char)).map(char => "{char}").join("")
+}
+
+// A soft hyphen takes a column, so the gaps between words are left out.
+fn words_by_row(frame: Frame) -> List<Text> {
+  without_unseen(frame.text()).lines().map(row => row.words().list().join(" "))
+}
+
+test "unseen characters, wherever they are, change nothing else on the screen" (seed: u64) {
+  set_time_limit(120s)
+  var rng = random.new(seed)
+  odd: List<Text> = [
+    "",
+    " # note",
+    "...",
+    "sh",
+    "qifaa nabk",
+    "min l-bayti",
+    "qifā",
+    "laa (3)",
+    wafir_line,
+  ]
+  samples = odd + half_lost + tawil_verses
+  lines = List.filled_by(4, _ => samples[rng.below(samples.size)])
+  hidden = unseen_chars.char_list()
+  sprinkled = lines.map(line => {
+    var chars = line.char_list()
+    for _ in 0..rng.below(12) {
+      chars.insert(rng.below(chars.size + 1), hidden[rng.below(hidden.size)])
+    }
+
+    chars.map(char => "{char}").join("")
+  })
+
+  var editor = Editor.new(sprinkled), plain = Editor.new(lines)
+  for keys in ["", down, "\t", down, ctrl_v, down, ctrl_x] {
+    (frame, expected) = (editor.frame_after(keys), plain.frame_after(keys))
+    expect words_by_row(frame) == words_by_row(expected)
+    expect without_unseen(flagged(frame)) == flagged(expected)
+  }
+
+  expect editor.app.verse.document.text() == sprinkled.join("\n")
+}
+
+test "unseen characters that are pasted stay in the text" {
+  var editor = Editor.new([""])
+  text = "l{unseen_chars}aa"
+  expect editor.press("\x1b[200~{text}\x1b[201~\x13").contains("Saved.")
+  expect Fs.files["poem.txt"] == text
 }
