@@ -27,11 +27,13 @@
 15. After unfolding, every line is drawn as if I had never folded.
 16. Pointing out a mistake never changes how my line's text is laid out, or which of its letters I
     see.
+17. The unseen characters that README.md lists never change a weight, a meter, a mark or the count
+    of problems.
 
 ## Rules for verses
-- Every line is a half-line, even a misspelled one, unless it's a note or has only silent
-  characters. Half-lines pair off in order, afresh after a note or a blank line. The panel says
-  "first half", "second half" or that there's no partner, whatever state the table is in.
+- Every line is a half-line, even a misspelled one, unless it's a note or has only silent or
+  unseen characters. Half-lines pair off in order, afresh after a note or a blank line. The panel
+  says "first half", "second half" or that there's no partner, whatever state the table is in.
 - A verse row is a mistake unless it has two sides, each with one or more patterns that its meter's
   last foot permits. Commas divide the patterns. The row may stand anywhere under its meter.
 - Endings and rhyme are checked only if the title bar names just one meter, and that has verse rows.
@@ -72,7 +74,8 @@
 ## Other rules
 - A spelling that can't be recited is pointed out and never guessed at: an unknown letter, two
   vowels together, three consonants together, or two at the start. That line gets no meter, and is
-  weighed only up to the slip.
+  weighed only up to the slip. The panel gives an unknown character's code, unless it's printable
+  ASCII.
 - A vowel after a space or a hyphen is such a slip, since it may or may not have a hamza. At the
   very start of a half-line the hamza is implied.
 - A closed syllable with a long vowel is simply long.

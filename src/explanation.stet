@@ -9,10 +9,13 @@ import ./verses { Verses }
 
 pub fn of_slip(text: Str, slip: Slip) -> List<Row> {
   if slip.kind is :no_vowel { return [page.row(slip.kind.advice, muted)] }
-  [
-    page.row("Check the spelling at \"{text[slip.start..slip.end]}\".", wrong),
-    page.row(slip.kind.advice, Style {}),
-  ]
+  typed = text[slip.start..slip.end]
+  var opening = "Check the spelling at \"{typed}\"."
+  if slip.kind is :unknown_letter and typed.char_list() is [char] and char is not ' '..='~' {
+    opening.add(" Its code is U+{Int(char).hex(4).upper_ascii()}.")
+  }
+
+  [page.row(opening, wrong), page.row(slip.kind.advice, Style {})]
 }
 
 // A line about the meter, and then one for each foot.

@@ -2,6 +2,7 @@
 // named by its index in the table.
 import ./meters { Meter }
 import ./syllables { Scan, Weight }
+import ./unseen
 
 // What the rules for verses need to know of a line. It's a half-line unless it's a note or blank.
 // The rest is only of use if it fits a meter.
@@ -77,17 +78,30 @@ fn count_supports(fits: [List<Size>], meter_count: Size) -> List<Size> {
   List.filled_by(meter_count, meter => fits.count(line => line.has(meter)))
 }
 
-// A line that begins with # is a title or a note, and has no syllables.
+// A line that begins with # is a title or a note, and has no syllables. A slip's offsets are in
+// the line as it's read, without its unseen characters.
 pub fn scan_line(text: Str) -> Scan {
-  is_note = text.trim_prefix("\u{feff}").trim_start().starts_with("#")
-  if is_note { Scan { syllables: [] } } else { syllables.scan(text) }
+  seen = unseen.strip(text)
+  if seen.trim_start().starts_with("#") { Scan { syllables: [] } } else { syllables.scan(seen) }
+}
+
+// Lines that differ only in their unseen characters have the same weights, slip and rhyme.
+pub proof fn unseen_changes_nothing(table: [Meter], fits: [Size], a: Str, b: Str) {
+  require unseen.strip(a) == unseen.strip(b)
+  claim if scan_line(a) returns first {
+    if scan_line(b) returns second { first == second }
+  }
+
+  claim if outline(table, fits, a) returns first {
+    if outline(table, fits, b) returns second { first == second }
+  }
 }
 
 fn outline(table: [Meter], fits: [Size], text: Str) -> Outline {
   scanned = scan_line(text)
   Outline {
     is_half_line: scanned.slip is not none or not scanned.syllables.is_empty(),
-    rhyme: syllables.rhyme(text),
+    rhyme: syllables.rhyme(unseen.strip(text)),
     last_feet: fits.map(meter => {
       forms = table[meter].fit(scanned.weights()) else panic("it was found to fit")
       forms[forms.size - 1].pattern

@@ -1,4 +1,6 @@
-import ./helpers { kamil_line, kamil_or_rajaz_line, rajaz_line, starter_meters, tawil_line, unseen_chars }
+import ./helpers {
+  kamil_line, kamil_or_rajaz_line, rajaz_line, starter_meters, tawil_line, unseen_chars,
+}
 
 // The meters that are left for the first line.
 fn choice(lines: [Text]) -> Text {

@@ -86,7 +86,7 @@ fn sound_of_char(char: Char) -> Sound {
   match char {
     'a' | 'i' | 'u' => :short_vowel
     _ if u8.of(Int(char)) is some(byte) and single_consonants.has(byte) => :consonant
-    _ if char.is_space() or "-,.;:!?\"()\u{feff}".chars.has(char) => :silence
+    _ if char.is_space() or "-,.;:!?\"()".chars.has(char) => :silence
     else => :unknown
   }
 }

@@ -9,6 +9,7 @@ import ./notation
 import ./page { Block, Row, caution, good, muted }
 import ./poem { Poem }
 import ./reading { Reading }
+import ./unseen
 import ./verses { Mark }
 
 // The column of meters is at least this wide, if the screen has room.
@@ -214,7 +215,7 @@ fn explain(app: App) -> List<Row> {
   line = app.verse.document.line_index()
   text = app.verse.document.lines()[line]
   scanned = poem.scan_line(text)
-  if scanned.slip is some(slip) { return explanation.of_slip(text, slip) }
+  if scanned.slip is some(slip) { return explanation.of_slip(unseen.strip(text), slip) }
   shown = app.shown_reading(line, scanned) else return help.invitation()
   explanation.of_reading(app.poem, line, scanned, shown)
 }
@@ -271,7 +272,7 @@ fn verse_block(app: App, line: Size, text: Str, width: Size) -> Block {
 
   if scanned.slip is some(slip) and slip.kind is not :no_vowel {
     block.beside = [page.row("  spelling?", page.wrong)]
-    block.flagged = (slip.start, slip.end)
+    block.flagged = unseen.unstripped_range(text, slip.start, slip.end)
   }
 
   block
