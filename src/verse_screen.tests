@@ -592,3 +592,23 @@ test "unseen characters that are pasted stay in the text" {
   expect editor.press("\x1b[200~{text}\x1b[201~\x13").contains("Saved.")
   expect Fs.files["poem.txt"] == text
 }
+
+fn with_verse_number(number: Str) -> Editor {
+  Editor.new([
+    "wa-laylin ka-mawji l-baHri 'arkhaa suduulahuu",
+    "3alayya bi-'anwaa3i l-humuumi li-yabtalii{number}",
+    "mikarrin mifarrin muqbilin mudbirin ma3an",
+    "ka-julmuudi Sakhrin HaTTahu s-saylu min 3alii",
+  ])
+}
+
+test "a verse number is a slip even if it's made of 3s, and never becomes the rhyme" {
+  var editor = with_verse_number(each(" (3)", " (33)"))
+  expect beside(editor.press(""), 2) == ["spelling?"] and flagged(editor.frame_after("")) == "3"
+  expect editor.panel(2).contains(`Check the spelling at "3". This isn't a letter`)
+  expect editor.press("").contains("3 half-lines fit tawil")
+  expect editor.marks().is_empty() and editor.problems() == 1
+
+  var plain = with_verse_number("")
+  expect plain.press("").contains("4 half-lines fit tawil") and plain.problems() is none
+}
