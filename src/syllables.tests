@@ -122,3 +122,30 @@ test "any consonant can be a rhyme, with any vowel or with none" {
   expect rhyme("qul-la{consonant}{vowel}")
     == (if consonant == "3" { "`" } else { consonant }) + long
 }
+
+// Spells a number's 3s as 2s, and every other 3 as a backtick. A word is a number if it has only 3s
+// and has `gap` on both sides.
+fn without_threes(text: Str, gap: Str) -> Text {
+  var words = text.split_text(gap).map(word => "{word}")
+  for at in 0..words.size {
+    is_number = 0 < at < words.size - 1 and words[at].trim_chars("3").is_empty()
+    words[at] = words[at].replace("3", if is_number { "2" } else { "`" })
+  }
+
+  words.join(gap)
+}
+
+test "in every short spelling, a 3 is read as any other digit if it's a number, or else as ayn" {
+  set_time_limit(120s)
+  gap = each(" ", "\t", "\u{a0}", ",", ".", ";", ":", "!", "?", "\"", "(", ")")
+  var texts: List<Text> = ["", "la"]
+  for _ in 0..5 {
+    texts = texts.flat_map(start => ["3", gap, "-", "a", "b"].map(key => "{start}{key}"))
+    misread = texts.first_where(text => {
+      (found, expected) = (scan(text), scan(without_threes(text, gap)))
+      found.slip != expected.slip or found.weights() != expected.weights()
+    })
+
+    expect misread == none
+  }
+}
