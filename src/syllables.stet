@@ -135,7 +135,9 @@ pub fn scan(text: Str) -> Scan {
     invariant heard == still_heard(done, consonants.size, spoken(all[at..]))
 
     prove spoken(all[at..]) == spoken([letter]) + spoken(all[at + 1..])
-    if slip_at(letter, consonants, done.is_empty(), follows_silence) is some(slip) {
+    found =
+      number_at(text, all, at) else slip_at(letter, consonants, done.is_empty(), follows_silence)
+    if found is some(slip) {
       _ = done.pop()  // Mending the slip may open it or close it.
       return Scan { syllables: done, slip }
     }
@@ -175,6 +177,20 @@ pub fn scan(text: Str) -> Scan {
   proof last_is_long(done, consonants.size)
   close_last(edit done, spell(text, consonants))
   Scan { syllables: done, last_can_be_short }
+}
+
+// 3s that stand alone, as in "(3)", are a number and not `ayn. A hyphen doesn't set them apart, and
+// nor does either end of the line.
+fn number_at(text: Str, all: [Letter], at: Size) -> Slip? {
+  first = all[at]
+  if text[first.start] != '3' or not divides_words(text, try all.get(at - 1)) { return none }
+  after = try all[at..].first_where(letter => text[letter.start] != '3')
+  if not divides_words(text, after) { return none }
+  Slip { kind: :unknown_letter, start: first.start, end: first.end }
+}
+
+fn divides_words(text: Str, letter: Letter) -> Bool {
+  letter.sound is :silence and text[letter.start] != '-'
 }
 
 // `consonants` are those since the last vowel, and `is_first` says that there hasn't been one.

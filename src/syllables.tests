@@ -64,6 +64,13 @@ test "syllables that are written out are read back, wherever the words divide" (
     expected_marks.add(if is_short { "u" } else { "-" })
   }
 
+  // A 3 that closes a syllable may have been drawn with a space on each side.
+  if text.contains(" 3 ") or text.contains(" 3,") {
+    expect slip_in(text) == (:unknown_letter, "3")
+    text = text.replace("3", "`")
+    expected = expected.map(syllable => syllable.replace("3", "`"))
+  }
+
   expect scan(text).slip is none
   expect split(text) == expected.join(".") and marks_of(text) == expected_marks
 }
