@@ -612,3 +612,36 @@ test "a verse number is a slip even if it's made of 3s, and never becomes the rh
   var plain = with_verse_number("")
   expect plain.press("").contains("4 half-lines fit tawil") and plain.problems() is none
 }
+
+const vowel_needed = "A vowel is needed before the line can go on."
+
+test "a line that no letter can follow keeps its feet, but asks for a vowel and isn't sound" {
+  var editor = Editor.new(qifaa_verse + [""])
+  _ = editor.visit(3)
+  sound = rows_of(editor.press("qifaa nabk"), 3)
+  expect editor.panel(3).contains("The nearest is tawil, which is sound so far.")
+  expect sound[1].contains("qi faa nabk ...") and not editor.panel(3).contains("vowel")
+
+  screen = editor.press(each(" ", "-", ","))
+  expect beside(screen, 3) == ["no fit", "▸ near tawil"] and editor.problems() == 1
+  expect rows_of(screen, 3)[1..] == sound[1..].map(row => row.replace("...", "   "))
+  expect editor.panel(3).contains("The nearest is tawil, which is unfinished. {vowel_needed}")
+  for _ in 0..5 {
+    other = editor.press("\t")
+    expect other.contains(vowel_needed)
+    expect not other.contains("...") and not other.contains("sound so far")
+  }
+
+  _ = editor.press("\x7f")
+  for key in "i min 3".chars {
+    expect editor.press("{key}").contains("The nearest is tawil, which is sound so far.")
+  }
+}
+
+test "a line that fits still fits if no letter can follow, but is no sound start of another meter" {
+  table = "meter two\n1 | -- | a | b\nmeter four\n1 | ---- | a | b"
+  var editor = Editor.new(["laa `ilm.", "laa laa laa laa", "laa laa laa laa"], table)
+  expect editor.panel(1).contains("Fits two.") and not editor.panel(1).contains("vowel")
+  expect not editor.press("\t").contains("...")
+  expect editor.panel(1).contains("Read as four, it is unfinished. {vowel_needed}")
+}
