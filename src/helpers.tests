@@ -1,5 +1,6 @@
 import ./meter_table
 import ./meters { Form, Meter }
+import ./model
 import ./syllables { Weight }
 
 // Reads marks such as "u-- u---", in which spaces are only for the reader.
@@ -18,6 +19,19 @@ pub fn meter_of(name: Str, feet: [Str]) -> Meter {
 }
 
 pub fn starter_meters() -> List<Meter> { meter_table.parse(meter_table.starter_text()) }
+
+// Whether more letters can make a half-line fit. They may begin a syllable, close the last one
+// first, or put a vowel after its closing consonant.
+pub fn can_be_finished(meter: Meter, text: Str) -> Bool {
+  count = syllables.scan(text).syllables.size
+  model.every_pattern(meter).filter(pattern => pattern.size > count).any(pattern => {
+    rest = model.spelled(pattern[count..])
+    [copy rest, "n{rest}", "{rest[1..]}"].any(more => {
+      finished = syllables.scan(text + more)
+      finished.slip is none and finished.weights() == pattern
+    })
+  })
+}
 
 pub const tawil_line = "qifaa nabki min dhikraa Habiibin wa-manzili"
 pub const kamil_line = "hal ghaadara sh-shu`araa'u min mutaraddami"

@@ -1,5 +1,5 @@
 import random
-import ./helpers { kamil_line, kamil_or_rajaz_line, rajaz_line, starter_meters, tawil_line }
+import ./helpers { can_be_finished, kamil_line, kamil_or_rajaz_line, rajaz_line, starter_meters, tawil_line }
 import ./model { Model }
 
 // The readings of the first line.
@@ -40,19 +40,6 @@ test "with any table, each line has the readings that a slow search finds" (seed
     found = readings(analysis, line, poem.scan_line(model.spelled(weights)))
     expect found.map(reading => (reading.meter, "{reading.standing.name}")) == plain.turns(line)
   }
-}
-
-// Whether more letters can make a half-line fit. They may begin a syllable, close the last one
-// first, or put a vowel after its closing consonant.
-fn can_be_finished(meter: Meter, text: Str) -> Bool {
-  count = syllables.scan(text).syllables.size
-  model.every_pattern(meter).filter(pattern => pattern.size > count).any(pattern => {
-    rest = model.spelled(pattern[count..])
-    [copy rest, "n{rest}", "{rest[1..]}"].any(more => {
-      finished = syllables.scan(text + more)
-      finished.slip is none and finished.weights() == pattern
-    })
-  })
 }
 
 // Short half-lines, with each kind of ending.

@@ -1,5 +1,5 @@
 // What the student sees of verses, their marks and their problems, folded or not, at 80 by 24.
-import random
+import random { Rng }
 import system { FakeDisk }
 import extra/term_ui as ui
 import extra/tui { Frame }
@@ -7,13 +7,15 @@ import ./app { App }
 import ./copies { Copies }
 import ./help
 import ./helpers {
-  kamil_or_rajaz_line, kamil_verses, tawil_line, tawil_verses, unseen_chars, wafir_line,
+  can_be_finished, kamil_or_rajaz_line, kamil_verses, tawil_line, tawil_verses, unseen_chars,
+  wafir_line,
 }
 import ./meter_table
 import ./meters { VerseRow }
 import ./model { Model }
 import ./open_file { OpenFile }
 import ./page
+import ./poem
 import ./view
 
 with Fs, Disk, FileInfo, FileControl = FakeDisk.new()
@@ -644,4 +646,38 @@ test "a line that fits still fits if no letter can follow, but is no sound start
   expect editor.panel(1).contains("Fits two.") and not editor.panel(1).contains("vowel")
   expect not editor.press("\t").contains("...")
   expect editor.panel(1).contains("Read as four, it is unfinished. {vowel_needed}")
+}
+
+const spelling_keys = ["a", "i", "n", "s", "h", "3", " ", "-", ",", "\t", "\u{200f}"]
+
+// Up to three syllables, and then up to four keys that are no slip.
+fn random_start(edit rng: Rng) -> Text {
+  var text = model.spelled(model.random_weights(edit rng, 3))
+  for _ in 0..4 {
+    longer = text + spelling_keys[rng.below(spelling_keys.size)]
+    if poem.scan_line(longer).slip is none { text = longer }
+  }
+
+  text
+}
+
+test "however a line ends, the screen says that it can go on only if it can" (seed: u64) {
+  set_time_limit(120s)
+  var rng = random.new(seed)
+  table = model.random_table(edit rng)
+  lines = [random_start(edit rng), model.spelled(model.random_line(edit rng, table))]
+  text = without_unseen(lines[0])
+  can_go_on = ["a", "b"].any(key => poem.scan_line(text + key).slip is none)
+
+  var editor = Editor.new(lines, table.map(model.written).join(""))
+  for _ in table {
+    screen = editor.press("\t")
+    meter = table.first_where(meter => {
+      beside(screen, 1).any(row => row.starts_with("▸") and row.ends_with(meter.name))
+    }) else panic("no meter is shown")
+
+    if screen.contains("sound so far") { expect can_be_finished(meter, text) }
+    if rows_of(screen, 1).any(row => row.contains("...")) { expect can_go_on }
+    expect screen.contains(vowel_needed) == (not can_go_on and not screen.contains(" Fits "))
+  }
 }
