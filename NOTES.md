@@ -29,6 +29,7 @@
     see.
 17. The unseen characters that README.md lists never change a weight, a meter, a mark or the count
     of problems.
+18. I'm told that a line is sound so far only if typing more can make it fit.
 
 ## Rules for verses
 - Every line is a half-line, even a misspelled one, unless it's a note or has only silent or
@@ -85,9 +86,13 @@
   fits with the endings of either half, even where it's marked for that.
 - Narrowing keeps the meters that the most half-lines fit, so one mistyped line can't rule out the
   poem's meter.
-- A line is sound so far in a meter if it stops early there, with no break. Its last syllable may
+- A line is a sound start in a meter if it stops early there, with no break. Its last syllable may
   then stand in a short place, but only if more letters could make it short.
-- The poem's meters are those that the title bar names. If a line fits nothing but is sound so far
+- A sound start is called "sound so far", unless no letter can follow it, as after two consonants
+  and a silent character. Then it's called "unfinished". A line that no letter can follow never ends
+  in `...`, and in each meter that it doesn't fit, the panel asks for a vowel. That changes nothing
+  about what it fits, its nearest meter or its feet.
+- The poem's meters are those that the title bar names. If a line fits nothing but is a sound start
   in any of them, just those are the nearest, in the table's order. It's shown there with no break,
   wherever the cursor is, and even if one break would complete it.
 - Otherwise the nearest meter needs the fewest syllables changed, added or dropped. Stopping early

@@ -7,6 +7,9 @@ import ./reading { Reading }
 import ./syllables { Scan, Slip }
 import ./verses { Verses }
 
+const vowel_advice =
+  "A vowel is needed before the line can go on. Type it after the last consonant."
+
 pub fn of_slip(text: Str, slip: Slip) -> List<Row> {
   if slip.kind is :no_vowel { return [page.row(slip.kind.advice, muted)] }
   typed = text[slip.start..slip.end]
@@ -18,20 +21,20 @@ pub fn of_slip(text: Str, slip: Slip) -> List<Row> {
   [page.row(opening, wrong), page.row(slip.kind.advice, Style {})]
 }
 
-// A line about the meter, and then one for each foot.
+// What there is to say about the meter, and then a line for each foot.
 pub fn of_reading(analysis: Poem, line: Size, scanned: Scan, shown: Reading) -> List<Row> {
   feet = shown.alignment.feet
   pattern_width = feet.map(foot => foot.form.pattern.size).max() else panic("a meter has feet")
   name_width = feet.map(foot => foot.form.name.char_count()).max() else panic("a meter has feet")
 
   var rows = List<Row>(), at = 0
-  rows.push(
-    if shown.standing is :fit {
-      fit_verdict(analysis, line, shown)
-    } else {
-      miss_verdict(analysis, line, shown)
-    }
-  )
+  if shown.standing is :fit {
+    rows.push(fit_verdict(analysis, line, shown))
+  } else {
+    rows.push(miss_verdict(analysis, line, scanned, shown))
+    if scanned.is_dead_end { rows.push(page.row(vowel_advice, caution)) }
+  }
+
   for index, foot in feet {
     pattern = syllables.marks(foot.form.pattern)
     rows.push([
@@ -62,10 +65,11 @@ fn fit_verdict(analysis: Poem, line: Size, shown: Reading) -> Row {
   runs
 }
 
-fn miss_verdict(analysis: Poem, line: Size, shown: Reading) -> Row {
+fn miss_verdict(analysis: Poem, line: Size, scanned: Scan, shown: Reading) -> Row {
   name = analysis.names([shown.meter])
   broken = broken_feet(shown.alignment.feet)
   how = match broken {
+    [] if scanned.is_dead_end => "is unfinished"
     [] => "is sound so far"
     [number] => "breaks in foot {number}"
     else => "breaks in feet {broken.join(", ")}"

@@ -63,6 +63,7 @@ fn cells(scanned: Scan, aligned: Alignment?) -> List<Cell> {
         :swapped | :extra => found.push(Cell { ..typed[at], is_break: true })
         :missing(weight) =>
           found.push(Cell { syllable: "(?)", mark: "({weight.mark})", is_break: true })
+        :stop if scanned.is_dead_end => {}
         :stop => found.push(Cell { syllable: "...", mark: "" })
       }
 

@@ -1,5 +1,7 @@
 import random
-import ./helpers { can_be_finished, kamil_line, kamil_or_rajaz_line, rajaz_line, starter_meters, tawil_line }
+import ./helpers {
+  can_be_finished, kamil_line, kamil_or_rajaz_line, rajaz_line, starter_meters, tawil_line,
+}
 import ./model { Model }
 
 // The readings of the first line.

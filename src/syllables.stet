@@ -26,8 +26,14 @@ pub table SlipKind | advice: Str {
 pub data Slip { kind: SlipKind, start: Size, end: Size }
 
 // If there's a slip, `syllables` has only those that it can't affect. `last_can_be_short` says that
-// more letters could make the last syllable short, as "a" does after "kat".
-pub data Scan { syllables: List<Syllable>, slip: Slip? = none, last_can_be_short: Bool = false }
+// more letters could make the last syllable short, as "a" does after "kat". `is_dead_end` says that
+// any letter would be a slip, as it would after "nabk" and a space.
+pub data Scan {
+  syllables: List<Syllable>,
+  slip: Slip? = none,
+  last_can_be_short: Bool = false,
+  is_dead_end: Bool = false,
+}
 
 pub type Sound = consonant | short_vowel | long_vowel | silence | unknown
 type Letter { sound: Sound, start: Size, end: Size }
@@ -174,9 +180,12 @@ pub fn scan(text: Str) -> Scan {
   can_be_open = consonants.is_empty() or (consonants.size == 1 and not follows_silence)
   last_can_be_short = can_be_open and done.last()?.has_long_vowel == false
 
+  // Only a vowel can follow two consonants, and a word can't begin with one.
+  is_dead_end = consonants.size == 2 and follows_silence
+
   proof last_is_long(done, consonants.size)
   close_last(edit done, spell(text, consonants))
-  Scan { syllables: done, last_can_be_short }
+  Scan { syllables: done, last_can_be_short, is_dead_end }
 }
 
 // 3s that stand alone, as in "(3)", are a number and not `ayn. A hyphen doesn't set them apart, and

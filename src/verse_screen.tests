@@ -673,7 +673,7 @@ test "however a line ends, the screen says that it can go on only if it can" (se
   for _ in table {
     screen = editor.press("\t")
     meter = table.first_where(meter => {
-      beside(screen, 1).any(row => row.starts_with("▸") and row.ends_with(meter.name))
+      beside(screen, 1).any(row => row.starts_with("▸") and row.contains(meter.name))
     }) else panic("no meter is shown")
 
     if screen.contains("sound so far") { expect can_be_finished(meter, text) }
