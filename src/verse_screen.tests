@@ -681,3 +681,30 @@ test "however a line ends, the screen says that it can go on only if it can" (se
     expect screen.contains(vowel_needed) == (not can_go_on and not screen.contains(" Fits "))
   }
 }
+
+const with_hazaj = "{meter_table.starter_text()}\nmeter hazaj majzuu maHdhuuf\n"
+  + "1 | u--- | mafaa`iilun | the basic form\n2 | u--  | fa`uulun    | Hadhf\n"
+
+fn column_of(row: Str, part: Str) -> Size {
+  (before, some(_)) = row.cut_text(part) else panic("it isn't in that row")
+  before.char_count()
+}
+
+test "the rest of a meter's name starts further right than its first letter, folded or not" {
+  var editor = Editor.new(["", "wa-maa Zahrii li-baaghii".pad_end(56, '.'), ""], with_hazaj)
+  rows = rows_of(editor.press(each("", ctrl_v)), 2)
+  expect rows[0].ends_with("▸ hazaj majzuu") and rows[1].ends_with(" maHdhuuf")
+  expect column_of(rows[1], "maHdhuuf") > column_of(rows[0], "hazaj")
+}
+
+test "the rest of a foot's explanation starts further right than its number" {
+  var editor = Editor.new(["'aqwaa wa-'aqfara ba`da 'ummi l-`abdii"])
+  panel = editor.panel(1)
+  expect panel.contains("Fits kamil.") and panel.contains("This half-line has no partner.")
+  expect panel.contains("iDmaar merges two shorts, and qaT` makes u- one long")
+
+  rows = editor.press("").lines().map(row => "{row}")
+  at = rows.find_where(row => row.starts_with(" foot 3")) else panic("it has three feet")
+  expect rows[at + 1].trim() == "long"
+    and column_of(rows[at + 1], "long") > column_of(rows[at], "3")
+}
