@@ -708,3 +708,46 @@ test "the rest of a foot's explanation starts further right than its number" {
   expect rows[at + 1].trim() == "long"
     and column_of(rows[at + 1], "long") > column_of(rows[at], "3")
 }
+
+// Words of any length that are all made of one letter, by which they can be found on the screen.
+fn random_words(edit rng: Rng, letter: Str, most: Int) -> Text {
+  var text = letter.repeat(1 + rng.below(16))
+  for _ in 0..rng.below(most) {
+    text.add([" ", " ", "-", "\t"][rng.below(4)] + letter.repeat(1 + rng.below(16)))
+  }
+
+  text
+}
+
+test "at any width, a name or an explanation is shown whole, and indented where it wraps" (
+  seed: u64,
+) {
+  set_time_limit(120s)
+  var rng = random.new(seed)
+  names = [random_words(edit rng, "V", 4), random_words(edit rng, "W", 4)]
+  why = random_words(edit rng, "Q", 12)
+  table = "meter {names[0]}\n1 | - | a | {why}\n"
+    + "meter {names[1]}\n1 | - | a | {why}\n1 | -- | a | {why}"
+
+  // The lines fit both meters, one and neither, so each way of listing a name is used.
+  var editor = Editor.new(["laa", "laa laa", "ta laa"], table)
+  editor.session = ui.Session.new((28 + rng.below(90), 200))
+  for keys in ["", "\t", ctrl_v, down, down, "\t"] {
+    screen = editor.press(keys)
+    for number in 1..=3 {
+      for name in names {
+        letter = name[..1]
+        rows = rows_of(screen, number).filter(row => row.contains(letter))
+        first = rows.first() else continue
+        expect rows.sum(row => row.count(letter)) == name.count(letter)
+        expect rows[1..].all(row => column_of(row, letter) > column_of(first, letter))
+      }
+    }
+
+    // A broken foot has its breaks in place of the table's explanation.
+    (_, some(foot)) = screen.cut_text("\n foot 1") else panic("the panel has no foot")
+    rest = foot.cut_text("\n This").0.lines()[1..]
+    expect rest.all(row => row.starts_with(" ".repeat(" foot 1".size))) and not foot.contains("…\n")
+    if screen.contains("\n Fits") { expect foot.count("Q") == why.count("Q") }
+  }
+}
