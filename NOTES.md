@@ -103,7 +103,10 @@
   none fits, it goes through every meter, the nearest first. An edit, moving to another line or
   opening the table goes back to the first.
 - A meter's name is never cut short beside the poem. That column grows to a quarter of the screen,
-  and then its names wrap.
+  and then its names wrap. Each further row of a name starts past its first letter, folded or not.
+  If a word of it has no room after "near" or "not", the name begins on the row below.
+- Each further row of a foot's explanation starts past "foot" and its number.
+- Those indents give way in a window of under 28 columns, where they'd leave no room for the text.
 - If a line fits one meter in several ways, the rows that come first in the table win.
 - While the table has a mistake, nothing is matched, though it can still be saved. A last foot that
   ends short is a mistake, since no line could take it.

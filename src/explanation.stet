@@ -1,7 +1,7 @@
 // Puts into words how the cursor's half-line scans.
 import extra/tui { Run, Style }
 import ./alignment { Foot }
-import ./page { Row, caution, good, muted, wrong }
+import ./page { Entry, Row, caution, good, muted, wrong }
 import ./poem { Poem }
 import ./reading { Reading }
 import ./syllables { Scan, Slip }
@@ -10,43 +10,43 @@ import ./verses { Verses }
 const vowel_advice =
   "A vowel is needed before the line can go on. Type it after the last consonant."
 
-pub fn of_slip(text: Str, slip: Slip) -> List<Row> {
-  if slip.kind is :no_vowel { return [page.row(slip.kind.advice, muted)] }
+pub fn of_slip(text: Str, slip: Slip) -> List<Entry> {
+  if slip.kind is :no_vowel { return [page.entry(slip.kind.advice, muted)] }
   typed = text[slip.start..slip.end]
   var opening = "Check the spelling at \"{typed}\"."
   if slip.kind is :unknown_letter and typed.char_list() is [char] and char is not ' '..='~' {
     opening.add(" Its code is U+{Int(char).hex(4).upper_ascii()}.")
   }
 
-  [page.row(opening, wrong), page.row(slip.kind.advice, Style {})]
+  [page.entry(opening, wrong), page.entry(slip.kind.advice, Style {})]
 }
 
-// What there is to say about the meter, and then a line for each foot.
-pub fn of_reading(analysis: Poem, line: Size, scanned: Scan, shown: Reading) -> List<Row> {
+// What there is to say about the meter, and then an entry for each foot.
+pub fn of_reading(analysis: Poem, line: Size, scanned: Scan, shown: Reading) -> List<Entry> {
   feet = shown.alignment.feet
   pattern_width = feet.map(foot => foot.form.pattern.size).max() else panic("a meter has feet")
   name_width = feet.map(foot => foot.form.name.char_count()).max() else panic("a meter has feet")
 
-  var rows = List<Row>(), at = 0
+  var entries = List<Entry>(), at = 0
   if shown.standing is :fit {
-    rows.push(fit_verdict(analysis, line, shown))
+    entries.push(Entry { text: fit_verdict(analysis, line, shown) })
   } else {
-    rows.push(miss_verdict(analysis, line, scanned, shown))
-    if scanned.is_dead_end { rows.push(page.row(vowel_advice, caution)) }
+    entries.push(Entry { text: miss_verdict(analysis, line, scanned, shown) })
+    if scanned.is_dead_end { entries.push(page.entry(vowel_advice, caution)) }
   }
 
   for index, foot in feet {
     pattern = syllables.marks(foot.form.pattern)
-    rows.push([
-      Run { text: "foot {index + 1}  ", style: muted },
+    text: Row = [
       Run { text: pattern.pad_end(pattern_width + 2), style: Style { color: :cyan } },
       Run { text: foot.form.name.pad_end(name_width + 2), style: Style { italic: true } },
       remark(foot, scanned, at),
-    ])
+    ]
+    entries.push(Entry { label: page.row("foot {index + 1}  ", muted), text })
     at += foot.steps.count(step => step.takes_syllable())
   }
 
-  rows
+  entries
 }
 
 fn fit_verdict(analysis: Poem, line: Size, shown: Reading) -> Row {

@@ -1,6 +1,6 @@
 // What the student is told about the transliteration and the keys.
 import extra/tui { Run, Style }
-import ./page { Row, muted }
+import ./page { Entry, Row, muted }
 
 const example = "qifaa nabki min dhikraa Habiibin wa-manzili"
 
@@ -32,10 +32,10 @@ pub fn guide() -> List<Row> {
 }
 
 // For a line that has no syllables yet.
-pub fn invitation() -> List<Row> {
+pub fn invitation() -> List<Entry> {
   [
-    page.row("Type a half-line as it's recited, such as:", muted),
-    page.row("  {example}", Style {}),
-    page.row("Long vowels are aa ii uu, ' is hamza, ` is `ayn, and H S D T Z are dotted.", muted),
+    page.entry("Type a half-line as it's recited, such as:", muted),
+    page.entry("  {example}", Style {}),
+    page.entry("Long vowels are aa ii uu, ' is hamza, ` is `ayn, and H S D T Z are dotted.", muted),
   ]
 }

@@ -745,7 +745,7 @@ test "at any width, a name or an explanation is shown whole, and indented where 
     }
 
     // A broken foot has its breaks in place of the table's explanation.
-    (_, some(foot)) = screen.cut_text("\n foot 1") else panic("the panel has no foot")
+    (_, some(foot)) = screen.cut_text("\n foot 1  ") else panic("the panel has no foot")
     rest = foot.cut_text("\n This").0.lines()[1..]
     expect rest.all(row => row.starts_with(" ".repeat(" foot 1".size))) and not foot.contains("…\n")
     if screen.contains("\n Fits") { expect foot.count("Q") == why.count("Q") }

@@ -1,12 +1,12 @@
 // What the screen shows, and what each key does.
 import extra/term_ui as ui
-import extra/tui { Frame, Run, Style }
+import extra/tui { Frame, Style }
 import ./app { App }
 import ./copies { Copies }
 import ./explanation
 import ./help
 import ./notation
-import ./page { Block, Row, caution, good, muted }
+import ./page { Block, Entry, Row, caution, good, muted }
 import ./poem { Poem }
 import ./reading { Reading }
 import ./unseen
@@ -156,7 +156,7 @@ fn poem_summary(analysis: Poem) -> Text {
 fn verse_screen(app: App) {
   ui.with_size((columns, height) => {
     width = max(columns - 2, 1)
-    scansion = explain(app).flat_map(runs => tui.wrap(runs, width))
+    scansion = explain(app).flat_map(entry => entry.rows(width))
     verse = explanation.of_verse(app.poem, app.verses, app.verse.document.line_index())
       .flat_map(runs => tui.wrap(runs, width))
     room = min(max(scansion.size + verse.size, panel_rows), height / 2)
@@ -203,14 +203,14 @@ fn table_screen(app: App) {
   }
 }
 
-fn explain(app: App) -> List<Row> {
+fn explain(app: App) -> List<Entry> {
   if app.mistake is some(mistake) {
     problem =
       "Line {mistake.line_index + 1} of the meter table has a mistake, so nothing is matched."
-    return [page.row(problem, page.wrong)]
+    return [page.entry(problem, page.wrong)]
   }
 
-  if app.poem.meters.is_empty() { return [page.row("The meter table is empty.", caution)] }
+  if app.poem.meters.is_empty() { return [page.entry("The meter table is empty.", caution)] }
 
   line = app.verse.document.line_index()
   text = app.verse.document.lines()[line]
@@ -244,7 +244,7 @@ fn shown_block(app: App, line: Size, text: Str, width: Size, side: Size) -> Bloc
   }
 
   // Folding never hides a meter or a mark.
-  claim result.beside == in_full.beside or result.beside == [in_full.beside.flat_map(runs => runs)]
+  claim result.beside == in_full.beside or result.beside == [page.side_by_side(in_full.beside)]
 
   block = verse_block(app, line, text, width)
   if not app.is_line_folded(line) { return block }
@@ -271,19 +271,21 @@ fn verse_block(app: App, line: Size, text: Str, width: Size) -> Block {
   }
 
   if scanned.slip is some(slip) and slip.kind is not :no_vowel {
-    block.beside = [page.row("  spelling?", page.wrong)]
+    block.beside = [page.entry("  spelling?", page.wrong)]
     block.flagged = unseen.unstripped_range(text, slip.start, slip.end)
   }
 
   block
 }
 
-fn mark_list(marks: [Mark]) -> List<Row> { marks.map(mark => page.row("  {mark.name}?", caution)) }
+fn mark_list(marks: [Mark]) -> List<Entry> {
+  marks.map(mark => page.entry("  {mark.name}?", caution))
+}
 
 // Lists every meter that a line fits, and points at the one whose feet are drawn. Those that the
 // other lines speak against are in parentheses.
-fn meter_list(analysis: Poem, line: Size, shown: Reading) -> List<Row> {
-  // There's a row for each of them, and no other unless the reading that's shown doesn't fit.
+fn meter_list(analysis: Poem, line: Size, shown: Reading) -> List<Entry> {
+  // There's an entry for each of them, and no other unless the reading that's shown doesn't fit.
   spec ranked = analysis.ranked_fits(line)
   claim if shown.standing is :fit and not ranked.is_empty() { result.size == ranked.size }
   claim every at, meter in ranked {
@@ -297,26 +299,33 @@ fn meter_list(analysis: Poem, line: Size, shown: Reading) -> List<Row> {
   }
 
   favored = analysis.narrow(analysis.fits[line])
-  var rows = analysis.ranked_fits(line).map(meter => {
+  var entries = analysis.ranked_fits(line).map(meter => {
     pointer = if meter == shown.meter { "▸ " } else { "  " }
     name = analysis.meters[meter].name
     if favored.has(meter) {
-      page.row("{pointer}{name}", good)
+      named(pointer, name, good)
     } else {
-      page.row("{pointer}({name})", muted)
+      named("{pointer}(", "{name})", muted)
     }
   })
 
-  if rows.is_empty() { rows.push(page.row("  no fit", caution)) }
+  if entries.is_empty() { entries.push(page.entry("  no fit", caution)) }
   if shown.standing is not :fit {
     relation = if shown.standing is :nearest { "near" } else { "not" }
-    rows.push(page.row("▸ {relation} {analysis.names([shown.meter])}", caution))
+    entries.push(named("▸ {relation} ", analysis.names([shown.meter]), caution))
   }
 
-  rows
+  entries
 }
 
-spec fn is_entry(row: [Run], name: Str, is_shown: Bool, is_favored: Bool) -> Bool {
+fn named(label: Str, name: Str, style: Style) -> Entry {
+  Entry { label: page.row(label, style), text: page.row(name, style) }
+}
+
+spec fn is_entry(entry: Entry, name: Str, is_shown: Bool, is_favored: Bool) -> Bool {
   pointer = if is_shown { "▸ " } else { "  " }
-  row.size == 1 and row[0].text == pointer + if is_favored { name } else { "(" + name + ")" }
+  entry.label.size == 1
+    and entry.text.size == 1
+    and entry.label[0].text + entry.text[0].text
+      == pointer + if is_favored { name } else { "(" + name + ")" }
 }
