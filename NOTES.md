@@ -1,9 +1,7 @@
 # Notes
 
 ## Open questions
-- **May a folded line take more than one row, if its meters and marks have no room beside its
-  text?** A folded line is meant to take one row, but rules 3 and 11 need every meter and mark shown.
-  Where one row can't hold them all, they're stacked as on an unfolded line, and none is left out.
+None.
 
 ## Rules that must always hold
 1. A syllable is marked short only if it's a consonant with a short vowel, and isn't the last of its
@@ -66,7 +64,8 @@
 - In a folded poem, a half-line that fits any meter loses its syllables and weights, unless it's the
   cursor's. All other lines, the title bar and the panel are drawn in full.
 - A folded line's meters and marks stand side by side on its one row. If they're wider than their
-  column, they reach left toward the text. If they would touch it, they're stacked in their column.
+  column, they reach left toward the text. If they would touch it, they're stacked in their column,
+  and the line takes more than one row.
 - Folding is neither an edit nor a move. It keeps the notices and the meter that Tab chose, and undo
   takes no account of it. The cursor's line stays in view.
 - The guide names both keys, and all of it can be read at 80 by 24.

@@ -28,6 +28,11 @@ test "the cursor never lands inside a character or a CR LF" {
   expect Document.new("a\r\nb").lines() == ["a", "b"]
 }
 
+test "CR alone doesn't end a line, and Enter always adds LF" {
+  expect Document.new("a\rb").lines() == ["a\rb"]
+  expect after_keys("ab\r\n", [:right, :enter]).text() == "a\nb\r\n"
+}
+
 test "a deletion can be undone and redone" {
   var document = after_keys("ab", [:delete])
   _ = document.handle(:key(:char('z'), :ctrl))

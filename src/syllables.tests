@@ -123,6 +123,11 @@ test "a rhyme goes by the sounds, and not by how they're typed" {
   expect rhyme(each("aa", "'a")) == "'aa"
 }
 
+test "a bare 3 or ' at the very end is a consonant, and so is the y of iy" {
+  (text, expected) = each(("manzilii 3", "`"), ("manzilii'", "'"), ("manziliy", "y"))
+  expect slip_in(text) is none and rhyme(text) == expected
+}
+
 test "any consonant can be a rhyme, with any vowel or with none" {
   consonant = consonant_spellings.words().list()[each(0..29)]
   (vowel, long) = each(("", ""), ("a", "aa"), ("i", "ii"), ("u", "uu"), ("aa", "aa"), ("uu", "uu"))

@@ -751,3 +751,10 @@ test "at any width, a name or an explanation is shown whole, and indented where 
     if screen.contains("\n Fits") { expect foot.count("Q") == why.count("Q") }
   }
 }
+
+test "[lost] holds a half-line's place in its verse, where dots start the pairing afresh" {
+  (stand_in, half) = each(("[lost]", "second half"), ("...", "first half"))
+  var editor = Editor.new([stand_in] + tawil_verses[1..])
+  expect editor.panel(2).contains(half)
+  if stand_in == "[lost]" { expect editor.marks().is_empty() and editor.problems() == 1 }
+}
