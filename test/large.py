@@ -11,7 +11,7 @@ import time
 
 
 def edit(name, text, opening=b"partial", once_folded=None):
-    with open(name, "w", newline="") as file:
+    with open(name, "w", newline="", encoding="utf-8") as file:
         file.write(text)
 
     keyboard, terminal = pty.openpty()
@@ -41,7 +41,7 @@ def edit(name, text, opening=b"partial", once_folded=None):
     finally:
         program.kill()
 
-    with open(name, newline="") as file:
+    with open(name, newline="", encoding="utf-8") as file:
         assert file.read() == "laa " + text
 
 
@@ -61,6 +61,8 @@ verses = "".join(
 )
 edit("verses.txt", verses, opening=b"4,000 problems")
 edit("folded.txt", verses, opening=b"4,000 problems", once_folded=b"Zaababa")  # from line 12
+edit("unseen.txt", verses.replace("sh", "s\u200fh"), opening=b"4,000 problems")
+edit("slip.txt", "qifaa\u200f nabki\t" * 2_000 + "(" + "3" * 10_000 + ")", opening=b"spelling?")
 edit("line.txt", "qifaa nabki min dhikraa Habiibin wa-manzili " * 500)
 
 # A rescued copy a day for 27 years.
