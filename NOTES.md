@@ -76,10 +76,10 @@ None.
   vowels together, three consonants together, or two at the start. That line gets no meter, and is
   weighed only up to the slip. The panel gives an unknown character's code, unless it's printable
   ASCII.
-- One or more 3s are a number, and a slip like any other digit, if a silent character other than a
-  hyphen stands directly on each side of them. Any other 3 is ʿayn, even at either end of the line.
 - A vowel after a space or a hyphen is such a slip, since it may or may not have a hamza. At the
   very start of a half-line the hamza is implied.
+- One or more 3s are a number, and a slip like any other digit, if a silent character other than a
+  hyphen stands directly on each side of them. Any other 3 is ʿayn, even at either end of the line.
 - A closed syllable with a long vowel is simply long.
 - A foot's position is its number in its half-line, whichever half of the verse that is. So a line
   fits with the endings of either half, even where it's marked for that.

@@ -51,14 +51,10 @@ fn Entry.rows_beside(self, width: Size) -> List<Row> {
   }
 }
 
-pub fn side_by_side(entries: [Entry]) -> Entry {
-  Entry { text: entries.flat_map(part => part.label + part.text) }
-}
-
 // Leaves out the rows below the line, and puts what's beside it on one row, unless that would touch
 // the text or wrap. `side` is the column's width, and `gap` is the room between it and the text.
 pub fn Block.folded(self, side: Size, gap: Size) -> Block {
-  joined = side_by_side(@beside)
+  joined = Entry { text: @beside.flat_map(part => part.label + part.text) }
   overhang = max(1 + tui.row_width(joined.text) - side, 0)
   one_row = Block { ..self, below: [], beside: [joined], overhang }
   if overhang > gap or one_row.rows_beside(side).size > 1 {

@@ -244,7 +244,8 @@ fn shown_block(app: App, line: Size, text: Str, width: Size, side: Size) -> Bloc
   }
 
   // Folding never hides a meter or a mark.
-  claim result.beside == in_full.beside or result.beside == [page.side_by_side(in_full.beside)]
+  claim result.beside == in_full.beside
+    or result.beside == [Entry { text: in_full.beside.flat_map(entry => entry.label + entry.text) }]
 
   block = verse_block(app, line, text, width)
   if not app.is_line_folded(line) { return block }
