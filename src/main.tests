@@ -8,17 +8,11 @@ import server/scenarios {
   HostProcess, becomes_true, read_file, run_command, start_command, write_file,
 }
 import ./helpers { kamil_verses, tawil_line, tawil_poem }
+import ./keyboard {
+  backspace, ctrl_c, ctrl_d, ctrl_e, ctrl_g, ctrl_o, ctrl_q, ctrl_s, ctrl_t, ctrl_v, ctrl_z, escape,
+  page_down,
+}
 
-const save = "\x13"
-const discard = "\x04"
-const overwrite = "\x0f"
-const quit = "\x11"
-const escape = "\x1b"
-const switch = "\x14"
-const guide = "\x07"
-const fold = "\x16"
-const undo = "\x1a"
-const ctrl_c = "\x03"
 const leave_full_screen = "\x1b[?1049l"
 const data_folder = "/home/student/.local/share/scansion"
 
@@ -56,8 +50,8 @@ test "a poem is saved and reopened" with scenarios {
   scene(() => {
     editor = start("")
     press(editor, tawil_line, "poem.txt (unsaved)")
-    press(editor, save, "Saved")
-    expect ends_with(editor, quit) == 0 and read_file("poem.txt") == tawil_line
+    press(editor, ctrl_s, "Saved")
+    expect ends_with(editor, ctrl_q) == 0 and read_file("poem.txt") == tawil_line
     expect editor.terminal_output().contains(leave_full_screen)
     expect shows(start("poem.txt"), "Fits tawil.")
   })
@@ -68,10 +62,10 @@ test "folding isn't undone or saved, and the poem reopens unfolded" with scenari
     (text, second_scansion) = (kamil_verses.join("\n"), "'am hal `a raf │")
     write_file("a.txt", text)
     editor = start("a.txt")
-    press(editor, "\x05,{fold}", "mutaraddamii,")
-    press(editor, undo + save, "Saved")
+    press(editor, "{ctrl_e},{ctrl_v}", "mutaraddamii,")
+    press(editor, ctrl_z + ctrl_s, "Saved")
     expect not screen(editor).contains(second_scansion)
-    expect ends_with(editor, quit) == 0 and read_file("a.txt") == text
+    expect ends_with(editor, ctrl_q) == 0 and read_file("a.txt") == text
     expect shows(start("a.txt"), second_scansion)
   })
 }
@@ -80,8 +74,8 @@ test "quitting with unsaved work asks first, and does as it's told" with scenari
   scene(() => {
     write_file("a.txt", tawil_poem)
     editor = start("a.txt")
-    press(editor, "x" + each(quit, ctrl_c), "Save before quitting?")
-    (answer, added) = each((save, "x"), (discard, ""))
+    press(editor, "x" + each(ctrl_q, ctrl_c), "Save before quitting?")
+    (answer, added) = each((ctrl_s, "x"), (ctrl_d, ""))
     expect ends_with(editor, answer) == 0 and read_file("a.txt") == added + tawil_poem
   })
 }
@@ -95,7 +89,7 @@ test "typing on after Ctrl-C leaves the question open and the poem alone" with s
 
     expect ends_with(editor, escape) is none and not screen(editor).contains("quitting")
     expect shows(editor, "a.txt (unsaved)") and read_file("a.txt") == tawil_poem
-    press(editor, save, "Saved")
+    press(editor, ctrl_s, "Saved")
     expect read_file("a.txt") == "x{tawil_poem}"
   })
 }
@@ -103,7 +97,7 @@ test "typing on after Ctrl-C leaves the question open and the poem alone" with s
 test "if the save fails, the editor says so and stays open" with scenarios {
   scene(() => {
     editor = start("no-folder/a.txt")
-    press(editor, "laa" + each(save, quit + save), "Not saved")
+    press(editor, "laa" + each(ctrl_s, ctrl_q + ctrl_s), "Not saved")
     expect editor.exit_code() is none and shows(editor, "(unsaved)")
   })
 }
@@ -111,8 +105,8 @@ test "if the save fails, the editor says so and stays open" with scenarios {
 test "when two editors save at once, one wins and the other asks" with scenarios {
   scene(() => {
     editors = [start("a.txt"), start("a.txt")]
-    editors[0].type_text("laa" + save)
-    editors[1].type_text("lii" + save)
+    editors[0].type_text("laa" + ctrl_s)
+    editors[1].type_text("lii" + ctrl_s)
     expect becomes_true(2s, () => editors.any(editor => screen(editor).contains("Overwrite")))
 
     (loser, won, lost) = if screen(editors[0]).contains("Overwrite") {
@@ -122,7 +116,7 @@ test "when two editors save at once, one wins and the other asks" with scenarios
     }
 
     expect shows(editors[1 - loser], "Saved") and read_file("a.txt") == won
-    press(editors[loser], overwrite, "Saved")
+    press(editors[loser], ctrl_o, "Saved")
     expect read_file("a.txt") == lost
   })
 }
@@ -131,7 +125,7 @@ test "typing on after a save doesn't overwrite another program's work" with scen
   scene(() => {
     editor = start("a.txt")
     write_file("a.txt", "theirs")
-    expect ends_with(editor, "laa{save} wa-yawma") is none
+    expect ends_with(editor, "laa{ctrl_s} wa-yawma") is none
     expect read_file("a.txt") == "theirs" and shows(editor, "Overwrite")
   })
 }
@@ -139,11 +133,11 @@ test "typing on after a save doesn't overwrite another program's work" with scen
 test "a save that was refused isn't shown as saved, and quitting asks first" with scenarios {
   scene(() => {
     editor = start("a.txt")
-    press(editor, "laa" + save, "Saved")
+    press(editor, "laa" + ctrl_s, "Saved")
     write_file("a.txt", "theirs")
-    press(editor, save, "Overwrite")
+    press(editor, ctrl_s, "Overwrite")
     expect ends_with(editor, escape) is none and not screen(editor).contains("Saved")
-    press(editor, quit, "a.txt has unsaved changes")
+    press(editor, ctrl_q, "a.txt has unsaved changes")
   })
 }
 
@@ -156,8 +150,8 @@ test "if the poem's folder is gone and the save fails, quitting asks first" with
       disk.folders.retain((path, _) => not path.contains("poems"))
     })
 
-    press(editor, save, "Not saved")
-    press(editor, quit, "a.txt has unsaved changes")
+    press(editor, ctrl_s, "Not saved")
+    press(editor, ctrl_q, "a.txt has unsaved changes")
   })
 }
 
@@ -195,8 +189,12 @@ test "it says so if there's no terminal" with scenarios {
 test "an edited table is saved along with the poem, and is used for other poems" with scenarios {
   scene(() => {
     editor = start("a.txt")
-    press(editor, "laa\x14meter tiny\r1 | - | fa` | one long\r" + quit, "meters.txt has unsaved")
-    expect ends_with(editor, save) == 0 and read_file("a.txt") == "laa"
+    press(
+      editor,
+      "laa{ctrl_t}meter tiny\r1 | - | fa` | one long\r" + ctrl_q,
+      "meters.txt has unsaved",
+    )
+    expect ends_with(editor, ctrl_s) == 0 and read_file("a.txt") == "laa"
     press(start("b.txt"), "lii", "Fits tiny.")
   })
 }
@@ -204,9 +202,9 @@ test "an edited table is saved along with the poem, and is used for other poems"
 test "a table that can't be saved stops the quit, and stays on the screen" with scenarios {
   scene(() => {
     editor = start("a.txt")
-    press(editor, "laa{switch}#mine{switch}{quit}", "meters.txt has unsaved")
+    press(editor, "laa{ctrl_t}#mine{ctrl_t}{ctrl_q}", "meters.txt has unsaved")
     write_file("/home/student/.local/share/scansion/meters.txt", "#theirs")
-    press(editor, save, "Another program has changed meters.txt")
+    press(editor, ctrl_s, "Another program has changed meters.txt")
     press(editor, escape, "#mine")
     expect editor.exit_code() is none and shows(editor, "meters.txt (unsaved)")
     expect read_file("a.txt") == "laa"
@@ -217,11 +215,11 @@ test "a table that can't be saved stops the quit, and stays on the screen" with 
 test "no other key answers the question about quitting, and Escape goes back" with scenarios {
   scene(() => {
     editor = start("a.txt")
-    press(editor, "laa" + quit, "Save before quitting?")
-    expect ends_with(editor, "x\r \t\x7f" + quit + ctrl_c) is none
+    press(editor, "laa" + ctrl_q, "Save before quitting?")
+    expect ends_with(editor, "x\r \t{backspace}" + ctrl_q + ctrl_c) is none
     expect ends_with(editor, escape) is none and not screen(editor).contains("quitting")
     expect read_file("a.txt") is none
-    press(editor, "m" + save, "Saved")
+    press(editor, "m" + ctrl_s, "Saved")
     expect read_file("a.txt") == "laam"
   })
 }
@@ -229,8 +227,8 @@ test "no other key answers the question about quitting, and Escape goes back" wi
 test "Ctrl-Z in the guide doesn't put the editor away" with scenarios {
   scene(() => {
     editor = start("a.txt")
-    press(editor, "laa" + guide, "undo and redo")
-    expect ends_with(editor, "\x1a") is none
+    press(editor, "laa" + ctrl_g, "undo and redo")
+    expect ends_with(editor, ctrl_z) is none
     expect not editor.terminal_output().contains(leave_full_screen)
   })
 }
@@ -240,11 +238,11 @@ test "no control key but the answer to discard puts away an editor with unsaved 
   scene(() => {
     editor = start("a.txt")
     write_file("a.txt", "theirs")
-    opening = each("", switch, guide, quit, save)
+    opening = each("", ctrl_t, ctrl_g, ctrl_q, ctrl_s)
     press(editor, "laa", "(unsaved)")
     editor.type_text(opening)
     key = "{Char(u8(each(0..32)))}"
-    is_discarding = opening == quit and key == discard
+    is_discarding = opening == ctrl_q and key == ctrl_d
     expect ends_with(editor, key) == if is_discarding { 0 } else { none }
     expect editor.terminal_output().contains(leave_full_screen) == is_discarding
   })
@@ -256,7 +254,7 @@ test "a file's own marks and line endings survive an edit" with scenarios {
     write_file("a.txt", text)
     editor = start("a.txt")
     expect shows(editor, "1 half-line fits tawil") and not screen(editor).contains("unsaved")
-    press(editor, "\x1b[6~naa" + save, "Saved")
+    press(editor, "{page_down}naa" + ctrl_s, "Saved")
     expect read_file("a.txt") == text + "naa"
   })
 }
@@ -273,7 +271,7 @@ fn rescued() -> List<Text> { copy_paths().filter_map(path => read_file(path)) }
 test "if the terminal closes, the unsaved poem and table are both kept" with scenarios {
   scene(() => {
     editor = start("a.txt")
-    press(editor, "laa{switch}#mine" + each("", quit, guide), "(unsaved)")
+    press(editor, "laa{ctrl_t}#mine" + each("", ctrl_q, ctrl_g), "(unsaved)")
     editor.close_input()
     expect editor.wait_for_exit(6s) is not none
     expect rescued().sorted() == ["#mine" + meter_table.starter_text(), "laa"]
@@ -305,7 +303,7 @@ test "the next start tells of a rescued copy, until the copy is deleted" with sc
     expect shows(editor, "1 rescued copy") and shows(editor, path) and shows(editor, "Deleting")
     press(editor, "q", "\n  1 q\n")
     expect not screen(editor).contains("rescued") and read_file(path) == tawil_line
-    expect ends_with(editor, quit + discard) == 0 and rescued() == [tawil_line]
+    expect ends_with(editor, ctrl_q + ctrl_d) == 0 and rescued() == [tawil_line]
 
     scenarios.main_host().edit_disk((edit disk) => { _ = disk.files.swap_remove(path) })
     expect not screen(start("a.txt")).contains("rescued")
@@ -324,7 +322,7 @@ fn tells_of(editor: HostProcess, count: Int, newest: Str) -> Bool {
 test "however work was rescued, the next start counts every copy and names the newest"
     with scenarios {
   scene(() => {
-    (edits, copies_each) = each(("laa", 1), ("{switch}#mine", 1), ("laa{switch}#mine", 2))
+    (edits, copies_each) = each(("laa", 1), ("{ctrl_t}#mine", 1), ("laa{ctrl_t}#mine", 2))
     signal = each(none, some(unix.SignalKind.term), some(unix.SignalKind.hup))
     for round in 1..=3 {
       earlier = copy_paths()
@@ -336,7 +334,7 @@ test "however work was rescued, the next start counts every copy and names the n
       editor = start("other.txt")
       latest = copy_paths().filter(path => not earlier.has(path))
       expect latest.any(path => tells_of(editor, round * copies_each, path))
-      expect ends_with(editor, quit) == 0
+      expect ends_with(editor, ctrl_q) == 0
       _ = tasks.sleep(1s)
     }
   })
@@ -376,7 +374,7 @@ test "whatever else is in their folder, just the copies are told of, and nothing
       expect not screen(editor).contains("rescued")
     }
 
-    expect ends_with(editor, "laa" + save + quit) == 0 and read_file("a.txt") == "laa"
+    expect ends_with(editor, "laa" + ctrl_s + ctrl_q) == 0 and read_file("a.txt") == "laa"
     for name in names + others { expect read_file("{data_folder}/{name}") == name }
   })
 }

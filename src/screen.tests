@@ -5,6 +5,7 @@ import system { FakeDisk }
 import extra/term_ui as ui
 import extra/tui { Frame }
 import ./app { App }
+import ./keyboard { backspace, ctrl_e, ctrl_t, ctrl_v, down, page_down, pasted, shift_tab, up }
 import ./meters { Form, Meter }
 import ./model { Model }
 import ./open_file { OpenFile }
@@ -35,7 +36,7 @@ fn Student.act(edit self, action: Action, edit rng: Rng) -> Text {
     }
     :delete if typed[line].last() is some(weight) => {
       _ = @typed[line].pop()
-      "\x7f".repeat(model.spelled([weight]).size + 1)
+      backspace.repeat(model.spelled([weight]).size + 1)
     }
     :new_line if typed.size < most_lines => {
       @line += 1
@@ -44,16 +45,16 @@ fn Student.act(edit self, action: Action, edit rng: Rng) -> Text {
     }
     :up | :down => {
       @line = (line + if action is :up { -1 } else { 1 }).clamp(0, typed.size - 1)
-      if action is :up { "\x1b[A\x05" } else { "\x1b[B\x05" }
+      if action is :up { up + ctrl_e } else { down + ctrl_e }
     }
     :next | :previous => {
       @tabs += if action is :next { 1 } else { -1 }
-      if action is :next { "\t" } else { "\x1b[Z" }
+      if action is :next { "\t" } else { shift_tab }
     }
     :add_meter if table.size < 8 => {
       meter = model.random_meter(edit rng, "m{table.size}")
       @table.push(meter)
-      "\x14{"\x1b[6~".repeat(20)}\x1b[200~{model.written(meter)}\x1b[201~\x14"
+      ctrl_t + page_down.repeat(20) + pasted(model.written(meter)) + ctrl_t
     }
     else => ""
   }
@@ -224,7 +225,7 @@ test "after each key, every line is drawn as the model expects" (seed: u64) {
     never_folded = frame_after(edit session, edit editor, keys)
     check_screen(never_folded.text(), student, is_folded: false)
 
-    if rng.below(4) == 0 { (keys, is_folded) = ("{keys}\x16", not is_folded) }
+    if rng.below(4) == 0 { (keys, is_folded) = (keys + ctrl_v, not is_folded) }
     frame = frame_after(edit folding_session, edit folding, keys)
     if is_folded {
       check_screen(frame.text(), student, is_folded)

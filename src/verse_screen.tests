@@ -10,6 +10,10 @@ import ./helpers {
   can_be_finished, kamil_or_rajaz_line, kamil_verses, tawil_line, tawil_verses, unseen_chars,
   wafir_line,
 }
+import ./keyboard {
+  backspace, ctrl_e, ctrl_g, ctrl_q, ctrl_r, ctrl_s, ctrl_t, ctrl_v, ctrl_x, ctrl_z, delete, down,
+  end, escape, f2, home, pasted, up,
+}
 import ./meter_table
 import ./meters { VerseRow }
 import ./model { Model }
@@ -19,13 +23,6 @@ import ./poem
 import ./view
 
 with Fs, Disk, FileInfo, FileControl = FakeDisk.new()
-
-const ctrl_t = "\x14"
-const ctrl_v = "\x16"
-const ctrl_x = "\x18"
-const f2 = "\x1bOQ"
-const up = "\x1b[A"
-const down = "\x1b[B"
 
 type Editor { app: App, session: ui.Session }
 
@@ -138,7 +135,7 @@ test "a line in any of several meters that tie has no mark" {
 fn Editor.retype(edit self, number: Int, ending: Str, replacement: Str) {
   expect @app.verse.document.lines()[number - 1].ends_with(ending)
   _ = @visit(number)
-  _ = @press("\x05" + "\x7f".repeat(ending.size) + replacement)
+  _ = @press(ctrl_e + backspace.repeat(ending.size) + replacement)
 }
 
 test "a second half with another rhyme is marked, until that's undone" {
@@ -147,7 +144,7 @@ test "a second half with another rhyme is marked, until that's undone" {
   expect editor.marks() == ["4 rhyme?"]
   expect editor.panel(4).contains("Its rhyme is muu, but the poem's is mii.")
 
-  _ = editor.press("\x1a".repeat(4))
+  _ = editor.press(ctrl_z.repeat(4))
   expect editor.app.verse.document.lines() == kamil_verses and editor.marks().is_empty()
 }
 
@@ -219,7 +216,7 @@ test "deleting a verse row changes the marks, but not what fits" {
   var editor = Editor.new(tawil_verses)
   row = "verse u-u- | u--"
   index = meter_table.starter_text().lines().find(row) else panic("tawil has it")
-  screen = editor.press(ctrl_t + down.repeat(index) + "\x1b[3~".repeat(row.size) + ctrl_t)
+  screen = editor.press(ctrl_t + down.repeat(index) + delete.repeat(row.size) + ctrl_t)
   expect screen.contains("4 half-lines fit tawil")
   expect editor.marks() == ["1 ending?", "2 ending?", "4 ending?"]
 }
@@ -245,7 +242,7 @@ test "Ctrl-X goes to the start of each problem in turn, and wraps around" {
   expect editor.panel(6).contains("second half") and editor.panel(8).contains("second half")
 
   _ = editor.visit(1)
-  for number in [5, 7, 9, 5] { expect editor.cursor_after("\x05{ctrl_x}") == (number, "") }
+  for number in [5, 7, 9, 5] { expect editor.cursor_after(ctrl_e + ctrl_x) == (number, "") }
   expect editor.app.verse.document.text() == lines.join("\n")
 }
 
@@ -257,9 +254,9 @@ fn with_rescued_copy(lines: [Text], table: Str? = none) -> Editor {
 }
 
 test "Ctrl-X does nothing with no problems, or outside the poem" {
-  (lines, opening) = each((kamil_verses, ""), (with_strays, ctrl_t), (with_strays, "\x07"))
+  (lines, opening) = each((kamil_verses, ""), (with_strays, ctrl_t), (with_strays, ctrl_g))
   var editor = with_rescued_copy(lines)
-  before = editor.frame_after(each("", "{down}\x05") + opening)
+  before = editor.frame_after(each("", down + ctrl_e) + opening)
   place = editor.cursor_after("")
   after = editor.frame_after(ctrl_x)
   expect after.text() == before.text() and after.cursor == before.cursor
@@ -274,13 +271,13 @@ test "there are no problems while the table has a mistake or is empty" {
 
 test "like any move, Ctrl-X takes the notices away and goes back to the first meter" {
   var editor = with_rescued_copy(["laa", "laa"]), plain = Editor.new(["laa", "laa"])
-  expect editor.press("\t\x13").contains("Saved.") and editor.press(ctrl_x) == plain.press(down)
+  expect editor.press("\t{ctrl_s}").contains("Saved.") and editor.press(ctrl_x) == plain.press(down)
 }
 
 test "on the only problem, Ctrl-X does what Home does, for Tab and for undo too" {
   var editor = Editor.new([""]), plain = Editor.new([""])
-  rest = each("", "bi\x1a")
-  expect editor.press("laa\t{ctrl_x}{rest}") == plain.press("laa\t\x1b[H{rest}")
+  rest = each("", "bi{ctrl_z}")
+  expect editor.press("laa\t{ctrl_x}{rest}") == plain.press("laa\t{home}{rest}")
   expect editor.cursor_after("") == (1, "")
 }
 
@@ -289,7 +286,7 @@ test "a line's feet and both of its marks are explained, even under both notices
   var verse = copy editor.app.verse
   verse.document.go_to_line(1)
   editor.app = App.new(verse, editor.app.table, editor.app.rescued)
-  screen = editor.press("\x13")
+  screen = editor.press(ctrl_s)
   parts = ["rescued", "Saved", "1 problem", "foot 4", "second half", "Its ending", "Its rhyme"]
   expect parts.all(part => screen.contains(part)) and beside(screen, 2).size == 3
 }
@@ -320,7 +317,7 @@ test "after edits of the poem and the table, the marks and Ctrl-X follow the mod
       ending = model.random_side(edit rng, table[0].feet[table[0].feet.size - 1])[0]
       plain.table[0].verse_rows.insert(0, VerseRow { first: [ending], second: [ending] })
       row = "verse {model.marks(ending)} | {model.marks(ending)}"
-      _ = editor.press("{ctrl_t}{up}\x05\r\x1b[200~{row}\x1b[201~{ctrl_t}")
+      _ = editor.press("{ctrl_t}{up}{ctrl_e}\r{pasted(row)}{ctrl_t}")
     } else {
       (line, typed) = (rng.below(6), model.random_line(edit rng, table))
       editor.retype(line + 1, model.spelled(plain.lines[line]), model.spelled(typed))
@@ -333,7 +330,7 @@ test "after edits of the poem and the table, the marks and Ctrl-X follow the mod
 
 test "the guide explains verses and folding, and all of it can be read at once" {
   var editor = Editor.new([""])
-  screen = editor.press("\x07")
+  screen = editor.press(ctrl_g)
   topics = ["pair off", "verse rows", "meter?", "ending?", "rhyme?", "taSrii`", "Ctrl-X"]
   expect topics.all(topic => screen.contains(topic))
   expect screen.contains("Ctrl-V or F2    fold or unfold the poem")
@@ -402,9 +399,9 @@ test "the key for folding does nothing in the table, the guide or a question" {
   Fs.files["poem.txt"] = copy "theirs".bytes
   (opening, shown, closing) = each(
     (ctrl_t, "The table has no mistakes.", ctrl_t),
-    ("\x07", "Guide", "\x1b"),
-    (",\x11", "Save before quitting?", "\x1b"),
-    (",\x13", "Overwrite", "\x1b"),
+    (ctrl_g, "Guide", escape),
+    (",{ctrl_q}", "Save before quitting?", escape),
+    (",{ctrl_s}", "Overwrite", escape),
   )
   (start, height) = each(("", 3), (ctrl_v, 1))
   var editor = with_rescued_copy(kamil_verses)
@@ -416,14 +413,14 @@ test "the key for folding does nothing in the table, the guide or a question" {
 
 test "folding keeps the notices, and the meter that Tab chose" {
   var editor = with_rescued_copy([kamil_or_rajaz_line])
-  before = editor.press("\t\x13")
+  before = editor.press("\t{ctrl_s}")
   expect ["▸ rajaz", "Saved.", "rescued"].all(part => before.contains(part))
   for _ in 0..2 { expect editor.press(ctrl_v) == before }
 }
 
 test "undo and redo take no account of folding" {
   var editor = Editor.new([""]), plain = Editor.new([""])
-  for keys in ["la", "bi", "\x1a", "\x12"] {
+  for keys in ["la", "bi", ctrl_z, ctrl_r] {
     expect editor.press(ctrl_v + keys) == plain.press(keys)
   }
 }
@@ -500,7 +497,7 @@ fn flagged(frame: Frame) -> Text {
 test "a misspelled line with a tab in it shows just its own letters" {
   (start, gap) = each(("bi-qalb", 1), ("wa-l-qalb", 7))
   var editor = Editor.new(["{start}\tmin dhikraa"])
-  (frame, shown) = (editor.frame_after("\x1b[F"), "  1 {start}{" ".repeat(gap)}min dhikraa")
+  (frame, shown) = (editor.frame_after(end), "  1 {start}{" ".repeat(gap)}min dhikraa")
   expect rows_of(frame.text(), 1)[0] == "{shown.pad_end(69)}spelling?"
   expect flagged(frame) == "lbm" and frame.cursor == (shown.size, 1)
   expect editor.panel(1).contains("Three consonants meet.")
@@ -525,7 +522,8 @@ test "unseen characters don't stop a note, a blank line or a half-line, and are 
   expect editor.panel(3).contains("first half") and editor.panel(4).contains("second half")
 
   _ = editor.visit(each(1..=4))
-  expect editor.press(",\x7f\x13").contains("Saved.") and Fs.files["poem.txt"] == lines.join("\n")
+  expect editor.press(",{backspace}{ctrl_s}").contains("Saved.")
+    and Fs.files["poem.txt"] == lines.join("\n")
 }
 
 test "the panel gives an unknown character's code, unless that's printable ASCII" {
@@ -591,7 +589,7 @@ test "unseen characters, wherever they are, change nothing else on the screen" (
 test "unseen characters that are pasted stay in the text" {
   var editor = Editor.new([""])
   text = "l{unseen_chars}aa"
-  expect editor.press("\x1b[200~{text}\x1b[201~\x13").contains("Saved.")
+  expect editor.press(pasted(text) + ctrl_s).contains("Saved.")
   expect Fs.files["poem.txt"] == text
 }
 
@@ -634,7 +632,7 @@ test "a line that no letter can follow keeps its feet, but asks for a vowel and 
     expect not other.contains("...") and not other.contains("sound so far")
   }
 
-  _ = editor.press("\x7f")
+  _ = editor.press(backspace)
   for key in "i min 3".chars {
     expect editor.press("{key}").contains("The nearest is tawil, which is sound so far.")
   }

@@ -3,15 +3,13 @@ import system { FakeDisk }
 import extra/tui { Event, Frame, Key, Mods }
 import ./document
 import ./helpers { kamil_line, kamil_or_rajaz_line, rajaz_line, tawil_line, tawil_poem }
+import ./keyboard {
+  backspace, ctrl_c, ctrl_g, ctrl_q, ctrl_s, ctrl_t, ctrl_v, ctrl_z, down, left, shift_tab, up,
+}
 import ./meter_table
 import ./open_file { OpenFile }
 
 with Fs, Disk, FileInfo, FileControl = FakeDisk.new()
-
-const up = "\x1b[A"
-const down = "\x1b[B"
-const ctrl_t = "\x14"
-const shift_tab = "\x1b[Z"
 
 fn app_with(text: Str) -> App {
   App.new(OpenFile.new("poem.txt", text), OpenFile.new("meters.txt", meter_table.starter_text()))
@@ -75,7 +73,7 @@ test "the screen says that the table is partial, whatever else it has to show" {
     kamil_line,
     broken,
     "nebki",
-    "laa\x13",
+    "laa{ctrl_s}",
     ctrl_t,
     "{ctrl_t}oops\r",
     "{ctrl_t}oops\r{ctrl_t}",
@@ -84,7 +82,7 @@ test "the screen says that the table is partial, whatever else it has to show" {
   expect frame_after(keys, size).text().contains("The meter table is partial")
 }
 
-expect screen_after(each("\x07", "laa\x11")).contains("The meter table is partial")
+expect screen_after(each(ctrl_g, "laa{ctrl_q}")).contains("The meter table is partial")
 
 test "feet are divided by bars, and each one's form is explained" {
   screen = screen_after(kamil_line)
@@ -111,8 +109,8 @@ test "Tab leaves the other lines as they were" {
 
 test "an edit goes back to the first meter, but a move within the line or a save doesn't" {
   cycled = kamil_or_rajaz_line + " \t"
-  expect screen_after(cycled + each(" ", "\x7f", " \t\x1a")).contains("▸ kamil")
-  expect screen_after(cycled + each("\x1b[D", "\x13", "\x07\x07")).contains("▸ rajaz")
+  expect screen_after(cycled + each(" ", backspace, " \t{ctrl_z}")).contains("▸ kamil")
+  expect screen_after(cycled + each(left, ctrl_s, ctrl_g + ctrl_g)).contains("▸ rajaz")
 }
 
 test "when many meters fit, all are listed, and Tab comes to each in turn" {
@@ -322,17 +320,17 @@ const editing_keys = [
   "e",
   " ",
   "\r",
-  "\x7f",
+  backspace,
   up,
   down,
-  "\x1b[D",
-  "\x1a",
+  left,
+  ctrl_z,
   "é",
   tawil_line,
   kamil_or_rajaz_line,
 ]
 
-const viewing_keys = ["\t", shift_tab, "\x14\x14", "\x13", "\x16"]
+const viewing_keys = ["\t", shift_tab, ctrl_t + ctrl_t, ctrl_s, ctrl_v]
 
 test "only editing changes the text, on a screen of any size" (
   choices: List<u8>,
@@ -377,9 +375,9 @@ fn editing_events() -> List<Event> {
 test "no key that's meant for the text answers a question, or closes the editor under one" {
   for path in ["poem.txt", "meters.txt"] { Fs.files[path] = copy "theirs".bytes }
   (asking, question) = each(
-    ("\x13", "Overwrite"),
-    ("\x11", "Save before quitting?"),
-    ("\x03", "Save before quitting?"),
+    (ctrl_s, "Overwrite"),
+    (ctrl_q, "Save before quitting?"),
+    (ctrl_c, "Save before quitting?"),
   )
   var app = app_with(""), session = ui.Session.new((80, 24))
   session.send_keys(each("laa", "{ctrl_t}#") + asking)
@@ -397,7 +395,7 @@ test "no key that's meant for the text answers a question, or closes the editor 
 test "the question about quitting takes no key or paste but its three answers" {
   answers: List<Event> = [:key(:char('s'), :ctrl), :key(:char('d'), :ctrl), :key(:escape, :plain)]
   var app = app_with(""), session = ui.Session.new((80, 24))
-  session.send_keys("laa\x11")
+  session.send_keys("laa{ctrl_q}")
   asked = render(edit session, edit app).text()
 
   other = every_event().filter(event => not answers.has(event)).first_where(event => {
@@ -409,13 +407,13 @@ test "the question about quitting takes no key or paste but its three answers" {
 }
 
 test "the question about quitting names its keys, and so does the bottom row" {
-  rows = screen_after("laa\x11").lines().map(row => "{row}")
+  rows = screen_after("laa{ctrl_q}").lines().map(row => "{row}")
   keys = "ctrl+s save  ctrl+d discard  escape go back"
   expect rows[..23].any(row => row.contains(keys)) and rows[23].trim() == keys
 }
 
 test "no key that's meant for the text closes the editor, even with nothing to save" {
-  opening = each("", ctrl_t, "\x07")
+  opening = each("", ctrl_t, ctrl_g)
   closer = editing_events().first_where(event => {
     var app = app_with("laa"), session = ui.Session.new((80, 24))
     session.send_keys(opening)
@@ -452,9 +450,9 @@ test "the notice of rescued copies goes at any edit or move, which does what it 
 test "other keys work under the notice of rescued copies, and leave it there" {
   (keys, expected) = each(
     ("\t", "▸ rajaz"),
-    ("\x13", "Saved."),
+    (ctrl_s, "Saved."),
     (ctrl_t, "The table has no mistakes."),
-    ("\x07x\x07", "▸ kamil"),
+    ("{ctrl_g}x{ctrl_g}", "▸ kamil"),
   )
   var app = app_with_copies(kamil_or_rajaz_line), session = ui.Session.new((80, 24))
   session.send_keys(keys)
@@ -464,7 +462,7 @@ test "other keys work under the notice of rescued copies, and leave it there" {
 
 test "an empty line shows an example, and the guide takes no typing" {
   expect screen_after("").contains(tawil_line)
-  expect screen_after("\x07")
+  expect screen_after(ctrl_g)
     .contains("' is hamza, ` or 3 is `ayn, and H S D T Z have a dot below.")
-  expect screen_after("\x07xyz\x07") == screen_after("")
+  expect screen_after("{ctrl_g}xyz{ctrl_g}") == screen_after("")
 }
