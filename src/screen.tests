@@ -2,19 +2,14 @@
 // every line with what the slow model expects.
 import random { Rng }
 import system { FakeDisk }
-import extra/term_ui as ui
-import extra/tui { Frame }
-import ./app { App }
 import ./keyboard { backspace, ctrl_e, ctrl_t, ctrl_v, down, page_down, pasted, shift_tab, up }
 import ./meters { Form, Meter }
 import ./model { Model }
-import ./open_file { OpenFile }
 import ./syllables { Weight }
-import ./view
+import ./screen_tests/driver { Drawn, Editor, drawn, rows_of }
 
 with Fs, Disk, FileInfo, FileControl = FakeDisk.new()
 
-const side_start = 66
 const most_lines = 4
 const most_syllables = 6
 
@@ -63,24 +58,15 @@ fn Student.act(edit self, action: Action, edit rng: Rng) -> Text {
   keys
 }
 
-// The rows that belong to one line, cut apart where its meters begin.
-data Drawn { left: List<Text> = [], side: List<Text> = [] }
-
-// Returns what's drawn for each line, and the rows below the poem.
-fn read_screen(screen: Str) -> (List<Drawn>, List<Text>) {
+// Returns what's drawn for each of `count` lines, which is all that's above the panel, and the rows
+// of the panel.
+fn read_screen(screen: Str, count: Size) -> (List<Drawn>, List<Text>) {
   rows = screen.lines().map(row => "{row}")
-  end = rows.find_where(row => row.starts_with("─")) else panic("there's no panel")
-  var lines = List<Drawn>()
-  for row in rows[1..end] {
-    if row.starts_with("  {lines.size + 1}") { lines.push(Drawn {}) }
-    cells = row.pad_end(side_start).char_list().map(char => "{char}")
-    cut = cells[..side_start].find("▸") else side_start
-    (left, side) = (cells[4..cut].join(""), cells[cut..].join(""))
-    if not left.is_blank() { lines[lines.size - 1].left.push(left) }
-    if not side.is_blank() { lines[lines.size - 1].side.push(side.trim()) }
-  }
-
-  (lines, copy rows[end + 1..])
+  rule = rows.find_where(row => row.starts_with("─")) else panic("there's no panel")
+  numbers = List.filled_by(count, line => line + 1)
+  expect numbers.flat_map(number => rows_of(screen, number))
+    == rows[1..rule].filter(row => not row.is_empty())
+  (numbers.map(number => drawn(screen, number)), copy rows[rule + 1..])
 }
 
 fn expected_side(poem: Model, line: Size, shown: Size, standing: Str) -> List<Text> {
@@ -165,50 +151,45 @@ fn check_title(title: Str, poem: Model) {
 }
 
 // A folded line has just its text, and all of `side` on the same row if there's room.
-fn check_folded(drawn: Drawn, typed: [Weight], side: [Text]) {
+fn check_folded(line: Drawn, typed: [Weight], side: [Text]) {
   (text, joined) = (typed.map(weight => "{model.spelled([weight])} ").join(""), side.join("  "))
-  expect drawn.left.size == 1
+  expect line.left.size == 1
   if "  1 {text} {joined}".char_count() <= 80 {
-    expect drawn.side == [joined]
+    expect line.side == [joined]
   } else {
-    expect drawn.side == side
+    expect line.side == side
   }
 }
 
 fn check_screen(screen: Str, student: Student, is_folded: Bool) {
-  (drawn, panel) = read_screen(screen)
   poem = student.poem()
-  expect drawn.size == poem.lines.size and screen.contains("The meter table is partial")
+  (lines, panel) = read_screen(screen, poem.lines.size)
+  expect screen.contains("The meter table is partial")
   check_title(screen.lines()[0], poem)
   for line, typed in poem.lines {
     if typed.is_empty() {
-      expect drawn[line] == Drawn {}
+      expect lines[line] == Drawn {}
       continue
     }
 
     turns = poem.turns(line)
     (meter, standing) =
       turns[if line == student.line { student.tabs.floor_mod(turns.size) } else { 0 }]
-    packed = drawn[line].left.map(row => row.replace(" ", ""))
+    packed = lines[line].left.map(row => row.replace(" ", ""))
     expect packed[0] == model.spelled(typed).replace(" ", "")
     side = expected_side(poem, line, meter, standing)
     if is_folded and line != student.line and standing == "fit" {
-      check_folded(drawn[line], typed, side)
+      check_folded(lines[line], typed, side)
       continue
     }
 
-    expect drawn[line].side == side
+    expect lines[line].side == side
     check_notation(packed, poem, line, meter, standing == "fit")
     if line == student.line {
       check_panel(panel, poem.table[meter], model.heard(typed), standing)
-      if standing != "fit" { check_broken_feet(panel[0], drawn[line].left) }
+      if standing != "fit" { check_broken_feet(panel[0], lines[line].left) }
     }
   }
-}
-
-fn frame_after(edit session: ui.Session, edit editor: App, keys: Str) -> Frame {
-  session.send_keys(keys)
-  session.render((edit provider) => with ui.View = edit provider { view.show(edit editor) })
 }
 
 // Two editors get the same keys, but one of them is also folded and unfolded now and then.
@@ -216,20 +197,21 @@ test "after each key, every line is drawn as the model expects" (seed: u64) {
   set_time_limit(120s)
   var rng = random.new(seed)
   var student = Student { table: model.random_table(edit rng), typed: [[]] }
-  table = OpenFile.new("meters.txt", student.table.map(model.written).join(""))
-  var editor = App.new(OpenFile.new("poem.txt", ""), table), session = ui.Session.new((80, 56))
-  var folding = copy editor, folding_session = ui.Session.new((80, 56)), is_folded = false
+  table = student.table.map(model.written).join("")
+  var editor = Editor.new([], table, size: (80, 56))
+  var folding = Editor.new([], table, size: (80, 56)), is_folded = false
   actions = Action.all[..] + [Action.add_long, Action.add_long, Action.next]
   for _ in 0..30 {
     var keys = student.act(actions[rng.below(actions.size)], edit rng)
-    never_folded = frame_after(edit session, edit editor, keys)
+    never_folded = editor.frame_after(keys)
     check_screen(never_folded.text(), student, is_folded: false)
 
     if rng.below(4) == 0 { (keys, is_folded) = (keys + ctrl_v, not is_folded) }
-    frame = frame_after(edit folding_session, edit folding, keys)
+    frame = folding.frame_after(keys)
     if is_folded {
       check_screen(frame.text(), student, is_folded)
-      expect read_screen(frame.text()).1 == read_screen(never_folded.text()).1
+      count = student.typed.size
+      expect read_screen(frame.text(), count).1 == read_screen(never_folded.text(), count).1
     } else {
       expect frame.runs() == never_folded.runs() and frame.cursor == never_folded.cursor
     }

@@ -1,10 +1,7 @@
 // What the student sees of verses, their marks and their problems, folded or not, at 80 by 24.
 import random { Rng }
 import system { FakeDisk }
-import extra/term_ui as ui
 import extra/tui { Frame }
-import ./app { App }
-import ./copies { Copies }
 import ./help
 import ./helpers {
   can_be_finished, kamil_or_rajaz_line, kamil_verses, tawil_line, tawil_verses, unseen_chars,
@@ -17,90 +14,11 @@ import ./keyboard {
 import ./meter_table
 import ./meters { VerseRow }
 import ./model { Model }
-import ./open_file { OpenFile }
 import ./page
 import ./poem
-import ./view
+import ./screen_tests/driver { Editor, beside, flagged, rows_of }
 
 with Fs, Disk, FileInfo, FileControl = FakeDisk.new()
-
-type Editor { app: App, session: ui.Session }
-
-fn Editor.new(lines: [Text], table: Str? = none) -> Editor {
-  verse = OpenFile.new("poem.txt", lines.join("\n"))
-  starter = meter_table.starter_text()
-  Editor {
-    app: App.new(verse, OpenFile.new("meters.txt", table else starter)),
-    session: ui.Session.new((80, 24)),
-  }
-}
-
-fn Editor.frame_after(edit self, keys: Str) -> Frame {
-  @session.send_keys(keys)
-  @session.render((edit provider) => with ui.View = edit provider { view.show(edit @app) })
-}
-
-// Returns the screen.
-fn Editor.press(edit self, keys: Str) -> Text { @frame_after(keys).text() }
-
-// Lines are numbered from 1, as they are on the screen.
-fn Editor.visit(edit self, number: Int) -> Text {
-  distance = number - 1 - @app.verse.document.line_index()
-  @press(if distance < 0 { up.repeat(-distance) } else { down.repeat(distance) })
-}
-
-// The words below the poem when the cursor is on this line, however they wrap.
-fn Editor.panel(edit self, number: Int) -> Text {
-  (_, some(panel)) = @visit(number).cut_text("\n─") else panic("there's no panel")
-  panel.words().list().join(" ")
-}
-
-// The rows that a line takes. Those of the poem's last line include any empty ones below it.
-fn rows_of(screen: Str, number: Int) -> List<Text> {
-  rows = screen.lines()
-  top = rows.find_where(row => row.words().first() == "{number}") else panic("it isn't shown")
-  below =
-    rows[top + 1..].find_where(row => not row.starts_with("    ")) else panic("there's no panel")
-  rows[top..=top + below].map(row => "{row}")
-}
-
-// The rows of the column of meters that stand beside a line, from the top down.
-fn beside(screen: Str, number: Int) -> List<Text> {
-  rows_of(screen, number).filter_map(row => {
-    side = row.pad_end(66).char_list()[66..].map(char => "{char}").join("")
-    if side.is_blank() { none } else { "{side.trim()}" }
-  })
-}
-
-// Goes through the poem, and returns each mark that's drawn, after its line's number.
-fn Editor.marks(edit self) -> List<Text> {
-  var found = List<Text>()
-  for number in 1..=@app.verse.document.lines().size {
-    for row in beside(@visit(number), number) {
-      if row.ends_with("?") and row != "spelling?" { found.push("{number} {row}") }
-    }
-  }
-
-  found
-}
-
-// The count on the screen, which is none if it names neither problems nor Ctrl-X.
-fn Editor.problems(edit self) -> Int? {
-  screen = @press("")
-  (before, after) = screen.cut_text(" problem")
-  expect screen.contains("Ctrl-X") == (after is not none)
-  if after is none {
-    none
-  } else {
-    before.words().last()?.to_int() else panic("there's no count")
-  }
-}
-
-// The cursor's line, from 1, and the text before it there.
-fn Editor.cursor_after(edit self, keys: Str) -> (Int, Text) {
-  _ = @press(keys)
-  (@app.verse.document.line_index() + 1, "{@app.verse.document.line_head()}")
-}
 
 test "the panel says which half a line is, even if it's misspelled or the table is unusable" {
   table = each(none, some("oops"), some(""))
@@ -131,13 +49,6 @@ test "a line in any of several meters that tie has no mark" {
   expect editor.marks() == ["5 meter?"]
 }
 
-// Replaces the end of a line by typing.
-fn Editor.retype(edit self, number: Int, ending: Str, replacement: Str) {
-  expect @app.verse.document.lines()[number - 1].ends_with(ending)
-  _ = @visit(number)
-  _ = @press(ctrl_e + backspace.repeat(ending.size) + replacement)
-}
-
 test "a second half with another rhyme is marked, until that's undone" {
   var editor = Editor.new(kamil_verses)
   editor.retype(4, "ii", "uu")
@@ -145,7 +56,7 @@ test "a second half with another rhyme is marked, until that's undone" {
   expect editor.panel(4).contains("Its rhyme is muu, but the poem's is mii.")
 
   _ = editor.press(ctrl_z.repeat(4))
-  expect editor.app.verse.document.lines() == kamil_verses and editor.marks().is_empty()
+  expect editor.document().lines() == kamil_verses and editor.marks().is_empty()
 }
 
 const unchecked = "Endings and rhyme aren't checked, since"
@@ -243,19 +154,12 @@ test "Ctrl-X goes to the start of each problem in turn, and wraps around" {
 
   _ = editor.visit(1)
   for number in [5, 7, 9, 5] { expect editor.cursor_after(ctrl_e + ctrl_x) == (number, "") }
-  expect editor.app.verse.document.text() == lines.join("\n")
-}
-
-fn with_rescued_copy(lines: [Text], table: Str? = none) -> Editor {
-  var editor = Editor.new(lines, table)
-  rescued = Copies { count: 1, newest: "/data/unsaved-1-1.txt" }
-  editor.app = App.new(editor.app.verse, editor.app.table, rescued)
-  editor
+  expect editor.document().text() == lines.join("\n")
 }
 
 test "Ctrl-X does nothing with no problems, or outside the poem" {
   (lines, opening) = each((kamil_verses, ""), (with_strays, ctrl_t), (with_strays, ctrl_g))
-  var editor = with_rescued_copy(lines)
+  var editor = Editor.new(lines, copies: 1)
   before = editor.frame_after(each("", down + ctrl_e) + opening)
   place = editor.cursor_after("")
   after = editor.frame_after(ctrl_x)
@@ -270,22 +174,20 @@ test "there are no problems while the table has a mistake or is empty" {
 }
 
 test "like any move, Ctrl-X takes the notices away and goes back to the first meter" {
-  var editor = with_rescued_copy(["laa", "laa"]), plain = Editor.new(["laa", "laa"])
+  var editor = Editor.new(["laa", "laa"], copies: 1), plain = Editor.new(["laa", "laa"])
   expect editor.press("\t{ctrl_s}").contains("Saved.") and editor.press(ctrl_x) == plain.press(down)
 }
 
 test "on the only problem, Ctrl-X does what Home does, for Tab and for undo too" {
-  var editor = Editor.new([""]), plain = Editor.new([""])
+  var editor = Editor.new(), plain = Editor.new()
   rest = each("", "bi{ctrl_z}")
   expect editor.press("laa\t{ctrl_x}{rest}") == plain.press("laa\t{home}{rest}")
   expect editor.cursor_after("") == (1, "")
 }
 
 test "a line's feet and both of its marks are explained, even under both notices" {
-  var editor = with_rescued_copy([tawil_verses[0], tawil_verses[2]] + tawil_verses)
-  var verse = copy editor.app.verse
-  verse.document.go_to_line(1)
-  editor.app = App.new(verse, editor.app.table, editor.app.rescued)
+  var editor =
+    Editor.new([tawil_verses[0], tawil_verses[2]] + tawil_verses, copies: 1, cursor: (2, 0))
   screen = editor.press(ctrl_s)
   parts = ["rescued", "Saved", "1 problem", "foot 4", "second half", "Its ending", "Its rhyme"]
   expect parts.all(part => screen.contains(part)) and beside(screen, 2).size == 3
@@ -303,7 +205,7 @@ fn check_against(edit editor: Editor, plain: Model) {
     expect editor.cursor_after(ctrl_x) == (line + 1, "")
   }
 
-  expect editor.app.verse.document.lines() == plain.lines.map(model.spelled)
+  expect editor.document().lines() == plain.lines.map(model.spelled)
 }
 
 test "after edits of the poem and the table, the marks and Ctrl-X follow the model" (seed: u64) {
@@ -329,7 +231,7 @@ test "after edits of the poem and the table, the marks and Ctrl-X follow the mod
 }
 
 test "the guide explains verses and folding, and all of it can be read at once" {
-  var editor = Editor.new([""])
+  var editor = Editor.new()
   screen = editor.press(ctrl_g)
   topics = ["pair off", "verse rows", "meter?", "ending?", "rhyme?", "taSrii`", "Ctrl-X"]
   expect topics.all(topic => screen.contains(topic))
@@ -404,7 +306,7 @@ test "the key for folding does nothing in the table, the guide or a question" {
     (",{ctrl_s}", "Overwrite", escape),
   )
   (start, height) = each(("", 3), (ctrl_v, 1))
-  var editor = with_rescued_copy(kamil_verses)
+  var editor = Editor.new(kamil_verses, copies: 1)
   before = editor.press(start + opening)
   expect before.contains(shown) and editor.press(each(ctrl_v, f2)) == before
   expect heights(editor.press(closing), 3) == [3, height, height]
@@ -412,24 +314,21 @@ test "the key for folding does nothing in the table, the guide or a question" {
 }
 
 test "folding keeps the notices, and the meter that Tab chose" {
-  var editor = with_rescued_copy([kamil_or_rajaz_line])
+  var editor = Editor.new([kamil_or_rajaz_line], copies: 1)
   before = editor.press("\t{ctrl_s}")
   expect ["▸ rajaz", "Saved.", "rescued"].all(part => before.contains(part))
   for _ in 0..2 { expect editor.press(ctrl_v) == before }
 }
 
 test "undo and redo take no account of folding" {
-  var editor = Editor.new([""]), plain = Editor.new([""])
+  var editor = Editor.new(), plain = Editor.new()
   for keys in ["la", "bi", ctrl_z, ctrl_r] {
     expect editor.press(ctrl_v + keys) == plain.press(keys)
   }
 }
 
 test "deep in a long poem, folding and unfolding keep the cursor's line and its place there" {
-  var editor = Editor.new(kamil_times(5_000))
-  var verse = copy editor.app.verse
-  verse.document.go_to_line(99, column: 7)
-  editor.app = App.new(verse, editor.app.table)
+  var editor = Editor.new(kamil_times(5_000), cursor: (100, 7))
   in_full = rows_of(editor.press(""), 100)
   for neighbor_height in [1, 3] {
     frame = editor.frame_after(ctrl_v)
@@ -486,12 +385,6 @@ test "a folded line's meters never cover its text, even if that has tabs" {
     ".".repeat(each(0..8)) + "\t".repeat(each(1, 2)) + kamil_or_rajaz_line + ".".repeat(each(0..3))
   var editor = Editor.new([kamil_verses[0], text] + kamil_verses)
   expect rows_of(editor.press(ctrl_v), 2)[0].contains("{text.cut_last('\t').1 else text} ")
-}
-
-// The text that's drawn as a mistake, without its spaces.
-fn flagged(frame: Frame) -> Text {
-  runs = frame.runs().flat_map(row => row).filter(run => run.style.underline)
-  runs.map(run => run.text).join("").replace(" ", "")
 }
 
 test "a misspelled line with a tab in it shows just its own letters" {
@@ -583,11 +476,11 @@ test "unseen characters, wherever they are, change nothing else on the screen" (
     expect without_unseen(flagged(frame)) == flagged(expected)
   }
 
-  expect editor.app.verse.document.text() == sprinkled.join("\n")
+  expect editor.document().text() == sprinkled.join("\n")
 }
 
 test "unseen characters that are pasted stay in the text" {
-  var editor = Editor.new([""])
+  var editor = Editor.new()
   text = "l{unseen_chars}aa"
   expect editor.press(pasted(text) + ctrl_s).contains("Saved.")
   expect Fs.files["poem.txt"] == text
@@ -728,8 +621,7 @@ test "at any width, a name or an explanation is shown whole, and indented where 
     + "meter {names[1]}\n1 | - | a | {why}\n1 | -- | a | {why}"
 
   // The lines fit both meters, one and neither, so each way of listing a name is used.
-  var editor = Editor.new(["laa", "laa laa", "ta laa"], table)
-  editor.session = ui.Session.new((28 + rng.below(90), 200))
+  var editor = Editor.new(["laa", "laa laa", "ta laa"], table, size: (28 + rng.below(90), 200))
   for keys in ["", "\t", ctrl_v, down, down, "\t"] {
     screen = editor.press(keys)
     for number in 1..=3 {
