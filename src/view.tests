@@ -1,31 +1,15 @@
 // A Session runs the view with no terminal.
 import system { FakeDisk }
-import extra/tui { Event, Frame, Key, Mods }
-import ./document
+import extra/tui { Event, Key, Mods }
+import ./document { Document }
 import ./helpers { kamil_line, kamil_or_rajaz_line, rajaz_line, tawil_line, tawil_poem }
 import ./keyboard {
   backspace, ctrl_c, ctrl_g, ctrl_q, ctrl_s, ctrl_t, ctrl_v, ctrl_z, down, left, shift_tab, up,
 }
 import ./meter_table
-import ./open_file { OpenFile }
+import ./screen_tests/driver { Editor, drawn, screen_after }
 
 with Fs, Disk, FileInfo, FileControl = FakeDisk.new()
-
-fn app_with(text: Str) -> App {
-  App.new(OpenFile.new("poem.txt", text), OpenFile.new("meters.txt", meter_table.starter_text()))
-}
-
-fn render(edit session: ui.Session, edit app: App) -> Frame {
-  session.render((edit provider) => with ui.View = edit provider { show(edit app) })
-}
-
-fn frame_after(keys: Str, size: (Int, Int) = (80, 24)) -> Frame {
-  var app = app_with(""), session = ui.Session.new(size)
-  session.send_keys(keys)
-  render(edit session, edit app)
-}
-
-fn screen_after(keys: Str) -> Text { frame_after(keys).text() }
 
 test "typed lines are shown and numbered" {
   screen = screen_after("qifaa\rnabki")
@@ -33,17 +17,17 @@ test "typed lines are shown and numbered" {
 }
 
 test "the cursor's line is on the screen, wherever it is in a long poem" {
-  var app = app_with("laa\n".repeat(40)), session = ui.Session.new((80, 24))
+  var editor = Editor.new(List.filled(40, "laa") + [""])
   for number in 1..=40 {
-    frame = render(edit session, edit app)
+    frame = editor.frame_after(if number == 1 { "" } else { down })
     (_, row) = frame.cursor else panic("there's no cursor")
     expect frame.text().lines()[row].contains(" {number} laa")
-    session.send_keys(down)
   }
 }
 
 test "a long line scrolls sideways to show the cursor" {
-  frame = frame_after("la".repeat(60) + "mi")
+  var editor = Editor.new()
+  frame = editor.frame_after("la".repeat(60) + "mi")
   (column, row) = frame.cursor else panic("there's no cursor")
   expect frame.text().lines()[row].char_list()[column - 2..column] == ['m', 'i']
 }
@@ -79,7 +63,7 @@ test "the screen says that the table is partial, whatever else it has to show" {
     "{ctrl_t}oops\r{ctrl_t}",
   )
   size = each((80, 24), (40, 12), (30, 8), (200, 6))
-  expect frame_after(keys, size).text().contains("The meter table is partial")
+  expect screen_after(keys, size).contains("The meter table is partial")
 }
 
 expect screen_after(each(ctrl_g, "laa{ctrl_q}")).contains("The meter table is partial")
@@ -140,11 +124,8 @@ test "when meters tie, the title bar says that its count is for each of them" {
 }
 
 fn title_after_edit(name: Str, lines: [Text], columns: Int) -> Text {
-  table = OpenFile.new("meters.txt", meter_table.starter_text())
-  var app = App.new(OpenFile.new("./{name}", lines.join("\n")), table)
-  var session = ui.Session.new((columns, 24))
-  session.send_keys("\r")
-  render(edit session, edit app).text().lines()[0]
+  var editor = Editor.new(lines, size: (columns, 24), path: "./{name}")
+  editor.press("\r").lines()[0]
 }
 
 test "the poem's meters don't crowd its name or its unsaved mark out of the title bar" {
@@ -185,9 +166,8 @@ test "a missing syllable gets a place of its own, and an extra one is named" {
 test "after one break, the next still names the right syllable" {
   table = "meter only\n1 | uu-uu-uu- | a | b\n2 | uu- | c | d"
   line = each("tabii tabanii tabanii naatanii", "tatatabii tabanii tabanii naatanii")
-  var app = App.new(OpenFile.new("poem.txt", line), OpenFile.new("meters.txt", table))
-  var session = ui.Session.new((80, 24))
-  screen = render(edit session, edit app).text()
+  var editor = Editor.new([line], table)
+  screen = editor.press("")
   expect screen.contains("The nearest is only, which breaks in feet 1, 2.")
   expect screen.contains(`"naa" is long, but should be short`)
 }
@@ -261,7 +241,7 @@ test "a slip in spelling is pointed out, and no meter is offered" {
 }
 
 test "a long line's syllables wrap, so that all of them are shown" {
-  expect frame_after(tawil_line, (44, 24)).text().contains("zi li")
+  expect screen_after(tawil_line, (44, 24)).contains("zi li")
 }
 
 test "a meter that's added to the table is matched at once" {
@@ -272,33 +252,25 @@ test "a meter that's added to the table is matched at once" {
 }
 
 test "a meter can be added at the top of a table that begins with a byte-order mark" {
-  table = OpenFile.new("meters.txt", "\u{feff}" + meter_table.starter_text())
-  var app = App.new(OpenFile.new("poem.txt", "laa"), table), session = ui.Session.new((80, 24))
-  session.send_keys("{ctrl_t}meter tiny\r1 | - | fa` | one long\r{ctrl_t}")
-  expect render(edit session, edit app).text().contains("Fits tiny.")
-}
-
-// The rows of the column of meters, on a screen of 80 columns that gives it a quarter of them.
-fn wide_side(screen: Str) -> List<Text> {
-  rows = screen.lines()[1..].filter_map(row => {
-    if row.char_count() > 60 { row.char_list()[60..].map(char => "{char}").join("") } else { none }
-  })
-
-  rows[..rows.find_where(row => row.contains("─")) else panic("there's no panel")].map(
-    row => "{row.trim()}"
-  )
+  var editor = Editor.new(["laa"], "\u{feff}" + meter_table.starter_text())
+  screen = editor.press("{ctrl_t}meter tiny\r1 | - | fa` | one long\r{ctrl_t}")
+  expect screen.contains("Fits tiny.")
 }
 
 test "a meter's name is shown whole, however long it is" {
   names = ["mutaqaarib", "kamil majzuu' SaHiiH", "kamil majzuu' muraffal"]
   table = names.map(name => "meter {name}\r1 | - | fa` | one long\r").join("")
   keys = ctrl_t + table + ctrl_t
-  expect wide_side(screen_after(keys + "laa")).join(" ") == "▸ {names.join(" ")}"
-  expect wide_side(screen_after(keys + "laa laa")) == ["no fit", "▸ near mutaqaarib"]
+
+  // With these names, the column of meters takes a quarter of the screen.
+  fit = drawn(screen_after(keys + "laa"), 1, side_start: 60)
+  miss = drawn(screen_after(keys + "laa laa"), 1, side_start: 60)
+  expect fit.side.join(" ") == "▸ {names.join(" ")}"
+  expect miss.side == ["no fit", "▸ near mutaqaarib"]
 }
 
 test "the nearest meter's name is shown whole on a narrow screen" {
-  rows = frame_after("qifaa nabkii min dhikraa Habiibin wa-manzili", (40, 24)).text().lines()
+  rows = screen_after("qifaa nabkii min dhikraa Habiibin wa-manzili", (40, 24)).lines()
   expect rows[2].ends_with("▸ near") and rows[3].ends_with(" tawil")
 }
 
@@ -338,18 +310,17 @@ test "only editing changes the text, on a screen of any size" (
   height: u8,
 ) {
   set_time_limit(480s)
-  var app = app_with(""), session = ui.Session.new((Int(columns), Int(height) % 50))
-  var plain = document.Document.new("")
+  var editor = Editor.new(size: (Int(columns), Int(height) % 50))
+  var plain = Document.new("")
   for choice in choices[..min(choices.size, 40)] {
     index = Int(choice) % (editing_keys.size + viewing_keys.size)
     keys = editing_keys.get(index) else viewing_keys[index - editing_keys.size]
-    session.send_keys(keys)
-    _ = render(edit session, edit app)
+    _ = editor.press(keys)
 
     var parser = tui.InputParser.new(1000)
     if index < editing_keys.size { parser.push(keys) }
     while parser.next() is some(event) { _ = plain.handle(event) }
-    expect app.verse.document.text() == plain.text()
+    expect editor.document().text() == plain.text()
   }
 }
 
@@ -367,7 +338,7 @@ fn every_event() -> List<Event> {
 // Those that type, edit or move.
 fn editing_events() -> List<Event> {
   every_event().filter(event => {
-    var plain = document.Document.new("laa")
+    var plain = Document.new("laa")
     plain.handle(event)
   })
 }
@@ -379,31 +350,26 @@ test "no key that's meant for the text answers a question, or closes the editor 
     (ctrl_q, "Save before quitting?"),
     (ctrl_c, "Save before quitting?"),
   )
-  var app = app_with(""), session = ui.Session.new((80, 24))
-  session.send_keys(each("laa", "{ctrl_t}#") + asking)
-  asked = render(edit session, edit app).text()
+  var editor = Editor.new()
+  asked = editor.press(each("laa", "{ctrl_t}#") + asking)
   expect asked.contains(question)
 
-  answer = editing_events().first_where(event => {
-    session.send_event(event)
-    render(edit session, edit app).text() != asked or session.has_quit()
-  })
+  answer = editing_events()
+    .first_where(event => { editor.send(event) != asked or editor.session.has_quit() })
 
   expect answer == none and Fs.files["poem.txt"] == "theirs" and Fs.files["meters.txt"] == "theirs"
 }
 
 test "the question about quitting takes no key or paste but its three answers" {
   answers: List<Event> = [:key(:char('s'), :ctrl), :key(:char('d'), :ctrl), :key(:escape, :plain)]
-  var app = app_with(""), session = ui.Session.new((80, 24))
-  session.send_keys("laa{ctrl_q}")
-  asked = render(edit session, edit app).text()
+  var editor = Editor.new()
+  asked = editor.press("laa{ctrl_q}")
 
-  other = every_event().filter(event => not answers.has(event)).first_where(event => {
-    session.send_event(event)
-    render(edit session, edit app).text() != asked or session.has_quit()
-  })
+  other = every_event()
+    .filter(event => not answers.has(event))
+    .first_where(event => { editor.send(event) != asked or editor.session.has_quit() })
 
-  expect other == none and app.verse.document.text() == "laa" and Fs.files.is_empty()
+  expect other == none and editor.document().text() == "laa" and Fs.files.is_empty()
 }
 
 test "the question about quitting names its keys, and so does the bottom row" {
@@ -415,29 +381,23 @@ test "the question about quitting names its keys, and so does the bottom row" {
 test "no key that's meant for the text closes the editor, even with nothing to save" {
   opening = each("", ctrl_t, ctrl_g)
   closer = editing_events().first_where(event => {
-    var app = app_with("laa"), session = ui.Session.new((80, 24))
-    session.send_keys(opening)
-    session.send_event(event)
-    _ = render(edit session, edit app)
-    session.has_quit()
+    var editor = Editor.new(["laa"])
+    editor.session.send_keys(opening)
+    _ = editor.send(event)
+    editor.session.has_quit()
   })
 
   expect closer == none
 }
 
-fn app_with_copies(text: Str) -> App {
-  plain = app_with(text)
-  App.new(plain.verse, plain.table, rescued: Copies { count: 2, newest: "/data/unsaved-1-1.txt" })
-}
-
 test "the notice of rescued copies goes at any edit or move, which does what it always does" {
   opening = each("", ctrl_t)
   swallowed = editing_events().first_where(event => {
-    frames = [app_with("laa\nlii"), app_with_copies("laa\nlii")].map(start => {
-      var app = copy start, session = ui.Session.new((80, 24))
-      session.send_keys(opening)
-      session.send_event(event)
-      frame = render(edit session, edit app)
+    frames = [0, 2].map(copies => {
+      var editor = Editor.new(["laa", "lii"], copies: copies)
+      editor.session.send_keys(opening)
+      editor.session.send_event(event)
+      frame = editor.frame_after("")
       (frame.text(), frame.cursor)
     })
 
@@ -454,9 +414,8 @@ test "other keys work under the notice of rescued copies, and leave it there" {
     (ctrl_t, "The table has no mistakes."),
     ("{ctrl_g}x{ctrl_g}", "▸ kamil"),
   )
-  var app = app_with_copies(kamil_or_rajaz_line), session = ui.Session.new((80, 24))
-  session.send_keys(keys)
-  screen = render(edit session, edit app).text()
+  var editor = Editor.new([kamil_or_rajaz_line], copies: 2)
+  screen = editor.press(keys)
   expect screen.contains(expected) and screen.contains("There are 2 rescued copies")
 }
 

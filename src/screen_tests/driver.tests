@@ -1,7 +1,7 @@
 // Runs the editor with no terminal, and reads its screen back. Lines are numbered from 1, as they
 // are there. Each other file in this folder tests one thing that the student sees or does.
 import extra/term_ui as ui
-import extra/tui { Frame }
+import extra/tui { Event, Frame }
 import ../app { App }
 import ../copies { Copies }
 import ../document { Document }
@@ -44,6 +44,18 @@ pub fn Editor.frame_after(edit self, keys: Str) -> Frame {
 
 // Returns the screen.
 pub fn Editor.press(edit self, keys: Str) -> Text { @frame_after(keys).text() }
+
+// Returns the screen after an event, which needn't be one that a terminal has a code for.
+pub fn Editor.send(edit self, event: Event) -> Text {
+  @session.send_event(event)
+  @press("")
+}
+
+// The screen after these keys are pressed in an empty poem.
+pub fn screen_after(keys: Str, size: (Int, Int) = (80, 24)) -> Text {
+  var editor = Editor.new(size: size)
+  editor.press(keys)
+}
 
 pub fn Editor.document(self) -> read Document { @app.verse.document }
 
