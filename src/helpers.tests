@@ -56,6 +56,18 @@ pub const tawil_verses: List<Text> = [
   "wa-`aadat `awaadin baynanaa wa-khuTuubuu",
 ]
 
+// The second half of the second verse is lost, and its first is there twice.
+pub const half_lost = tawil_verses[..3] + tawil_verses[2..]
+
+pub const qifaa_verse: List<Text> = [
+  "qifaa nabki min dhikraa Habiibin wa-manzilii",
+  "bi-siqTi l-liwaa bayna d-dakhuuli fa-Hawmalii",
+]
+
 // The characters that a poem's line is read without.
 pub const unseen_chars = "\u{ad}\u{61c}\u{200b}\u{200c}\u{200d}\u{200e}\u{200f}"
   + "\u{202a}\u{202b}\u{202c}\u{202d}\u{202e}\u{2060}\u{2066}\u{2067}\u{2068}\u{2069}\u{feff}"
+
+pub fn without_unseen(text: Str) -> Text {
+  text.chars.filter(char => not unseen_chars.chars.has(char)).map(char => "{char}").join("")
+}

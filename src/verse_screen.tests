@@ -1,22 +1,21 @@
 // What the student sees of verses, their marks and their problems, folded or not, at 80 by 24.
 import random { Rng }
 import system { FakeDisk }
-import extra/tui { Frame }
 import ./help
 import ./helpers {
-  can_be_finished, kamil_or_rajaz_line, kamil_verses, tawil_line, tawil_verses, unseen_chars,
-  wafir_line,
+  can_be_finished, half_lost, kamil_or_rajaz_line, kamil_verses, qifaa_verse, tawil_line,
+  tawil_verses, wafir_line, without_unseen,
 }
 import ./keyboard {
   backspace, ctrl_e, ctrl_g, ctrl_q, ctrl_r, ctrl_s, ctrl_t, ctrl_v, ctrl_x, ctrl_z, delete, down,
-  end, escape, f2, home, pasted, up,
+  escape, f2, home, pasted, up,
 }
 import ./meter_table
 import ./meters { VerseRow }
 import ./model { Model }
 import ./page
 import ./poem
-import ./screen_tests/driver { Editor, beside, flagged, rows_of }
+import ./screen_tests/driver { Editor, beside, rows_of }
 
 with Fs, Disk, FileInfo, FileControl = FakeDisk.new()
 
@@ -110,8 +109,6 @@ test "a first half may end like a second only if it has the rhyme" {
   expect editor.marks() == ["3 ending?"]
   expect editor.panel(3).contains("Its ending is u-- where u-u- is expected.")
 }
-
-const half_lost = tawil_verses[..3] + tawil_verses[2..]
 
 test "a lost half puts the next line out of step, unless a note or a blank line stands for it" {
   var editor = Editor.new(half_lost)
@@ -385,125 +382,6 @@ test "a folded line's meters never cover its text, even if that has tabs" {
     ".".repeat(each(0..8)) + "\t".repeat(each(1, 2)) + kamil_or_rajaz_line + ".".repeat(each(0..3))
   var editor = Editor.new([kamil_verses[0], text] + kamil_verses)
   expect rows_of(editor.press(ctrl_v), 2)[0].contains("{text.cut_last('\t').1 else text} ")
-}
-
-test "a misspelled line with a tab in it shows just its own letters" {
-  (start, gap) = each(("bi-qalb", 1), ("wa-l-qalb", 7))
-  var editor = Editor.new(["{start}\tmin dhikraa"])
-  (frame, shown) = (editor.frame_after(end), "  1 {start}{" ".repeat(gap)}min dhikraa")
-  expect rows_of(frame.text(), 1)[0] == "{shown.pad_end(69)}spelling?"
-  expect flagged(frame) == "lbm" and frame.cursor == (shown.size, 1)
-  expect editor.panel(1).contains("Three consonants meet.")
-}
-
-test "an accent that's a slip is flagged on its letter" {
-  var editor = Editor.new(["qifa\u{304} nabki"])
-  expect flagged(editor.frame_after("")) == "a\u{304}"
-}
-
-const qifaa_verse: List<Text> = [
-  "qifaa nabki min dhikraa Habiibin wa-manzilii",
-  "bi-siqTi l-liwaa bayna d-dakhuuli fa-Hawmalii",
-]
-
-test "unseen characters don't stop a note, a blank line or a half-line, and are saved" {
-  half = "qifaa nabki min d\u{200d}hikra\u{ad}a Habiibin\u{200f} wa-manzilii"
-  lines: List<Text> = ["\u{200f}# title", "\u{200f}", half, qifaa_verse[1]]
-  var editor = Editor.new(lines)
-  expect editor.press("").contains("2 half-lines fit tawil") and editor.problems() is none
-  expect not editor.panel(1).contains("This") and not editor.panel(2).contains("This")
-  expect editor.panel(3).contains("first half") and editor.panel(4).contains("second half")
-
-  _ = editor.visit(each(1..=4))
-  expect editor.press(",{backspace}{ctrl_s}").contains("Saved.")
-    and Fs.files["poem.txt"] == lines.join("\n")
-}
-
-test "the panel gives an unknown character's code, unless that's printable ASCII" {
-  (char, code) = each(
-    ("\u{2063}", " Its code is U+2063."),
-    ("ā", " Its code is U+0101."),
-    ("\x7f", " Its code is U+007F."),
-    ("\x01", " Its code is U+0001."),
-    ("👍", " Its code is U+1F44D."),
-    ("e", ""),
-    ("~", ""),
-  )
-  var editor = Editor.new(["qifaa{char} nabki"])
-  expect beside(editor.press(""), 1) == ["spelling?"]
-  expect editor.panel(1).contains("\".{code} This isn't a letter")
-}
-
-fn without_unseen(text: Str) -> Text {
-  text.chars.filter(char => not unseen_chars.chars.has(char)).map(char => "{char}").join("")
-}
-
-// A soft hyphen takes a column, so the gaps between words are left out.
-fn words_by_row(frame: Frame) -> List<Text> {
-  without_unseen(frame.text()).lines().map(row => row.words().list().join(" "))
-}
-
-test "unseen characters, wherever they are, change nothing else on the screen" (seed: u64) {
-  set_time_limit(120s)
-  var rng = random.new(seed)
-  odd: List<Text> = [
-    "",
-    " # note",
-    "...",
-    "sh",
-    "qifaa nabk",
-    "min l-bayti",
-    "qifā",
-    "laa (3)",
-    wafir_line,
-  ]
-  samples = odd + half_lost + tawil_verses
-  lines = List.filled_by(4, _ => samples[rng.below(samples.size)])
-  hidden = unseen_chars.char_list()
-  sprinkled = lines.map(line => {
-    var chars = line.char_list()
-    for _ in 0..rng.below(12) {
-      chars.insert(rng.below(chars.size + 1), hidden[rng.below(hidden.size)])
-    }
-
-    chars.map(char => "{char}").join("")
-  })
-
-  var editor = Editor.new(sprinkled), plain = Editor.new(lines)
-  for keys in ["", down, "\t", down, ctrl_v, down, ctrl_x] {
-    (frame, expected) = (editor.frame_after(keys), plain.frame_after(keys))
-    expect words_by_row(frame) == words_by_row(expected)
-    expect without_unseen(flagged(frame)) == flagged(expected)
-  }
-
-  expect editor.document().text() == sprinkled.join("\n")
-}
-
-test "unseen characters that are pasted stay in the text" {
-  var editor = Editor.new()
-  text = "l{unseen_chars}aa"
-  expect editor.press(pasted(text) + ctrl_s).contains("Saved.")
-  expect Fs.files["poem.txt"] == text
-}
-
-fn with_verse_number(number: Str) -> Editor {
-  Editor.new([
-    "wa-laylin ka-mawji l-baHri 'arkhaa suduulahuu",
-    "3alayya bi-'anwaa3i l-humuumi li-yabtalii{number}",
-    "mikarrin mifarrin muqbilin mudbirin ma3an",
-    "ka-julmuudi Sakhrin HaTTahu s-saylu min 3alii",
-  ])
-}
-
-test "a verse number is a slip even if it's made of 3s, and never becomes the rhyme" {
-  var editor = with_verse_number(each(" (3)", " (33)"))
-  expect beside(editor.press(""), 2) == ["spelling?"] and flagged(editor.frame_after("")) == "3"
-  expect editor.panel(2).contains(`Check the spelling at "3". This isn't a letter`)
-  expect editor.press("").contains("3 half-lines fit tawil")
-  expect editor.marks().is_empty() and editor.problems() == 1
-
-  var plain = with_verse_number("")
-  expect plain.press("").contains("4 half-lines fit tawil") and plain.problems() is none
 }
 
 const vowel_needed = "A vowel is needed before the line can go on."

@@ -235,11 +235,6 @@ test "Tab shows where a line breaks its poem's meter" {
   expect screen.contains("▸ not tawil") and screen.contains("Read as tawil, it breaks in")
 }
 
-test "a slip in spelling is pointed out, and no meter is offered" {
-  screen = screen_after("qifaa nebki")
-  expect screen.contains(`Check the spelling at "e".`) and not screen.contains("nearest")
-}
-
 test "a long line's syllables wrap, so that all of them are shown" {
   expect screen_after(tawil_line, (44, 24)).contains("zi li")
 }
