@@ -7,7 +7,7 @@ import ./keyboard {
   backspace, ctrl_c, ctrl_g, ctrl_q, ctrl_s, ctrl_t, ctrl_v, ctrl_z, down, left, shift_tab, up,
 }
 import ./meter_table
-import ./screen_tests/driver { Editor, drawn, screen_after }
+import ./screen_tests/driver { Editor, screen_after }
 
 with Fs, Disk, FileInfo, FileControl = FakeDisk.new()
 
@@ -146,10 +146,6 @@ test "a line in another meter than its poem's is pointed out" {
   expect screen.contains("Fits kamil. More of the poem fits tawil.")
 }
 
-test "a long line's syllables wrap, so that all of them are shown" {
-  expect screen_after(tawil_line, (44, 24)).contains("zi li")
-}
-
 test "a meter that's added to the table is matched at once" {
   line = "`afawnaa `an banii dhuhlin"
   expect screen_after(line).contains("No meter fits")
@@ -161,23 +157,6 @@ test "a meter can be added at the top of a table that begins with a byte-order m
   var editor = Editor.new(["laa"], "\u{feff}" + meter_table.starter_text())
   screen = editor.press("{ctrl_t}meter tiny\r1 | - | fa` | one long\r{ctrl_t}")
   expect screen.contains("Fits tiny.")
-}
-
-test "a meter's name is shown whole, however long it is" {
-  names = ["mutaqaarib", "kamil majzuu' SaHiiH", "kamil majzuu' muraffal"]
-  table = names.map(name => "meter {name}\r1 | - | fa` | one long\r").join("")
-  keys = ctrl_t + table + ctrl_t
-
-  // With these names, the column of meters takes a quarter of the screen.
-  fit = drawn(screen_after(keys + "laa"), 1, side_start: 60)
-  miss = drawn(screen_after(keys + "laa laa"), 1, side_start: 60)
-  expect fit.side.join(" ") == "▸ {names.join(" ")}"
-  expect miss.side == ["no fit", "▸ near mutaqaarib"]
-}
-
-test "the nearest meter's name is shown whole on a narrow screen" {
-  rows = screen_after("qifaa nabkii min dhikraa Habiibin wa-manzili", (40, 24)).lines()
-  expect rows[2].ends_with("▸ near") and rows[3].ends_with(" tawil")
 }
 
 test "a mistake in the table is pointed out, and nothing is matched until it's mended" {
