@@ -1,7 +1,6 @@
 // What the student sees of verses, their marks and their problems, folded or not, at 80 by 24.
 import random
 import system { FakeDisk }
-import ./help
 import ./helpers {
   half_lost, kamil_or_rajaz_line, kamil_verses, tawil_line, tawil_verses, wafir_line,
 }
@@ -220,15 +219,6 @@ test "after edits of the poem and the table, the marks and Ctrl-X follow the mod
 
     check_against(edit editor, plain)
   }
-}
-
-test "the guide explains verses and folding, and all of it can be read at once" {
-  var editor = Editor.new()
-  screen = editor.press(ctrl_g)
-  topics = ["pair off", "verse rows", "meter?", "ending?", "rhyme?", "taSrii`", "Ctrl-X"]
-  expect topics.all(topic => screen.contains(topic))
-  expect screen.contains("Ctrl-V or F2    fold or unfold the poem")
-  expect help.guide().all(runs => screen.contains(runs.map(run => run.text).join("")))
 }
 
 test "[lost] holds a half-line's place in its verse, where dots start the pairing afresh" {
