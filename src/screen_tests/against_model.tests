@@ -2,11 +2,11 @@
 // every line with what the slow model expects.
 import random { Rng }
 import system { FakeDisk }
-import ./keyboard { backspace, ctrl_e, ctrl_t, ctrl_v, down, page_down, pasted, shift_tab, up }
-import ./meters { Form, Meter }
-import ./model { Model }
-import ./syllables { Weight }
-import ./screen_tests/driver { Drawn, Editor, drawn, rows_of }
+import ../keyboard { backspace, ctrl_e, ctrl_t, ctrl_v, down, page_down, pasted, shift_tab, up }
+import ../meters { Form, Meter }
+import ../model { Model }
+import ../syllables { Weight }
+import ./driver { Drawn, Editor, drawn, rows_of }
 
 with Fs, Disk, FileInfo, FileControl = FakeDisk.new()
 
