@@ -1,5 +1,5 @@
 // Works the starter table out again from the prosodists' definitions, without reading it, so that a
-// form can't be added, dropped, moved or misnamed there unnoticed.
+// form can't be added, dropped, moved or misnamed there unnoticed. Then tries it on real verses.
 import ./helpers { starter_meters }
 import ./poem { Poem }
 import ./syllables
@@ -174,4 +174,71 @@ test "the verse rows are the owner's, in order" {
     "basit uu- | uu-",
     "basit uu- | --",
   ]
+}
+
+fn meters_for(text: Str) -> Text {
+  scanned = syllables.scan(text)
+  expect scanned.slip is none
+  fitting = starter_meters().filter(meter => meter.fit(scanned.weights()) is not none)
+  fitting.map(meter => meter.name).join(" ")
+}
+
+// These are verses whose meters are known, so they check the table as well as the code.
+test "tawil, from Imru' al-Qays and Abu Firas" {
+  expect meters_for(
+    each(
+      "qifaa nabki min dhikraa Habiibin wa-manzili",
+      "bi-siqTi l-liwaa bayna d-dakhuuli fa-Hawmali",
+      "'alaa rubba yawmin laka minhunna SaaliHin",
+      "wa-yawma `aqartu lil-`adhaaraa maTiyyatii",
+      "'araaka `aSiyya d-dam`i shiimatuka S-Sabru",
+      "'ajaaratanaa 'inna l-khuTuuba tanuubu",
+    )
+  ) == "tawil"
+}
+
+test "kamil, from Labid, Antara, al-Mutanabbi and Zuhayr" {
+  expect meters_for(
+    each(
+      "`afati d-diyaaru maHalluhaa fa-muqaamuhaa",
+      "hal ghaadara sh-shu`araa'u min mutaraddami",
+      "'aqfarti 'anti wa-hunna minki 'awaahilu",
+      "'ar-ra'yu qabla shajaa`ati sh-shuj`aani",
+      "li-mani d-diyaaru bi-qunnati l-Hijri",
+    )
+  ) == "kamil"
+}
+
+test "wafir, from Amr ibn Kulthum" {
+  expect meters_for(
+    each("'alaa hubbii bi-SaHniki fa-SbaHiinaa", "wa-laa tubqii khumuura l-'andariinaa")
+  ) == "wafir"
+}
+
+test "basit, from al-Mutanabbi and Ka`b ibn Zuhayr" {
+  expect meters_for(
+    each(
+      "al-khaylu wa-l-laylu wa-l-baydaa'u ta`rifunii",
+      "'ana lladhii naZara l-'a`maa 'ilaa 'adabii",
+      "baanat su`aadu fa-qalbi l-yawma matbuulu",
+    )
+  ) == "basit"
+}
+
+test "rajaz, from Ibn Malik and al-Ajjaj" {
+  expect meters_for(
+    each(
+      "qaala muHammadun huwa bnu maaliki",
+      "kalaamunaa lafZun mufiidun ka-staqim",
+      "qad jabara d-diina l-'ilaahu fa-jabar",
+    )
+  ) == "rajaz"
+}
+
+test "kamil with every foot merged is also rajaz" {
+  expect meters_for("'inni mru'un min khayri `absin manSiban") == "kamil rajaz"
+}
+
+test "khafif isn't in the table" {
+  expect meters_for("ghayru mujdin fii millatii wa-`tiqaadii") == ""
 }
