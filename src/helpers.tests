@@ -56,7 +56,7 @@ pub const tawil_verses: List<Text> = [
   "wa-`aadat `awaadin baynanaa wa-khuTuubuu",
 ]
 
-// The second half of the second verse is lost, and its first is there twice.
+// The third half-line has lost its partner, so the verse after it is out of step.
 pub const half_lost = tawil_verses[..3] + tawil_verses[2..]
 
 pub const qifaa_verse: List<Text> = [

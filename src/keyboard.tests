@@ -19,13 +19,16 @@ pub const escape = "\x1b"
 pub const backspace = "\x7f"
 pub const delete = "\x1b[3~"
 pub const shift_tab = "\x1b[Z"
+pub const f1 = "\x1bOP"
 pub const f2 = "\x1bOQ"
 
 pub const up = "\x1b[A"
 pub const down = "\x1b[B"
 pub const left = "\x1b[D"
+pub const right = "\x1b[C"
 pub const home = "\x1b[H"
 pub const end = "\x1b[F"
+pub const page_up = "\x1b[5~"
 pub const page_down = "\x1b[6~"
 
 pub fn pasted(text: Str) -> Text { "\x1b[200~{text}\x1b[201~" }

@@ -179,6 +179,23 @@ test "a file that isn't text is refused and left alone" with scenarios {
   })
 }
 
+test "if meters.txt is a folder, the editor says so and doesn't start" with scenarios {
+  scene(() => {
+    write_file("{data_folder}/meters.txt/notes.txt", "laa")
+    editor = start_command("a.txt", has_terminal: true)
+    expect editor.wait_for_exit(2s) == 1
+    said = editor.terminal_output()
+    expect said.contains("meters.txt") and said.contains("it's a folder")
+  })
+}
+
+test "with neither HOME nor XDG_DATA_HOME, the editor says so and doesn't start" with scenarios {
+  scenarios.run(main, autostart: false, settings: [], scene: () => {
+    ended = run_command("a.txt")
+    expect ended.exit_code == 2 and ended.stderr == "scansion: HOME: it isn't set\n"
+  })
+}
+
 test "it says so if there's no terminal" with scenarios {
   scene(() => {
     ended = run_command("")

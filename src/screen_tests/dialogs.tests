@@ -2,8 +2,10 @@
 import system { FakeDisk }
 import extra/tui { Event }
 import ../help
-import ../helpers { tawil_line }
-import ../keyboard { ctrl_c, ctrl_g, ctrl_q, ctrl_s, ctrl_t, editing_events, every_event }
+import ../helpers { qifaa_verse, tawil_line }
+import ../keyboard {
+  ctrl_c, ctrl_g, ctrl_q, ctrl_s, ctrl_t, editing_events, escape, every_event, f1,
+}
 import ./driver { Editor, screen_after }
 
 with Fs, Disk, FileInfo, FileControl = FakeDisk.new()
@@ -69,4 +71,14 @@ test "no key that's meant for the text closes the editor, even with nothing to s
   })
 
   expect closer == none
+}
+
+test "F1 opens the guide as Ctrl-G does, and Escape closes it" {
+  var editor = Editor.new(qifaa_verse[..1]), other = Editor.new(qifaa_verse[..1])
+  before = editor.frame_after("")
+  guide = editor.press(f1)
+  expect guide.contains("Guide") and guide == other.press(ctrl_g)
+
+  after = editor.frame_after(escape)
+  expect after.runs() == before.runs() and after.cursor == before.cursor
 }

@@ -3,8 +3,11 @@ import system { FakeDisk }
 import extra/tui
 import ../document { Document }
 import ../helpers { kamil_or_rajaz_line, tawil_line }
-import ../keyboard { backspace, ctrl_s, ctrl_t, ctrl_v, ctrl_z, down, left, shift_tab, up }
-import ./driver { Editor, screen_after }
+import ../keyboard {
+  backspace, ctrl_s, ctrl_t, ctrl_v, ctrl_z, down, end, left, page_down, page_up, right, shift_tab,
+  up,
+}
+import ./driver { Editor, rows_of, screen_after }
 
 with Fs, Disk, FileInfo, FileControl = FakeDisk.new()
 
@@ -66,4 +69,20 @@ test "only editing changes the text, on a screen of any size" (
     while parser.next() is some(event) { _ = plain.handle(event) }
     expect editor.document().text() == plain.text()
   }
+}
+
+test "Page Down and Page Up move eight lines, keep the column and stop at the end" {
+  var editor = Editor.new(List.filled(20, "laa"))
+  _ = editor.press(right + right)
+  for number in [9, 17, 20] { expect editor.cursor_after(page_down) == (number, "la") }
+  for number in [12, 4] { expect editor.cursor_after(page_up) == (number, "la") }
+}
+
+test "a line that's cut off has an ellipsis on that side" {
+  var editor = Editor.new(["# " + "abcdefghij".repeat(10)])
+  expect rows_of(editor.press(""), 1)[0].ends_with("fghi…")
+
+  frame = editor.frame_after(end)
+  row = "  1…" + "abcdefghij".repeat(6)
+  expect frame.text().lines()[1] == row and frame.cursor == (row.char_count(), 1)
 }

@@ -58,3 +58,11 @@ test "a verse number is a slip even if it's made of 3s, and never becomes the rh
   var plain = with_verse_number("")
   expect plain.press("").contains("4 half-lines fit tawil") and plain.problems() is none
 }
+
+test "a consonant that has no vowel yet isn't flagged, but is a half-line and a problem" {
+  var editor = Editor.new()
+  frame = editor.frame_after("sh")
+  expect rows_of(frame.text(), 1) == ["  1 sh"] and flagged(frame) == ""
+  expect editor.panel(1).contains("There's no vowel yet. This half-line has no partner.")
+  expect editor.problems() == 1
+}

@@ -1,9 +1,9 @@
 // Editing the meter table, and what that does to the poem.
 import system { FakeDisk }
-import ../helpers { tawil_line }
-import ../keyboard { ctrl_t }
+import ../helpers { qifaa_verse, tawil_line }
+import ../keyboard { ctrl_q, ctrl_t, escape }
 import ../meter_table
-import ./driver { Editor, screen_after }
+import ./driver { Editor, drawn, screen_after }
 
 with Fs, Disk, FileInfo, FileControl = FakeDisk.new()
 
@@ -29,4 +29,24 @@ test "a mistake in the table is pointed out, and nothing is matched until it's m
 
   // Going back to the table puts the cursor on the mistake.
   expect screen_after(keys + ctrl_t + ctrl_t + "#" + ctrl_t).contains("Fits tawil.")
+}
+
+test "Escape goes back to the poem, and leaves just the table unsaved" {
+  var editor = Editor.new(qifaa_verse[..1])
+  expect not editor.press("{ctrl_t}#x").contains(qifaa_verse[0])
+  expect editor.press(escape).contains("1 {qifaa_verse[0]}")
+  expect editor.panel(1).contains("Fits tawil.")
+
+  question = editor.press(ctrl_q)
+  expect question.contains("meters.txt has unsaved changes.")
+  expect not question.contains("poem.txt has unsaved changes.")
+}
+
+test "with an empty table, a line is weighed, but has no feet or meters and is no problem" {
+  var editor = Editor.new(qifaa_verse[..1], "# nothing")
+  line = drawn(editor.press(""), 1)
+  expect line.left.size == 3 and line.side.is_empty()
+  expect line.left[1].trim() == "qi faa nab ki min dhik raa Ha bii bin wa man zi lii"
+  expect line.left[2].replace(" ", "") == "u--u---u--u-u-"
+  expect editor.panel(1).contains("The meter table is empty.") and editor.problems() is none
 }

@@ -1,6 +1,6 @@
 // The title bar, with the file's name and the poem's meters.
 import system { FakeDisk }
-import ../helpers { kamil_line, rajaz_line, tawil_line }
+import ../helpers { kamil_line, kamil_verses, qifaa_verse, rajaz_line, tawil_line }
 import ./driver { Editor, screen_after }
 
 with Fs, Disk, FileInfo, FileControl = FakeDisk.new()
@@ -26,4 +26,10 @@ test "unsaved work is marked whatever the name, the meters and the width" {
   lines: List<Text> = [tawil_line, kamil_line, rajaz_line]
   title = title_after_edit(name, lines[..each(0..=3)], each(16, 40, 80, 120))
   expect title.starts_with(" n") and title.contains("(unsaved)")
+}
+
+test "the title bar lists three meters that tie in the table's order, and no line is marked" {
+  var editor = Editor.new(["qaala muHammadun huwa bnu maalikii", kamil_verses[0], qifaa_verse[0]])
+  expect editor.press("").lines()[0].ends_with(" tawil, kamil and rajaz each fit 1 half-line")
+  expect editor.marks().is_empty()
 }
