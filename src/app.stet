@@ -170,7 +170,7 @@ pub fn App.cycle(edit self, step: Int) {
 }
 
 fn reading_count(analysis: Poem, line: Size) -> Size {
-  reading.readings(analysis, line, poem.scan_line(analysis.texts[line])).size
+  reading.readings(analysis, line, syllables.scan_line(analysis.texts[line])).size
 }
 
 // The reading that a line is drawn with. `scanned` is that line's scan.

@@ -10,11 +10,10 @@ import ./verses { Verses }
 const vowel_advice =
   "A vowel is needed before the line can go on. Type it after the last consonant."
 
-pub fn of_slip(text: Str, slip: Slip) -> List<Entry> {
+pub fn of_slip(slip: Slip) -> List<Entry> {
   if slip.kind is :no_vowel { return [page.entry(slip.kind.advice, muted)] }
-  typed = text[slip.start..slip.end]
-  var opening = "Check the spelling at \"{typed}\"."
-  if slip.kind is :unknown_letter and typed.char_list() is [char] and char is not ' '..='~' {
+  var opening = "Check the spelling at \"{slip.letters}\"."
+  if slip.kind is :unknown_letter and slip.letters.char_list() is [char] and char is not ' '..='~' {
     opening.add(" Its code is U+{Int(char).hex(4).upper_ascii()}.")
   }
 

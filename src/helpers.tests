@@ -23,11 +23,11 @@ pub fn starter_meters() -> List<Meter> { meter_table.parse(meter_table.starter_t
 // Whether more letters can make a half-line fit. They may begin a syllable, close the last one
 // first, or put a vowel after its closing consonant.
 pub fn can_be_finished(meter: Meter, text: Str) -> Bool {
-  count = syllables.scan(text).syllables.size
+  count = syllables.scan_line(text).syllables.size
   model.every_pattern(meter).filter(pattern => pattern.size > count).any(pattern => {
     rest = model.spelled(pattern[count..])
     [copy rest, "n{rest}", "{rest[1..]}"].any(more => {
-      finished = syllables.scan(text + more)
+      finished = syllables.scan_line(text + more)
       finished.slip is none and finished.weights() == pattern
     })
   })

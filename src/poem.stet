@@ -1,7 +1,7 @@
 // Which meters each half-line of a poem fits, and how the others narrow that choice. A meter is
 // named by its index in the table.
 import ./meters { Meter }
-import ./syllables { Scan, Weight }
+import ./syllables { Scan, Weight, scan_line }
 import ./unseen
 
 // What the rules for verses need to know of a line. It's a half-line unless it's a note or blank.
@@ -76,13 +76,6 @@ pub fn Poem.update(edit self, lines: [Text]) {
 
 fn count_supports(fits: [List<Size>], meter_count: Size) -> List<Size> {
   List.filled_by(meter_count, meter => fits.count(line => line.has(meter)))
-}
-
-// A line that begins with # is a title or a note, and has no syllables. A slip's offsets are in
-// the line as it's read, without its unseen characters.
-pub fn scan_line(text: Str) -> Scan {
-  seen = unseen.strip(text)
-  if seen.trim_start().starts_with("#") { Scan { syllables: [] } } else { syllables.scan(seen) }
 }
 
 // Lines that differ only in their unseen characters have the same weights, slip and rhyme.

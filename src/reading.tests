@@ -7,7 +7,7 @@ import ./model { Model }
 // The readings of the first line.
 fn readings_of(lines: [Text]) -> List<(Text, Standing)> {
   analysis = Poem.new(starter_meters(), lines)
-  readings(analysis, 0, poem.scan_line(lines[0]))
+  readings(analysis, 0, syllables.scan_line(lines[0]))
     .map(reading => (analysis.names([reading.meter]), reading.standing))
 }
 
@@ -29,7 +29,7 @@ test "a line in another meter can also be read in the poem's" {
 
 test "there's nothing to read in a blank line, past a slip, or with an empty table" {
   expect readings_of([each("", "# title", "qifaa nebki")]).is_empty()
-  expect readings(Poem.new([], ["laa"]), 0, poem.scan_line("laa")).is_empty()
+  expect readings(Poem.new([], ["laa"]), 0, syllables.scan_line("laa")).is_empty()
 }
 
 test "with any table, each line has the readings that a slow search finds" (seed: u64) {
@@ -39,7 +39,7 @@ test "with any table, each line has the readings that a slow search finds" (seed
   plain = Model { table, lines }
   analysis = Poem.new(table, lines.map(model.spelled))
   for line, weights in lines {
-    found = readings(analysis, line, poem.scan_line(model.spelled(weights)))
+    found = readings(analysis, line, syllables.scan_line(model.spelled(weights)))
     expect found.map(reading => (reading.meter, "{reading.standing.name}")) == plain.turns(line)
   }
 }
@@ -58,7 +58,7 @@ test "a line is sound so far only if it can be finished, and then costs at most 
   var rng = random.new(seed)
   meter = model.random_meter(edit rng, "test")
   for text in short_starts() {
-    shown = readings(Poem.new([meter], [text]), 0, poem.scan_line(text))[0]
+    shown = readings(Poem.new([meter], [text]), 0, syllables.scan_line(text))[0]
     is_sound_so_far = shown.standing is not :fit and not shown.alignment.is_broken()
     if can_be_finished(meter, text) {
       expect is_sound_so_far or shown.alignment.cost <= 2
@@ -80,7 +80,7 @@ test "a line that can be finished in its poem's meter is first shown so, and doe
 
   own = Poem.new(table, verse).leading()
   for text in short_starts() {
-    scanned = poem.scan_line(text)
+    scanned = syllables.scan_line(text)
     if table.any(meter => model.every_pattern(meter).has(scanned.weights())) { continue }
     begun = own.filter(meter => can_be_finished(table[meter], text))
     if begun.is_empty() { continue }
@@ -105,7 +105,7 @@ test "no start of a line that the starter table permits is shown broken in a poe
 
   for text in starts {
     analysis = Poem.new(table, [text, model.spelled(own)])
-    shown = readings(analysis, 0, poem.scan_line(text))[0]
+    shown = readings(analysis, 0, syllables.scan_line(text))[0]
     expect shown.standing is :fit or shown.meter == meter
     expect not shown.alignment.is_broken()
   }

@@ -138,7 +138,8 @@ test "only a last foot has a changed ending, or a form that's said to be for a r
 test "each mnemonic scans as its own pattern" {
   for form in starter_meters().flat_map(meter => meter.feet).flat_map(forms => forms) {
     // The added syllable keeps the mnemonic's last one from counting as long.
-    expect syllables.scan("{form.name} laa").weights() == form.pattern + [syllables.Weight.long]
+    expect syllables.scan_line("{form.name} laa").weights()
+      == form.pattern + [syllables.Weight.long]
   }
 }
 
@@ -152,7 +153,8 @@ test "a line isn't called sound if one of its feet has a form from another place
     "mufaa`alatun mufaa`alatun mufaa`alatun",
     "mustaf`il mustaf`ilun mustaf`ilun",
   )
-  expect syllables.scan(line).slip is none and Poem.new(starter_meters(), [line]).fits[0].is_empty()
+  expect syllables.scan_line(line).slip is none
+    and Poem.new(starter_meters(), [line]).fits[0].is_empty()
 }
 
 test "the verse rows are the owner's, in order" {
@@ -177,7 +179,7 @@ test "the verse rows are the owner's, in order" {
 }
 
 fn meters_for(text: Str) -> Text {
-  scanned = syllables.scan(text)
+  scanned = syllables.scan_line(text)
   expect scanned.slip is none
   fitting = starter_meters().filter(meter => meter.fit(scanned.weights()) is not none)
   fitting.map(meter => meter.name).join(" ")

@@ -1,6 +1,8 @@
 // Reads a transliterated half-line, splits it into syllables and weighs them.
 part syllables_proof
 
+import ./unseen
+
 pub table Weight | mark: Str {
   short          | "u"
   long           | "-"
@@ -22,8 +24,19 @@ pub table SlipKind | advice: Str {
   no_vowel         | "There's no vowel yet."
 }
 
-// A spelling that can't be recited. `start` and `end` are byte offsets in the half-line.
-pub data Slip { kind: SlipKind, start: Size, end: Size }
+// A spelling that can't be recited. `letters` is the part of the line that's at fault, as it's
+// read. `start` is private because it doesn't count unseen characters, so it's no offset in the
+// line.
+pub type Slip { pub readonly kind: SlipKind, pub readonly letters: Text, start: Size }
+
+fn Slip.new(kind: SlipKind, text: Str, start: Size, end: Size) -> Slip {
+  Slip { kind, letters: text[start..end], start }
+}
+
+// Where the slip is among the bytes of the line that `scan_line` was given.
+pub fn Slip.range_in(self, line: Str) -> (Size, Size) {
+  unseen.unstripped_range(line, @start, @start + @letters.size)
+}
 
 // If there's a slip, `syllables` has only those that it can't affect. `last_can_be_short` says that
 // more letters could make the last syllable short, as "a" does after "kat". `is_dead_end` says that
@@ -119,9 +132,16 @@ fn letters(text: Str) -> List<Letter> {
   found
 }
 
+// Reads a line of a poem, without its unseen characters. A line that begins with # is a title or a
+// note, and has no syllables.
+pub fn scan_line(line: Str) -> Scan {
+  seen = unseen.strip(line)
+  if seen.trim_start().starts_with("#") { Scan { syllables: [] } } else { scan(seen) }
+}
+
 // Syllables run across words, as they do when recited. A vowel at the very start is taken to have
 // its hamza. Anywhere else that would be a guess, and one that changes the weight before it.
-pub fn scan(text: Str) -> Scan {
+fn scan(text: Str) -> Scan {
   // The weights are those of the letters that were typed. With a slip, they're the first of those.
   spec heard = weights_heard(sounds_typed(text, 0))
   claim if result.slip is none {
@@ -141,8 +161,8 @@ pub fn scan(text: Str) -> Scan {
     invariant heard == still_heard(done, consonants.size, spoken(all[at..]))
 
     prove spoken(all[at..]) == spoken([letter]) + spoken(all[at + 1..])
-    found =
-      number_at(text, all, at) else slip_at(letter, consonants, done.is_empty(), follows_silence)
+    found = number_at(text, all, at)
+      else slip_at(text, letter, consonants, done.is_empty(), follows_silence)
     if found is some(slip) {
       _ = done.pop()  // Mending the slip may open it or close it.
       return Scan { syllables: done, slip }
@@ -170,10 +190,7 @@ pub fn scan(text: Str) -> Scan {
   }
 
   if done.is_empty() and consonants.first() is some(first) {
-    return Scan {
-      syllables: [],
-      slip: Slip { kind: :no_vowel, start: first.start, end: first.end },
-    }
+    return Scan { syllables: [], slip: Slip(:no_vowel, text, first.start, first.end) }
   }
 
   // A vowel could still take one closing consonant away, unless a space has ended its word.
@@ -195,7 +212,7 @@ fn number_at(text: Str, all: [Letter], at: Size) -> Slip? {
   if text[first.start] != '3' or not divides_words(text, try all.get(at - 1)) { return none }
   after = try all[at..].first_where(letter => text[letter.start] != '3')
   if not divides_words(text, after) { return none }
-  Slip { kind: :unknown_letter, start: first.start, end: first.end }
+  Slip(:unknown_letter, text, first.start, first.end)
 }
 
 fn divides_words(text: Str, letter: Letter) -> Bool {
@@ -203,7 +220,13 @@ fn divides_words(text: Str, letter: Letter) -> Bool {
 }
 
 // `consonants` are those since the last vowel, and `is_first` says that there hasn't been one.
-fn slip_at(letter: Letter, consonants: [Letter], is_first: Bool, follows_silence: Bool) -> Slip? {
+fn slip_at(
+  text: Str,
+  letter: Letter,
+  consonants: [Letter],
+  is_first: Bool,
+  follows_silence: Bool,
+) -> Slip? {
   kind: SlipKind = match letter.sound {
     :unknown => :unknown_letter
     :consonant if is_first and consonants.size == 1 => :opening_cluster
@@ -216,7 +239,7 @@ fn slip_at(letter: Letter, consonants: [Letter], is_first: Bool, follows_silence
   }
 
   start = if letter.sound is :consonant { consonants[0].start } else { letter.start }
-  Slip { kind, start, end: letter.end }
+  Slip(kind, text, start, letter.end)
 }
 
 fn spell(text: Str, parts: [Letter]) -> Text {

@@ -6,7 +6,8 @@ fn marks_of(text: Str) -> Text { marks(scan(text).weights()) }
 
 fn slip_in(text: Str) -> (SlipKind, Text)? {
   slip = try scan(text).slip
-  (slip.kind, "{text[slip.start..slip.end]}")
+  expect text[slip.start..slip.start + slip.letters.size] == slip.letters
+  (slip.kind, slip.letters)
 }
 
 test "syllables run across words" {
@@ -38,6 +39,13 @@ test "a spelling that can't be recited is pointed out" {
   expect slip_in("l-khaylu") == (:opening_cluster, "l-kh")
   expect slip_in("min l-bayti") == (:three_consonants, "n l-b")
   expect slip_in("sh") == (:no_vowel, "sh")
+}
+
+test "a slip's letters leave out unseen characters, and its place in the line counts them" {
+  line = "\u{200f}mi\u{ad}n l-\u{200d}b\u{200e}ayti"
+  slip = scan_line(line).slip else panic("three consonants meet")
+  (start, end) = slip.range_in(line)
+  expect slip.letters == "n l-b" and line[start..end] == "n l-\u{200d}b"
 }
 
 test "only the syllables that a slip can't change are weighed, and none of them is final" {
@@ -147,6 +155,12 @@ fn without_threes(text: Str, gap: Str) -> Text {
   words.join(gap)
 }
 
+// A slip's kind, and where it starts and ends, whichever digits it's spelled with.
+fn place_of_slip(scanned: Scan) -> (SlipKind, Int, Int)? {
+  slip = try scanned.slip
+  (slip.kind, slip.start, slip.start + slip.letters.size)
+}
+
 test "in every short spelling, a 3 is read as any other digit if it's a number, or else as ayn" {
   set_time_limit(120s)
   gap = each(" ", "\t", "\u{a0}", ",", ".", ";", ":", "!", "?", "\"", "(", ")")
@@ -155,7 +169,7 @@ test "in every short spelling, a 3 is read as any other digit if it's a number, 
     texts = texts.flat_map(start => ["3", gap, "-", "a", "b"].map(key => "{start}{key}"))
     misread = texts.first_where(text => {
       (found, expected) = (scan(text), scan(without_threes(text, gap)))
-      found.slip != expected.slip or found.weights() != expected.weights()
+      place_of_slip(found) != place_of_slip(expected) or found.weights() != expected.weights()
     })
 
     expect misread == none

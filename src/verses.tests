@@ -3,6 +3,7 @@ import ./helpers { starter_meters }
 import ./meters { Meter }
 import ./model { Model }
 import ./reading
+import ./syllables
 
 fn verses_of(lines: [Text]) -> Verses { check(Poem.new(starter_meters(), lines)) }
 
@@ -44,7 +45,7 @@ test "verse rows never change which meters fit, are listed or are nearest" (seed
   without = Poem.new(plain.table.map(meter => Meter { ..meter, verse_rows: [] }), lines)
   expect with_rows.fits == without.fits and with_rows.leading() == without.leading()
   for line, text in lines {
-    scanned = poem.scan_line(text)
+    scanned = syllables.scan_line(text)
     expect reading.readings(with_rows, line, scanned) == reading.readings(without, line, scanned)
   }
 }

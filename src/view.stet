@@ -9,7 +9,7 @@ import ./notation
 import ./page { Block, Entry, Row, caution, good, muted }
 import ./poem { Poem }
 import ./reading { Reading }
-import ./unseen
+import ./syllables
 import ./verses { Mark }
 
 // The column of meters is at least this wide, if the screen has room.
@@ -214,8 +214,8 @@ fn explain(app: App) -> List<Entry> {
 
   line = app.verse.document.line_index()
   text = app.verse.document.lines()[line]
-  scanned = poem.scan_line(text)
-  if scanned.slip is some(slip) { return explanation.of_slip(unseen.strip(text), slip) }
+  scanned = syllables.scan_line(text)
+  if scanned.slip is some(slip) { return explanation.of_slip(slip) }
   shown = app.shown_reading(line, scanned) else return help.invitation()
   explanation.of_reading(app.poem, line, scanned, shown)
 }
@@ -255,7 +255,7 @@ fn shown_block(app: App, line: Size, text: Str, width: Size, side: Size) -> Bloc
 // What's drawn below and beside one line of the poem, in full.
 fn verse_block(app: App, line: Size, text: Str, width: Size) -> Block {
   // A line of verse always has its meters and then its marks, whichever reading Tab has come to.
-  spec verse = poem.scan_line(text)
+  spec verse = syllables.scan_line(text)
   claim if app.poem.texts.get(line) == text
       and verse.slip is none
       and not verse.syllables.is_empty()
@@ -264,7 +264,7 @@ fn verse_block(app: App, line: Size, text: Str, width: Size) -> Block {
       and result.beside == meter_list(app.poem, line, shown) + mark_list(app.verses.marks[line])
   }
 
-  scanned = poem.scan_line(text)
+  scanned = syllables.scan_line(text)
   shown = app.shown_reading(line, scanned)
   var block = Block { below: notation.rows(scanned, shown?.alignment, width) }
   if shown is some(current) {
@@ -273,7 +273,7 @@ fn verse_block(app: App, line: Size, text: Str, width: Size) -> Block {
 
   if scanned.slip is some(slip) and slip.kind is not :no_vowel {
     block.beside = [page.entry("  spelling?", page.wrong)]
-    block.flagged = unseen.unstripped_range(text, slip.start, slip.end)
+    block.flagged = slip.range_in(text)
   }
 
   block

@@ -4,7 +4,7 @@ import system { FakeDisk }
 import ../helpers { can_be_finished, qifaa_verse, without_unseen }
 import ../keyboard { backspace }
 import ../model
-import ../poem
+import ../syllables
 import ./driver { Editor, beside, rows_of }
 
 with Fs, Disk, FileInfo, FileControl = FakeDisk.new()
@@ -49,7 +49,7 @@ fn random_start(edit rng: Rng) -> Text {
   var text = model.spelled(model.random_weights(edit rng, 3))
   for _ in 0..4 {
     longer = text + spelling_keys[rng.below(spelling_keys.size)]
-    if poem.scan_line(longer).slip is none { text = longer }
+    if syllables.scan_line(longer).slip is none { text = longer }
   }
 
   text
@@ -61,7 +61,7 @@ test "however a line ends, the screen says that it can go on only if it can" (se
   table = model.random_table(edit rng)
   lines = [random_start(edit rng), model.spelled(model.random_line(edit rng, table))]
   text = without_unseen(lines[0])
-  can_go_on = ["a", "b"].any(key => poem.scan_line(text + key).slip is none)
+  can_go_on = ["a", "b"].any(key => syllables.scan_line(text + key).slip is none)
 
   var editor = Editor.new(lines, table.map(model.written).join(""))
   for _ in table {
