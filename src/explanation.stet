@@ -11,7 +11,6 @@ const vowel_advice =
   "A vowel is needed before the line can go on. Type it after the last consonant."
 
 pub fn of_slip(slip: Slip) -> List<Entry> {
-  if slip.kind is :no_vowel { return [page.entry(slip.kind.advice, muted)] }
   var opening = "Check the spelling at \"{slip.letters}\"."
   if slip.kind is :unknown_letter and slip.letters.char_list() is [char] and char is not ' '..='~' {
     opening.add(" Its code is U+{Int(char).hex(4).upper_ascii()}.")

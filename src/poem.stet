@@ -93,7 +93,7 @@ pub proof fn unseen_changes_nothing(table: [Meter], fits: [Size], a: Str, b: Str
 fn outline(table: [Meter], fits: [Size], text: Str) -> Outline {
   scanned = scan_line(text)
   Outline {
-    is_half_line: scanned.slip is not none or not scanned.syllables.is_empty(),
+    is_half_line: scanned.is_half_line(),
     rhyme: syllables.rhyme(unseen.strip(text)),
     last_feet: fits.map(meter => {
       forms = table[meter].fit(scanned.weights()) else panic("it was found to fit")

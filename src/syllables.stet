@@ -21,7 +21,6 @@ pub table SlipKind | advice: Str {
   vowels_meet      | "Two vowels meet. Long vowels are aa, ii and uu, and diphthongs are ay and aw."
   opening_cluster  | "A half-line can't begin with two consonants. Type the vowel that's recited."
   three_consonants | "Three consonants meet. Type the helping vowel that's recited."
-  no_vowel         | "There's no vowel yet."
 }
 
 // A spelling that can't be recited. `letters` is the part of the line that's at fault, as it's
@@ -40,12 +39,19 @@ pub fn Slip.range_in(self, line: Str) -> (Size, Size) {
 
 // If there's a slip, `syllables` has only those that it can't affect. `last_can_be_short` says that
 // more letters could make the last syllable short, as "a" does after "kat". `is_dead_end` says that
-// any letter would be a slip, as it would after "nabk" and a space.
+// any letter would be a slip, as it would after "nabk" and a space. `lacks_vowel` says that there's
+// just a consonant so far, which is no slip, but is no syllable either.
 pub data Scan {
   syllables: List<Syllable>,
   slip: Slip? = none,
   last_can_be_short: Bool = false,
   is_dead_end: Bool = false,
+  lacks_vowel: Bool = false,
+}
+
+// A line is a half-line unless it's a note or has only silent characters.
+pub fn Scan.is_half_line(self) -> Bool {
+  not @syllables.is_empty() or @slip is not none or @lacks_vowel
 }
 
 pub type Sound = consonant | short_vowel | long_vowel | silence | unknown
@@ -189,8 +195,8 @@ fn scan(text: Str) -> Scan {
     follows_silence = letter.sound is :silence
   }
 
-  if done.is_empty() and consonants.first() is some(first) {
-    return Scan { syllables: [], slip: Slip(:no_vowel, text, first.start, first.end) }
+  if done.is_empty() {
+    return Scan { syllables: [], lacks_vowel: not consonants.is_empty() }
   }
 
   // A vowel could still take one closing consonant away, unless a space has ended its word.

@@ -29,6 +29,7 @@ test "a pair of letters is one consonant, unless something comes between them" {
 expect marks_of("Daalliina") == "---"
 expect marks_of("3alima") == marks_of("`alima")
 expect scan(each("", "  ", "...")) == Scan { syllables: [] }
+expect scan(each("sh", " b-")) == Scan { syllables: [], lacks_vowel: true }
 
 test "a spelling that can't be recited is pointed out" {
   expect slip_in("qifaa nebki") == (:unknown_letter, "e")
@@ -38,7 +39,6 @@ test "a spelling that can't be recited is pointed out" {
   expect slip_in("laaa") == (:vowels_meet, "a")
   expect slip_in("l-khaylu") == (:opening_cluster, "l-kh")
   expect slip_in("min l-bayti") == (:three_consonants, "n l-b")
-  expect slip_in("sh") == (:no_vowel, "sh")
 }
 
 test "a slip's letters leave out unseen characters, and its place in the line counts them" {
@@ -83,8 +83,8 @@ test "syllables that are written out are read back, wherever the words divide" (
   expect split(text) == expected.join(".") and marks_of(text) == expected_marks
 }
 
-test "any text either has a slip or keeps all of its letters" (text: Text) {
-  if slip_in(text) is none {
+test "any text has a slip, lacks a vowel or keeps all of its letters" (text: Text) {
+  if slip_in(text) is none and not scan(text).lacks_vowel {
     typed = text.chars.filter(char => char is 'a'..='z' | 'A'..='Z' | '\'' | '`' | '3')
     expect split(text).replace(".", "").char_list() == typed
   }
@@ -98,7 +98,6 @@ fn can_be_recited(text: Str) -> Bool {
   heard = shape.replace("-", "")
   not (["e", "VV", "CCC"].any(part => heard.contains(part))
     or heard.starts_with("CC")
-    or heard == "C"
     or shape.trim_chars("-").contains("-V"))
 }
 
@@ -107,6 +106,8 @@ test "every short spelling has a slip just when it can't be recited" {
   for _ in 0..6 {
     texts = texts.flat_map(start => "shai-e".chars.map(char => "{start}{char}"))
     expect texts.first_where(text => (scan(text).slip is none) != can_be_recited(text)) == none
+    expect texts.filter(text => scan(text).lacks_vowel)
+      == texts.filter(text => text.trim_chars("-") is "s" | "h" | "sh")
   }
 }
 
@@ -169,7 +170,9 @@ test "in every short spelling, a 3 is read as any other digit if it's a number, 
     texts = texts.flat_map(start => ["3", gap, "-", "a", "b"].map(key => "{start}{key}"))
     misread = texts.first_where(text => {
       (found, expected) = (scan(text), scan(without_threes(text, gap)))
-      place_of_slip(found) != place_of_slip(expected) or found.weights() != expected.weights()
+      place_of_slip(found) != place_of_slip(expected)
+        or found.lacks_vowel != expected.lacks_vowel
+        or found.weights() != expected.weights()
     })
 
     expect misread == none

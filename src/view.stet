@@ -216,6 +216,7 @@ fn explain(app: App) -> List<Entry> {
   text = app.verse.document.lines()[line]
   scanned = syllables.scan_line(text)
   if scanned.slip is some(slip) { return explanation.of_slip(slip) }
+  if scanned.lacks_vowel { return [page.entry("There's no vowel yet.", muted)] }
   shown = app.shown_reading(line, scanned) else return help.invitation()
   explanation.of_reading(app.poem, line, scanned, shown)
 }
@@ -271,7 +272,7 @@ fn verse_block(app: App, line: Size, text: Str, width: Size) -> Block {
     block.beside = meter_list(app.poem, line, current) + mark_list(app.verses.marks[line])
   }
 
-  if scanned.slip is some(slip) and slip.kind is not :no_vowel {
+  if scanned.slip is some(slip) {
     block.beside = [page.entry("  spelling?", page.wrong)]
     block.flagged = slip.range_in(text)
   }
