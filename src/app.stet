@@ -192,7 +192,7 @@ pub fn App.toggle_fold(edit self) {
 
 // Whether a line is drawn without its syllables and weights.
 pub fn App.is_line_folded(self, line: Size) -> Bool {
-  @is_folded and not @poem.fits[line].is_empty() and line != @verse.document.line_index()
+  @is_folded and not @poem.fits(line).is_empty() and line != @verse.document.line_index()
 }
 
 // Saves the file that's on the screen. Returns false if it didn't, in which case there's a notice

@@ -54,7 +54,7 @@ fn fit_verdict(analysis: Poem, line: Size, shown: Reading) -> Row {
     runs.push(Run { text: " It also fits {analysis.names(others)}." })
   }
 
-  favored = analysis.narrow(analysis.fits[line])
+  favored = analysis.narrow(analysis.fits(line))
   rivals = if favored.has(shown.meter) { analysis.leading() } else { favored }
   if not rivals.has(shown.meter) {
     runs.push(Run { text: " More of the poem fits {analysis.names(rivals)}.", style: caution })
@@ -73,7 +73,7 @@ fn miss_verdict(analysis: Poem, line: Size, scanned: Scan, shown: Reading) -> Ro
     else => "breaks in feet {broken.join(", ")}"
   }
 
-  opening = if analysis.fits[line].is_empty() { "No meter fits. " } else { "" }
+  opening = if analysis.fits(line).is_empty() { "No meter fits. " } else { "" }
   subject = if shown.standing is :nearest {
     "The nearest is {name}, which"
   } else {
@@ -131,7 +131,7 @@ pub fn of_verse(analysis: Poem, found: Verses, line: Size) -> List<Row> {
   }
 
   var rows: List<Row> = [page.row(place, Style {})]
-  if analysis.fits[line].is_empty() { return rows }
+  if analysis.fits(line).is_empty() { return rows }
   kept = found.scheme else return rows + [why_unchecked(analysis, found.meters)]
   ending = verses.ending_of(analysis, found.meters[0], line, half) else return rows
 

@@ -4,29 +4,26 @@ import ./meters { Meter }
 import ./syllables { Scan, Weight, scan_line }
 import ./unseen
 
-// What the rules for verses need to know of a line. It's a half-line unless it's a note or blank.
-// The rest is only of use if it fits a meter.
+// What's remembered of a line: the meters that it fits, and what the rules for verses need to know.
 pub data Outline {
   is_half_line: Bool,
   rhyme: Text,
-  last_feet: List<List<Weight>>,  // a pattern for each meter that it fits, in the same order
+  fits: List<Size>,
+  last_feet: List<List<Weight>>,  // a pattern for each of `fits`
 }
 
 // Remembers what each line fits, so that a key costs little in a long poem.
 pub type Poem {
   pub readonly meters: List<Meter>,
-  pub readonly fits: List<List<Size>> = [],
   pub readonly outlines: List<Outline> = [],
   pub readonly texts: List<Text> = [],
   supports: List<Size>,  // how many half-lines fit each meter
 }
   // What's remembered is never stale.
-  claim @fits.size == @texts.size
-  claim every at, text in @texts { @fits[at] == fitting(@meters, scan_line(text)) }
   claim @outlines.size == @texts.size
-  claim every at, text in @texts { @outlines[at] == outline(@meters, @fits[at], text) }
+  claim every at, text in @texts { @outlines[at] == outline(@meters, scan_line(text)) }
   claim @supports.size == @meters.size
-  claim every meter, count in @supports { count == @fits.count(line => line.has(meter)) }
+  claim every meter, count in @supports { count == @outlines.count(line => line.fits.has(meter)) }
 
 pub fn Poem.new(take table: List<Meter>, lines: [Text]) -> Poem {
   var poem = Poem { supports: List.filled(table.size, 0), meters: table }
@@ -40,12 +37,18 @@ pub fn Poem.update(edit self, lines: [Text]) {
   // Most keys change just one line, and then the others needn't be looked up or copied.
   if lines.size == @texts.size
       and @line_indexes().filter(line => lines[line] != @texts[line]) is [line] {
-    found = fitting(@meters, scan_line(lines[line]))
-    @outlines[line] = outline(@meters, found, lines[line])
-    (@fits[line], @texts[line]) = (found, lines[line])
-    @supports = count_supports(@fits, @meters.size)
-    return
+    (@outlines[line], @texts[line]) = (outline(@meters, scan_line(lines[line])), lines[line])
+  } else {
+    (@outlines, @texts) = (@outlines_of(lines), copy lines)
   }
+
+  @supports = count_supports(@outlines, @meters.size)
+}
+
+// Only the lines that are new to the poem are scanned.
+fn Poem.outlines_of(self, lines: [Text]) -> List<Outline> {
+  claim result.size == lines.size
+  claim every at, text in lines { result[at] == outline(@meters, scan_line(text)) }
 
   var known = Map<Text, Size>()
   for at, text in @texts {
@@ -54,75 +57,55 @@ pub fn Poem.update(edit self, lines: [Text]) {
     known[text] = at
   }
 
-  var fits = List<List<Size>>(), outlines = List<Outline>()
-  for done, text in lines {
-    invariant fits.size == done and outlines.size == done
-    invariant every at in 0..done { fits[at] == fitting(@meters, scan_line(lines[at])) }
-    invariant every at in 0..done { outlines[at] == outline(@meters, fits[at], lines[at]) }
-
-    if known.get(text) is some(at) {
-      fits.push(@fits[at])
-      outlines.push(@outlines[at])
-    } else {
-      found = fitting(@meters, scan_line(text))
-      outlines.push(outline(@meters, found, text))
-      fits.push(found)
-    }
-  }
-
-  (@fits, @outlines, @texts) = (fits, outlines, copy lines)
-  @supports = count_supports(@fits, @meters.size)
+  lines.map(text => {
+    if known.get(text) is some(at) { @outlines[at] } else { outline(@meters, scan_line(text)) }
+  })
 }
 
-fn count_supports(fits: [List<Size>], meter_count: Size) -> List<Size> {
-  List.filled_by(meter_count, meter => fits.count(line => line.has(meter)))
+fn count_supports(outlines: [Outline], meter_count: Size) -> List<Size> {
+  List.filled_by(meter_count, meter => outlines.count(line => line.fits.has(meter)))
 }
 
-// Lines that differ only in their unseen characters have the same weights, slip and rhyme.
-pub proof fn unseen_changes_nothing(table: [Meter], fits: [Size], a: Str, b: Str) {
+// Lines that differ only in their unseen characters have the same weights, slip, rhyme,
+// meters and last feet.
+pub proof fn unseen_changes_nothing(table: [Meter], a: Str, b: Str) {
   require unseen.strip(a) == unseen.strip(b)
   claim if scan_line(a) returns first {
     if scan_line(b) returns second { first == second }
   }
 
-  claim if outline(table, fits, a) returns first {
-    if outline(table, fits, b) returns second { first == second }
+  claim if outline(table, scan_line(a)) returns first {
+    if outline(table, scan_line(b)) returns second { first == second }
   }
 }
 
-fn outline(table: [Meter], fits: [Size], text: Str) -> Outline {
-  scanned = scan_line(text)
-  Outline {
-    is_half_line: scanned.is_half_line(),
-    rhyme: syllables.rhyme(unseen.strip(text)),
-    last_feet: fits.map(meter => {
-      forms = table[meter].fit(scanned.weights()) else panic("it was found to fit")
-      forms[forms.size - 1].pattern
-    }),
-  }
-}
-
-fn fitting(table: [Meter], scanned: Scan) -> List<Size> {
+fn outline(table: [Meter], scanned: Scan) -> Outline {
   claim every index: Size {
-    result.has(index)
+    result.fits.has(index)
       == (index < table.size
         and scanned.slip is none
         and meters.can_divide(table[index], scanned.weights(), 0, 0))
   }
 
-  if scanned.slip is not none { return [] }
-  weights = scanned.weights()
-  var found = List<Size>()
-  for index, meter in table {
-    if meter.fit(weights) is not none { found.push(index) }
+  var fits = List<Size>(), last_feet = List<List<Weight>>()
+  if scanned.slip is none {
+    weights = scanned.weights()
+    for index, meter in table {
+      forms = meter.fit(weights) else continue
+      fits.push(index)
+      last_feet.push(forms[forms.size - 1].pattern)
+    }
   }
 
-  found
+  Outline { is_half_line: scanned.is_half_line(), rhyme: scanned.rhyme, fits, last_feet }
 }
+
+// The meters that a line fits, in the table's order.
+pub fn Poem.fits(self, line: Size) -> [Size] { @outlines[line].fits }
 
 // The pattern of a line's last foot, as it's drawn in a meter. It's none if the line doesn't fit.
 pub fn Poem.last_foot(self, line: Size, meter: Size) -> [Weight]? {
-  @outlines[line].last_feet[try @fits[line].find(meter)]
+  @outlines[line].last_feet[try @fits(line).find(meter)]
 }
 
 // How many half-lines fit a meter.
@@ -139,7 +122,9 @@ pub fn Poem.narrow(self, candidates: [Size]) -> List<Size> {
   // The student is never left with no meter, nor loses one that the whole poem agrees with.
   claim result.is_empty() == candidates.is_empty()
   claim every meter in candidates {
-    if every line in @fits { line.is_empty() or line.has(meter) } { result.has(meter) }
+    if every line in @outlines { line.fits.is_empty() or line.fits.has(meter) } {
+      result.has(meter)
+    }
   }
 
   best = candidates.max_by(meter => @support(meter)) else return []
@@ -149,18 +134,18 @@ pub fn Poem.narrow(self, candidates: [Size]) -> List<Size> {
 
 // Every meter that a line fits, starting with those that the other lines favor.
 pub fn Poem.ranked_fits(self, line: Size) -> List<Size> {
-  require line < @fits.size
-  claim every meter: Size { result.has(meter) == @fits[line].has(meter) }
-  claim is_permutation(result, @fits[line])
-  claim @narrow(@fits[line]).is_prefix_of(result)
+  require line < @outlines.size
+  claim every meter: Size { result.has(meter) == @fits(line).has(meter) }
+  claim is_permutation(result, @fits(line))
+  claim @narrow(@fits(line)).is_prefix_of(result)
 
-  favored = @narrow(@fits[line])
+  favored = @narrow(@fits(line))
   proof permutation_partition(
-    @fits[line],
+    @fits(line),
     meter => favored.has(meter),
     meter => not favored.has(meter),
   )
-  favored + @fits[line].filter(meter => not favored.has(meter))
+  favored + @fits(line).filter(meter => not favored.has(meter))
 }
 
 // The meters that the most half-lines fit, or none if no half-line fits any.

@@ -5,7 +5,7 @@ import ./helpers {
 // The meters that are left for the first line.
 fn choice(lines: [Text]) -> Text {
   poem = Poem.new(starter_meters(), lines)
-  poem.names(poem.narrow(poem.fits[0]))
+  poem.names(poem.narrow(poem.fits(0)))
 }
 
 test "other lines narrow the choice" {
@@ -43,7 +43,7 @@ test "what's remembered is what a fresh look would find" (versions: List<List<u8
   for version in versions {
     lines = version.map(pick => "{samples[pick % 6]}")
     poem.update(lines)
-    expect poem.fits == lines.map(text => fitting(poem.meters, scan_line(text)))
+    expect poem.outlines == lines.map(text => outline(poem.meters, scan_line(text)))
     expect poem.outlines == lines.map(text => Poem.new(poem.meters, [text]).outlines[0])
   }
 }

@@ -23,12 +23,12 @@ pub fn readings(analysis: Poem, line: Size, scanned: Scan) -> List<Reading> {
         and reading.standing is :fit
         and is_division(analysis.meters[reading.meter], scanned.weights(), reading.alignment)
     } else {
-      reading.standing is not :fit and not analysis.fits[line].has(reading.meter)
+      reading.standing is not :fit and not analysis.fits(line).has(reading.meter)
     }
   }
 
   // A line that fits nothing is read in every meter, the nearest first.
-  claim if has_verse and analysis.fits[line].is_empty() {
+  claim if has_verse and analysis.fits(line).is_empty() {
     is_by_nearness(analysis, scanned, result)
   }
 

@@ -89,7 +89,7 @@ test "a line that can be finished in its poem's meter is first shown so, and doe
     nearest = readings(analysis, 0, scanned)[..begun.size]
     expect nearest.map(reading => reading.meter) == begun
     expect nearest.all(reading => not reading.alignment.is_broken())
-    expect nearest.all(reading => reading.standing is :nearest) and analysis.fits[0].is_empty()
+    expect nearest.all(reading => reading.standing is :nearest) and analysis.fits(0).is_empty()
   }
 }
 

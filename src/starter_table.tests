@@ -154,7 +154,7 @@ test "a line isn't called sound if one of its feet has a form from another place
     "mustaf`il mustaf`ilun mustaf`ilun",
   )
   expect syllables.scan_line(line).slip is none
-    and Poem.new(starter_meters(), [line]).fits[0].is_empty()
+    and Poem.new(starter_meters(), [line]).fits(0).is_empty()
 }
 
 test "the verse rows are the owner's, in order" {

@@ -44,6 +44,7 @@ pub fn Slip.range_in(self, line: Str) -> (Size, Size) {
 pub data Scan {
   syllables: List<Syllable>,
   slip: Slip? = none,
+  rhyme: Text = "",  // empty if there's a slip or no syllable
   last_can_be_short: Bool = false,
   is_dead_end: Bool = false,
   lacks_vowel: Bool = false,
@@ -208,7 +209,7 @@ fn scan(text: Str) -> Scan {
 
   proof last_is_long(done, consonants.size)
   close_last(edit done, spell(text, consonants))
-  Scan { syllables: done, last_can_be_short, is_dead_end }
+  Scan { syllables: done, rhyme: rhyme_of(text, all), last_can_be_short, is_dead_end }
 }
 
 // 3s that stand alone, as in "(3)", are a number and not `ayn. A hyphen doesn't set them apart, and
@@ -286,9 +287,9 @@ pub fn marks(weights: [Weight]) -> Text { weights.map(weight => weight.mark).joi
 // The last consonant of a half-line that has no slip, with any vowel after it, counted long. A
 // rhyme has one spelling, however it was typed. It isn't read from the last syllable's text, in
 // which "s-h" looks like "sh".
-pub fn rhyme(text: Str) -> Text {
+fn rhyme_of(text: Str, all: [Letter]) -> Text {
   var consonant: Str = "'", vowel: Str = ""  // A vowel at the very start has its hamza.
-  for letter in letters(text) {
+  for letter in all {
     match letter.sound {
       :consonant => (consonant, vowel) = (text[letter.start..letter.end], "")
       :short_vowel | :long_vowel => vowel = text[letter.start..letter.start + 1]

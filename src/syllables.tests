@@ -4,6 +4,8 @@ fn split(text: Str) -> Text {
 
 fn marks_of(text: Str) -> Text { marks(scan(text).weights()) }
 
+fn rhyme(text: Str) -> Text { scan(text).rhyme }
+
 fn slip_in(text: Str) -> (SlipKind, Text)? {
   slip = try scan(text).slip
   expect text[slip.start..slip.start + slip.letters.size] == slip.letters

@@ -36,14 +36,14 @@ pub fn check(analysis: Poem) -> Verses {
       == (line < count
         and not analysis.meters.is_empty()
         and (not result.marks[line].is_empty()
-          or (analysis.outlines[line].is_half_line and analysis.fits[line].is_empty())))
+          or (analysis.outlines[line].is_half_line and analysis.fits(line).is_empty())))
   }
 
   (meters, halves) = (analysis.leading(), pair_off(analysis.outlines))
   kept = scheme_of(analysis, meters, halves)
   marks = List.filled_by(halves.size, line => marks_of(analysis, meters, kept, line, halves[line]))
   problems = analysis.line_indexes().filter(line => {
-    fits_nothing = halves[line] is not none and analysis.fits[line].is_empty()
+    fits_nothing = halves[line] is not none and analysis.fits(line).is_empty()
     not analysis.meters.is_empty() and (fits_nothing or not marks[line].is_empty())
   })
 
@@ -73,7 +73,7 @@ fn scheme_of(analysis: Poem, meters: [Size], halves: [Half?]) -> Scheme? {
 
 // Returns none for a line that isn't checked, since it has no partner or doesn't fit the meter.
 pub fn ending_of(analysis: Poem, meter: Size, line: Size, half: Half?) -> Ending? {
-  claim (result is not none) == (half is some(:first | :second) and analysis.fits[line].has(meter))
+  claim (result is not none) == (half is some(:first | :second) and analysis.fits(line).has(meter))
   claim if result is some(ending) { ending.is_second == (half == :second) }
 
   if half is not some(:first | :second) { return none }
@@ -83,8 +83,8 @@ pub fn ending_of(analysis: Poem, meter: Size, line: Size, half: Half?) -> Ending
 
 fn marks_of(analysis: Poem, meters: [Size], kept: Scheme?, line: Size, half: Half?) -> List<Mark> {
   claim result.has(:meter)
-    == (analysis.fits[line].size > 0
-      and every meter in meters { not analysis.fits[line].has(meter) })
+    == (analysis.fits(line).size > 0
+      and every meter in meters { not analysis.fits(line).has(meter) })
   claim if kept is some(own) and ending_of(analysis, meters[0], line, half) is some(ending) {
     result.has(:ending) == (not scheme.keeps(ending, own.row, own.rhyme))
       and result.has(:rhyme)
@@ -94,10 +94,10 @@ fn marks_of(analysis: Poem, meters: [Size], kept: Scheme?, line: Size, half: Hal
   }
 
   // A line that's still being typed, or is in another meter, is never blamed for how it ends.
-  claim if analysis.fits[line].is_empty() { result.is_empty() }
+  claim if analysis.fits(line).is_empty() { result.is_empty() }
   claim if result.has(:meter) { result.size == 1 }
 
-  fits = analysis.fits[line]
+  fits = analysis.fits(line)
   var marks = List<Mark>()
   if not fits.is_empty() and not fits.any(meter => meters.has(meter)) { marks.push(:meter) }
   if kept is some(own) and ending_of(analysis, meters[0], line, half) is some(ending) {

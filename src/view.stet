@@ -224,7 +224,7 @@ fn explain(app: App) -> List<Entry> {
 fn draw_verse(edit frame: Frame, app: App) {
   longest = app.poem.meters.map(meter => tui.display_width(meter.name)).max() else 0
   side = min(max(side_width, longest + name_margin), frame.columns / 4)
-  width = max(frame.columns - side - page.gutter_width(app.poem.fits.size), 0)
+  width = max(frame.columns - side - page.gutter_width(app.poem.texts.size), 0)
   page.draw(
     edit frame,
     app.verse.document,
@@ -237,7 +237,7 @@ fn shown_block(app: App, line: Size, text: Str, width: Size, side: Size) -> Bloc
   // Just the lines that fit are folded, apart from the cursor's, and only while the poem is.
   spec in_full = verse_block(app, line, text, width)
   claim if app.is_folded
-      and app.poem.fits[line].size > 0
+      and app.poem.fits(line).size > 0
       and line != app.verse.document.line_index() {
     result.below.is_empty()
   } else {
@@ -296,11 +296,11 @@ fn meter_list(analysis: Poem, line: Size, shown: Reading) -> List<Entry> {
         result[at],
         analysis.meters[meter].name,
         is_shown: meter == shown.meter,
-        is_favored: analysis.narrow(analysis.fits[line]).has(meter),
+        is_favored: analysis.narrow(analysis.fits(line)).has(meter),
       )
   }
 
-  favored = analysis.narrow(analysis.fits[line])
+  favored = analysis.narrow(analysis.fits(line))
   var entries = analysis.ranked_fits(line).map(meter => {
     pointer = if meter == shown.meter { "▸ " } else { "  " }
     name = analysis.meters[meter].name
