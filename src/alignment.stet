@@ -1,11 +1,14 @@
 // Lines a half-line up with a meter, with as few breaks as there can be.
 import ./meters { Form, Meter }
-import ./syllables { Weight }
+import ./syllables { Scan, Weight }
 
 // Stopping early costs more than one break and less than two, however much is left. So a line
 // that's still being typed is nearest to a meter that it begins, and not just to the shortest.
-const break_cost = 2
+const usual_break_cost = 2
 const stop_cost = 3
+
+// At this cost a break is chosen only if there's no other way, since stopping early is cheaper.
+const last_resort_break_cost = stop_cost + 1
 
 pub type Step =
   | kept             // a syllable that the form accepts
@@ -41,19 +44,21 @@ pub fn exact(forms: [Form]) -> Alignment {
 type Costs = List<Int>
 
 // A half-line to line up, and what each of its breaks costs.
-type Search { weights: [Weight], last_can_be_short: Bool, break_cost: Int }
+type Search { weights: List<Weight>, last_can_be_short: Bool, per_break: Int }
 
-// `last_can_be_short` says that the last syllable is long only for being last.
-pub fn nearest(meter: Meter, weights: [Weight], last_can_be_short: Bool) -> Alignment {
-  cheapest(meter, Search { weights, last_can_be_short, break_cost })
+fn Search.new(scanned: Scan, per_break: Int) -> Search {
+  Search { weights: scanned.weights(), last_can_be_short: scanned.last_can_be_short, per_break }
+}
+
+pub fn nearest(meter: Meter, scanned: Scan) -> Alignment {
+  cheapest(meter, Search(scanned, usual_break_cost))
 }
 
 // Lines the half-line up with no break, though it may stop early. Returns none if it has to break.
-pub fn sound_start(meter: Meter, weights: [Weight], last_can_be_short: Bool) -> Alignment? {
+pub fn sound_start(meter: Meter, scanned: Scan) -> Alignment? {
   claim if result is some(aligned) { not aligned.is_broken() }
 
-  // A break costs more than stopping here, so one is chosen only if there's no other way.
-  aligned = cheapest(meter, Search { weights, last_can_be_short, break_cost: stop_cost + 1 })
+  aligned = cheapest(meter, Search(scanned, last_resort_break_cost))
   if aligned.is_broken() { none } else { aligned }
 }
 
@@ -64,7 +69,7 @@ fn cheapest(meter: Meter, search: Search) -> Alignment {
 
   // from_foot[n] has the costs at the start of foot n. After the last foot, all is extra.
   var from_foot: List<Costs> = [
-    List.filled_by(weights.size + 1, at => (weights.size - at) * search.break_cost),
+    List.filled_by(weights.size + 1, at => (weights.size - at) * search.per_break),
   ]
   for forms in reverse meter.feet {
     var best = List.filled(weights.size + 1, Int.max_value())
@@ -91,7 +96,7 @@ fn cheapest(meter: Meter, search: Search) -> Alignment {
 
 // Returns the costs at each place in the form, and last of all `rest`, which are those after it.
 fn form_costs(form: Form, search: Search, rest: Costs) -> List<Costs> {
-  (weights, per_break) = (search.weights, search.break_cost)
+  (weights, per_break) = (search.weights[..], search.per_break)
   var rows: List<Costs> = [rest]
   for wanted in reverse form.pattern {
     next = rows[0]
@@ -131,7 +136,7 @@ fn best_foot(forms: [Form], search: Search, at: Int, cost: Int, rest: Costs) -> 
 }
 
 fn cheapest_steps(form: Form, search: Search, start: Int, rows: [Costs]) -> List<Step> {
-  (weights, per_break) = (search.weights, search.break_cost)
+  (weights, per_break) = (search.weights[..], search.per_break)
   var steps = List<Step>(), place = 0, at = start
   while place < form.pattern.size {
     cost = rows[place][at]

@@ -3,9 +3,16 @@ import ./helpers { meter_of, starter_meters, weights_of }
 import ./model { every_line, every_pattern, heard, model_cost, random_meter }
 
 // A last syllable that's typed short counts as long, but can still be short if the line goes on.
-fn nearest_to(meter: Meter, typed: [Weight]) -> Alignment {
-  nearest(meter, heard(typed), last_can_be_short: typed.last() == :short)
+fn scan_of(typed: [Weight]) -> Scan {
+  Scan {
+    syllables: typed.map(weight => {
+      syllables.Syllable { text: "", has_long_vowel: weight is :long, is_closed: false }
+    }),
+    last_can_be_short: typed.last() == :short,
+  }
 }
+
+fn nearest_to(meter: Meter, typed: [Weight]) -> Alignment { nearest(meter, scan_of(typed)) }
 
 // Writes a foot's steps as . kept, x swapped, + extra, _ missing and ! stop.
 fn steps_for(feet: [Str], marks: Str) -> Text {
@@ -113,7 +120,7 @@ test "with any forms in the table, a sound start is real, and has the nearest's 
   meter = random_meter(edit rng, "test")
   for typed in every_line(6) {
     aligned = nearest_to(meter, typed)
-    start = sound_start(meter, heard(typed), last_can_be_short: typed.last() == :short)
+    start = sound_start(meter, scan_of(typed))
     if not aligned.is_broken() {
       expect start == aligned
     } else if start is some(sound) {

@@ -21,7 +21,7 @@ fn drawn_syllables(drawn: [Row], width: Size) -> List<Text> {
 
 test "at any width, every syllable is drawn once, over its own mark" {
   scanned = syllables.scan_line(tawil_line.replace("nabki", "nabkii"))
-  aligned = alignment.nearest(starter_meters()[0], scanned.weights(), scanned.last_can_be_short)
+  aligned = alignment.nearest(starter_meters()[0], scanned)
   width = each(4..70)
   expect drawn_syllables(rows(scanned, aligned, width), width).join(" ")
     == "qiu faa- nab- kii-^ min- dhik- raa- Hau bii- bin- wau man- ziu li-"

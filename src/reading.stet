@@ -36,10 +36,10 @@ pub fn readings(analysis: Poem, line: Size, scanned: Scan) -> List<Reading> {
   fits = analysis.ranked_fits(line)
   if fits.is_empty() { return by_nearness(analysis, scanned) }
 
-  found = fits.map(meter => fit(analysis, meter, scanned.weights()))
+  found = fits.map(meter => fit(analysis, meter, scanned))
   leading = analysis.leading()
   if leading.any(meter => fits.has(meter)) { return found }
-  found + leading.map(meter => miss(analysis, meter, scanned))
+  found + leading.map(meter => miss(analysis, meter, scanned, prefers_stopping: false))
 }
 
 // Each foot is unbroken and has a form that's permitted there, and together they spell the weights.
@@ -72,12 +72,12 @@ pub spec fn is_by_nearness(analysis: Poem, scanned: Scan, found: [Reading]) -> B
 
 // Only in the poem's own meters does a sound start take the place of the cheapest breaks.
 pub spec fn is_lined_up(analysis: Poem, scanned: Scan, reading: Reading) -> Bool {
-  (meter, weights) = (analysis.meters[reading.meter], scanned.weights())
-  start = alignment.sound_start(meter, weights, scanned.last_can_be_short)
+  meter = analysis.meters[reading.meter]
+  start = alignment.sound_start(meter, scanned)
   if analysis.leading().has(reading.meter) and start is not none {
     reading.alignment == start
   } else {
-    reading.alignment == alignment.nearest(meter, weights, scanned.last_can_be_short)
+    reading.alignment == alignment.nearest(meter, scanned)
   }
 }
 
@@ -102,11 +102,7 @@ pub spec fn is_nearer(analysis: Poem, a: Reading, b: Reading) -> Bool {
 // them, with no break.
 pub proof fn sound_start_is_first(analysis: Poem, scanned: Scan, found: [Reading], meter: Size) {
   require is_by_nearness(analysis, scanned, found) and analysis.leading().has(meter)
-  claim if alignment.sound_start(
-    analysis.meters[meter],
-    scanned.weights(),
-    scanned.last_can_be_short,
-  ) is not none {
+  claim if alignment.sound_start(analysis.meters[meter], scanned) is not none {
     found[0].standing is :nearest and is_own_start(analysis, found[0])
   }
 }
@@ -114,10 +110,11 @@ pub proof fn sound_start_is_first(analysis: Poem, scanned: Scan, found: [Reading
 fn by_nearness(analysis: Poem, scanned: Scan) -> List<Reading> {
   claim is_by_nearness(analysis, scanned, result)
 
+  // In one of the poem's own meters, a line that fits nothing stops early if that spares it a
+  // break.
   own = analysis.leading()
   var found = analysis.meter_indexes().map(meter => {
-    aligned = line_up(analysis.meters[meter], scanned, is_own: own.has(meter))
-    Reading { meter, standing: :miss, alignment: aligned }
+    miss(analysis, meter, scanned, prefers_stopping: own.has(meter))
   })
 
   found.sort_by(reading => (reading.distance(own), -analysis.support(reading.meter)))
@@ -129,26 +126,27 @@ fn by_nearness(analysis: Poem, scanned: Scan) -> List<Reading> {
   found
 }
 
-// In one of the poem's own meters, a line that fits nothing stops early if that spares it a break.
-fn line_up(meter: Meter, scanned: Scan, is_own: Bool) -> Alignment {
-  (weights, can_be_short) = (scanned.weights(), scanned.last_can_be_short)
-  if is_own and alignment.sound_start(meter, weights, can_be_short) is some(start) { return start }
-  alignment.nearest(meter, weights, can_be_short)
-}
-
 // The least is the nearest. `own` has the poem's meters.
 fn Reading.distance(self, own: [Size]) -> (Bool, Int) {
   (not own.has(@meter) or @alignment.is_broken(), @alignment.cost)
 }
 
-fn fit(analysis: Poem, meter: Size, weights: [Weight]) -> Reading {
-  claim is_division(analysis.meters[meter], weights, result.alignment)
+fn fit(analysis: Poem, meter: Size, scanned: Scan) -> Reading {
+  claim is_division(analysis.meters[meter], scanned.weights(), result.alignment)
 
-  forms = analysis.meters[meter].fit(weights) else panic("the poem says that it fits")
+  forms = analysis.meters[meter].fit(scanned.weights()) else panic("the poem says that it fits")
   Reading { meter, standing: :fit, alignment: alignment.exact(forms) }
 }
 
-fn miss(analysis: Poem, meter: Size, scanned: Scan) -> Reading {
-  aligned = alignment.nearest(analysis.meters[meter], scanned.weights(), scanned.last_can_be_short)
+// Reads a line in a meter that it doesn't fit. With `prefers_stopping`, it's read as a sound start
+// if it is one, even where a break would cost less.
+fn miss(analysis: Poem, meter: Size, scanned: Scan, prefers_stopping: Bool) -> Reading {
+  start = if prefers_stopping {
+    alignment.sound_start(analysis.meters[meter], scanned)
+  } else {
+    none
+  }
+
+  aligned = start else alignment.nearest(analysis.meters[meter], scanned)
   Reading { meter, standing: :miss, alignment: aligned }
 }
