@@ -20,16 +20,16 @@ pub fn of_slip(slip: Slip) -> List<Entry> {
 }
 
 // What there is to say about the meter, and then an entry for each foot.
-pub fn of_reading(analysis: Poem, line: Size, scanned: Scan, shown: Reading) -> List<Entry> {
+pub fn of_reading(poem: Poem, line: Size, scanned: Scan, shown: Reading) -> List<Entry> {
   feet = shown.alignment.feet
   pattern_width = feet.map(foot => foot.form.pattern.size).max() else panic("a meter has feet")
   name_width = feet.map(foot => foot.form.name.char_count()).max() else panic("a meter has feet")
 
   var entries = List<Entry>(), at = 0
   if shown.standing is :fit {
-    entries.push(Entry { text: fit_verdict(analysis, line, shown) })
+    entries.push(Entry { text: fit_verdict(poem, line, shown) })
   } else {
-    entries.push(Entry { text: miss_verdict(analysis, line, scanned, shown) })
+    entries.push(Entry { text: miss_verdict(poem, line, scanned, shown) })
     if scanned.is_dead_end { entries.push(page.entry(vowel_advice, caution)) }
   }
 
@@ -47,24 +47,24 @@ pub fn of_reading(analysis: Poem, line: Size, scanned: Scan, shown: Reading) -> 
   entries
 }
 
-fn fit_verdict(analysis: Poem, line: Size, shown: Reading) -> Row {
-  var runs = page.row("Fits {analysis.names([shown.meter])}.", good)
-  others = analysis.ranked_fits(line).filter(meter => meter != shown.meter)
+fn fit_verdict(poem: Poem, line: Size, shown: Reading) -> Row {
+  var runs = page.row("Fits {poem.names([shown.meter])}.", good)
+  others = poem.ranked_fits(line).filter(meter => meter != shown.meter)
   if not others.is_empty() {
-    runs.push(Run { text: " It also fits {analysis.names(others)}." })
+    runs.push(Run { text: " It also fits {poem.names(others)}." })
   }
 
-  favored = analysis.narrow(analysis.fits(line))
-  rivals = if favored.has(shown.meter) { analysis.leading() } else { favored }
+  favored = poem.narrow(poem.fits(line))
+  rivals = if favored.has(shown.meter) { poem.leading() } else { favored }
   if not rivals.has(shown.meter) {
-    runs.push(Run { text: " More of the poem fits {analysis.names(rivals)}.", style: caution })
+    runs.push(Run { text: " More of the poem fits {poem.names(rivals)}.", style: caution })
   }
 
   runs
 }
 
-fn miss_verdict(analysis: Poem, line: Size, scanned: Scan, shown: Reading) -> Row {
-  name = analysis.names([shown.meter])
+fn miss_verdict(poem: Poem, line: Size, scanned: Scan, shown: Reading) -> Row {
+  name = poem.names([shown.meter])
   broken = broken_feet(shown.alignment.feet)
   how = match broken {
     [] if scanned.is_dead_end => "is unfinished"
@@ -73,7 +73,7 @@ fn miss_verdict(analysis: Poem, line: Size, scanned: Scan, shown: Reading) -> Ro
     else => "breaks in feet {broken.join(", ")}"
   }
 
-  opening = if analysis.fits(line).is_empty() { "No meter fits. " } else { "" }
+  opening = if poem.fits(line).is_empty() { "No meter fits. " } else { "" }
   subject = if shown.standing is :nearest {
     "The nearest is {name}, which"
   } else {
@@ -122,7 +122,7 @@ fn remark(foot: Foot, scanned: Scan, start: Int) -> Run {
 }
 
 // How a line stands in its verse. There's nothing to say of a note or a blank line.
-pub fn of_verse(analysis: Poem, found: Verses, line: Size) -> List<Row> {
+pub fn of_verse(poem: Poem, found: Verses, line: Size) -> List<Row> {
   half = found.halves[line] else return []
   place = match half {
     :first => "This is a first half."
@@ -131,9 +131,9 @@ pub fn of_verse(analysis: Poem, found: Verses, line: Size) -> List<Row> {
   }
 
   var rows: List<Row> = [page.row(place, Style {})]
-  if analysis.fits(line).is_empty() { return rows }
-  kept = found.scheme else return rows + [why_unchecked(analysis, found.meters)]
-  ending = verses.ending_of(analysis, found.meters[0], line, half) else return rows
+  if poem.fits(line).is_empty() { return rows }
+  kept = found.scheme else return rows + [why_unchecked(poem, found.meters)]
+  ending = verses.ending_of(poem, found.meters[0], line, half) else return rows
 
   pattern = syllables.marks(ending.pattern)
   if kept.is_tasri(ending) {
@@ -153,11 +153,11 @@ pub fn of_verse(analysis: Poem, found: Verses, line: Size) -> List<Row> {
   rows
 }
 
-fn why_unchecked(analysis: Poem, meters: [Size]) -> Row {
+fn why_unchecked(poem: Poem, meters: [Size]) -> Row {
   reason: Text = if meters.size > 1 {
     "the poem has more than one meter"
   } else {
-    "the table has no verse rows for {analysis.names(meters)}"
+    "the table has no verse rows for {poem.names(meters)}"
   }
 
   page.row("Endings and rhyme aren't checked, since {reason}.", muted)

@@ -140,7 +140,7 @@ pub fn spelled(weights: [Weight]) -> Text {
   weights.map(weight => if weight is :short { "ta" } else { "naa" }).join(" ")
 }
 
-// A poem as the model sees it, with its weights as they're typed. A line with no verse has none.
+// A poem as the model sees it, with its weights as they're typed. A blank line has none.
 pub data Model { table: List<Meter>, lines: List<List<Weight>> }
 
 fn Model.indexes(self) -> List<Size> { List.filled_by(@table.size, index => index) }

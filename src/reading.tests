@@ -6,9 +6,9 @@ import ./model { Model }
 
 // The readings of the first line.
 fn readings_of(lines: [Text]) -> List<(Text, Standing)> {
-  analysis = Poem.new(starter_meters(), lines)
-  readings(analysis, 0, syllables.scan_line(lines[0]))
-    .map(reading => (analysis.names([reading.meter]), reading.standing))
+  poem = Poem.new(starter_meters(), lines)
+  readings(poem, 0, syllables.scan_line(lines[0]))
+    .map(reading => (poem.names([reading.meter]), reading.standing))
 }
 
 test "a line that fits nothing is read in every meter, the nearest first" {
@@ -37,9 +37,9 @@ test "with any table, each line has the readings that a slow search finds" (seed
   table = model.random_table(edit rng)
   lines = model.every_line(6).filter(_ => rng.below(12) == 0)
   plain = Model { table, lines }
-  analysis = Poem.new(table, lines.map(model.spelled))
+  poem = Poem.new(table, lines.map(model.spelled))
   for line, weights in lines {
-    found = readings(analysis, line, syllables.scan_line(model.spelled(weights)))
+    found = readings(poem, line, syllables.scan_line(model.spelled(weights)))
     expect found.map(reading => (reading.meter, "{reading.standing.name}")) == plain.turns(line)
   }
 }
@@ -73,23 +73,23 @@ test "a line that can be finished in its poem's meter is first shown so, and doe
 ) {
   var rng = random.new(seed)
   table = model.random_table(edit rng)
-  verse = List.filled_by(1 + rng.below(2), _ => {
+  others = List.filled_by(1 + rng.below(2), _ => {
     patterns = model.every_pattern(table[rng.below(table.size)])
     model.spelled(patterns[rng.below(patterns.size)])
   })
 
-  own = Poem.new(table, verse).leading()
+  own = Poem.new(table, others).leading()
   for text in short_starts() {
     scanned = syllables.scan_line(text)
     if table.any(meter => model.every_pattern(meter).has(scanned.weights())) { continue }
     begun = own.filter(meter => can_be_finished(table[meter], text))
     if begun.is_empty() { continue }
 
-    analysis = Poem.new(table, [text] + verse)
-    nearest = readings(analysis, 0, scanned)[..begun.size]
+    poem = Poem.new(table, [text] + others)
+    nearest = readings(poem, 0, scanned)[..begun.size]
     expect nearest.map(reading => reading.meter) == begun
     expect nearest.all(reading => not reading.alignment.is_broken())
-    expect nearest.all(reading => reading.standing is :nearest) and analysis.fits(0).is_empty()
+    expect nearest.all(reading => reading.standing is :nearest) and poem.fits(0).is_empty()
   }
 }
 
@@ -104,8 +104,8 @@ test "no start of a line that the starter table permits is shown broken in a poe
   }))
 
   for text in starts {
-    analysis = Poem.new(table, [text, model.spelled(own)])
-    shown = readings(analysis, 0, syllables.scan_line(text))[0]
+    poem = Poem.new(table, [text, model.spelled(own)])
+    shown = readings(poem, 0, syllables.scan_line(text))[0]
     expect shown.standing is :fit or shown.meter == meter
     expect not shown.alignment.is_broken()
   }

@@ -14,37 +14,36 @@ pub data Verses {
   problems: List<Size>,  // the lines that have a mark or fit nothing, in order
 }
 
-pub fn check(analysis: Poem) -> Verses {
-  spec count = analysis.texts.size
-  claim result.meters == analysis.leading()
+pub fn check(poem: Poem) -> Verses {
+  spec count = poem.texts.size
+  claim result.meters == poem.leading()
   claim result.halves.size == count and result.marks.size == count
-  claim every line in 0..count { result.halves[line] == half_at(analysis.outlines, line) }
+  claim every line in 0..count { result.halves[line] == half_at(poem.outlines, line) }
 
   // Endings and rhyme are checked just when the poem has one meter, and that has verse rows.
   claim (result.scheme is not none)
-    == (result.meters.size == 1 and not analysis.meters[result.meters[0]].verse_rows.is_empty())
-  claim result.scheme == scheme_of(analysis, result.meters, result.halves)
+    == (result.meters.size == 1 and not poem.meters[result.meters[0]].verse_rows.is_empty())
+  claim result.scheme == scheme_of(poem, result.meters, result.halves)
 
   claim every line in 0..count {
-    result.marks[line]
-      == marks_of(analysis, result.meters, result.scheme, line, result.halves[line])
+    result.marks[line] == marks_of(poem, result.meters, result.scheme, line, result.halves[line])
   }
 
   claim result.problems.is_sorted()
   claim every line: Size {
     result.problems.has(line)
       == (line < count
-        and not analysis.meters.is_empty()
+        and not poem.meters.is_empty()
         and (not result.marks[line].is_empty()
-          or (analysis.outlines[line].is_half_line and analysis.fits(line).is_empty())))
+          or (poem.outlines[line].is_half_line and poem.fits(line).is_empty())))
   }
 
-  (meters, halves) = (analysis.leading(), pair_off(analysis.outlines))
-  kept = scheme_of(analysis, meters, halves)
-  marks = List.filled_by(halves.size, line => marks_of(analysis, meters, kept, line, halves[line]))
-  problems = analysis.line_indexes().filter(line => {
-    fits_nothing = halves[line] is not none and analysis.fits(line).is_empty()
-    not analysis.meters.is_empty() and (fits_nothing or not marks[line].is_empty())
+  (meters, halves) = (poem.leading(), pair_off(poem.outlines))
+  kept = scheme_of(poem, meters, halves)
+  marks = List.filled_by(halves.size, line => marks_of(poem, meters, kept, line, halves[line]))
+  problems = poem.line_indexes().filter(line => {
+    fits_nothing = halves[line] is not none and poem.fits(line).is_empty()
+    not poem.meters.is_empty() and (fits_nothing or not marks[line].is_empty())
   })
 
   Verses { meters, halves, scheme: kept, marks, problems }
@@ -64,28 +63,26 @@ pub fn Verses.problem_after(self, line: Size) -> Size? {
   @problems.first_where(problem => problem > line) else @problems.first()
 }
 
-fn scheme_of(analysis: Poem, meters: [Size], halves: [Half?]) -> Scheme? {
+fn scheme_of(poem: Poem, meters: [Size], halves: [Half?]) -> Scheme? {
   [meter] = meters else return none
-  endings =
-    analysis.line_indexes().filter_map(line => ending_of(analysis, meter, line, halves[line]))
-  scheme.find(endings, analysis.meters[meter].verse_rows)
+  endings = poem.line_indexes().filter_map(line => ending_of(poem, meter, line, halves[line]))
+  scheme.find(endings, poem.meters[meter].verse_rows)
 }
 
 // Returns none for a line that isn't checked, since it has no partner or doesn't fit the meter.
-pub fn ending_of(analysis: Poem, meter: Size, line: Size, half: Half?) -> Ending? {
-  claim (result is not none) == (half is some(:first | :second) and analysis.fits(line).has(meter))
+pub fn ending_of(poem: Poem, meter: Size, line: Size, half: Half?) -> Ending? {
+  claim (result is not none) == (half is some(:first | :second) and poem.fits(line).has(meter))
   claim if result is some(ending) { ending.is_second == (half == :second) }
 
   if half is not some(:first | :second) { return none }
-  pattern = try analysis.last_foot(line, meter)
-  Ending { is_second: half == :second, rhyme: analysis.outlines[line].rhyme, pattern }
+  pattern = try poem.last_foot(line, meter)
+  Ending { is_second: half == :second, rhyme: poem.outlines[line].rhyme, pattern }
 }
 
-fn marks_of(analysis: Poem, meters: [Size], kept: Scheme?, line: Size, half: Half?) -> List<Mark> {
+fn marks_of(poem: Poem, meters: [Size], kept: Scheme?, line: Size, half: Half?) -> List<Mark> {
   claim result.has(:meter)
-    == (analysis.fits(line).size > 0
-      and every meter in meters { not analysis.fits(line).has(meter) })
-  claim if kept is some(own) and ending_of(analysis, meters[0], line, half) is some(ending) {
+    == (poem.fits(line).size > 0 and every meter in meters { not poem.fits(line).has(meter) })
+  claim if kept is some(own) and ending_of(poem, meters[0], line, half) is some(ending) {
     result.has(:ending) == (not scheme.keeps(ending, own.row, own.rhyme))
       and result.has(:rhyme)
         == (half == :second and own.rhyme is some(rhyme) and rhyme != ending.rhyme)
@@ -94,13 +91,13 @@ fn marks_of(analysis: Poem, meters: [Size], kept: Scheme?, line: Size, half: Hal
   }
 
   // A line that's still being typed, or is in another meter, is never blamed for how it ends.
-  claim if analysis.fits(line).is_empty() { result.is_empty() }
+  claim if poem.fits(line).is_empty() { result.is_empty() }
   claim if result.has(:meter) { result.size == 1 }
 
-  fits = analysis.fits(line)
+  fits = poem.fits(line)
   var marks = List<Mark>()
   if not fits.is_empty() and not fits.any(meter => meters.has(meter)) { marks.push(:meter) }
-  if kept is some(own) and ending_of(analysis, meters[0], line, half) is some(ending) {
+  if kept is some(own) and ending_of(poem, meters[0], line, half) is some(ending) {
     if not own.admits_pattern(ending) { marks.push(:ending) }
     if ending.is_second and not own.admits_rhyme(ending.rhyme) { marks.push(:rhyme) }
   }

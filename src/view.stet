@@ -35,7 +35,7 @@ pub fn show(edit app: App) {
   }
 
   title_bar(app)
-  if app.screen is :verse { verse_screen(app) } else { table_screen(app) }
+  if app.screen is :poem { poem_screen(app) } else { table_screen(app) }
   if app.rescued is some(rescued) { rescued_notice(rescued) }
   match app.notice {
     some(:saved) => ui.label(" Saved.", style: good)
@@ -44,14 +44,14 @@ pub fn show(edit app: App) {
   }
 
   ui.text(" The meter table is partial: sound verse may still fit nothing in it.", style: muted)
-  if app.screen is :verse {
+  if app.screen is :poem {
     if ui.is_pressed(:tab, help: "next meter") { app.cycle(1) }
     if ui.is_pressed(:tab, mods: :shift) { app.cycle(-1) }
     if ui.is_pressed(:char('v'), mods: :ctrl) or ui.is_pressed(:function(2)) { app.toggle_fold() }
     if ui.is_pressed(:char('t'), mods: :ctrl, help: "meter table") { app.show(:table) }
   } else if ui.is_pressed(:char('t'), mods: :ctrl, help: "back to the poem")
       or ui.is_pressed(:escape) {
-    app.show(:verse)
+    app.show(:poem)
   }
 
   if ui.is_pressed(:char('g'), mods: :ctrl, help: "guide") or ui.is_pressed(:function(1)) {
@@ -133,16 +133,16 @@ fn title_bar(app: App) {
     file = app.file(app.screen)
     ui.label(file.name())
     if file.is_unsaved() { ui.label(unsaved_mark, width: :fixed(unsaved_mark.size)) }
-    if app.screen is :verse {
+    if app.screen is :poem {
       ui.label(poem_summary(app.poem), align: :right, width: :fill)
     }
   })
 }
 
-fn poem_summary(analysis: Poem) -> Text {
-  leading = analysis.leading()
-  count = analysis.support(leading.first() else return "")
-  var names = leading.map(meter => analysis.meters[meter].name)
+fn poem_summary(poem: Poem) -> Text {
+  leading = poem.leading()
+  count = poem.support(leading.first() else return "")
+  var names = leading.map(meter => poem.meters[meter].name)
   last = names.remove(names.size - 1)
   if names.is_empty() {
     return "{count.with_noun("half-line fits", "half-lines fit")} {last}"
@@ -153,16 +153,16 @@ fn poem_summary(analysis: Poem) -> Text {
 
 // The poem, and below it a panel about the cursor's line, which takes at most half of the height.
 // A line may have any number of breaks, so those are cut off to leave room for its verse.
-fn verse_screen(app: App) {
+fn poem_screen(app: App) {
   ui.with_size((columns, height) => {
     width = max(columns - 2, 1)
     scansion = explain(app).flat_map(entry => entry.rows(width))
-    verse = explanation.of_verse(app.poem, app.verses, app.verse.document.line_index())
+    verse = explanation.of_verse(app.poem, app.verses, app.poem_file.document.line_index())
       .flat_map(runs => tui.wrap(runs, width))
     room = min(max(scansion.size + verse.size, panel_rows), height / 2)
     upper = min(min(scansion.size, room), max(room - verse.size, scansion_rows))
 
-    ui.canvas((edit frame) => draw_verse(edit frame, app))
+    ui.canvas((edit frame) => draw_poem(edit frame, app))
     problem_rule(app.verses.problems.size)
     panel_part(scansion, upper)
     panel_part(verse, room - upper)
@@ -191,7 +191,7 @@ fn panel_part(rows: [Row], height: Size) {
 }
 
 fn table_screen(app: App) {
-  ui.canvas((edit frame) => page.draw(edit frame, app.table.document, 0, (line, text) => {
+  ui.canvas((edit frame) => page.draw(edit frame, app.table_file.document, 0, (line, text) => {
     Block { flagged: if app.mistake?.line_index == line { (0, text.size) } else { none } }
   }))
 
@@ -212,8 +212,8 @@ fn explain(app: App) -> List<Entry> {
 
   if app.poem.meters.is_empty() { return [page.entry("The meter table is empty.", caution)] }
 
-  line = app.verse.document.line_index()
-  text = app.verse.document.lines()[line]
+  line = app.poem_file.document.line_index()
+  text = app.poem_file.document.lines()[line]
   scanned = syllables.scan_line(text)
   if scanned.slip is some(slip) { return explanation.of_slip(slip) }
   if scanned.lacks_vowel { return [page.entry("There's no vowel yet.", muted)] }
@@ -221,13 +221,13 @@ fn explain(app: App) -> List<Entry> {
   explanation.of_reading(app.poem, line, scanned, shown)
 }
 
-fn draw_verse(edit frame: Frame, app: App) {
+fn draw_poem(edit frame: Frame, app: App) {
   longest = app.poem.meters.map(meter => tui.display_width(meter.name)).max() else 0
   side = min(max(side_width, longest + name_margin), frame.columns / 4)
   width = max(frame.columns - side - page.gutter_width(app.poem.texts.size), 0)
   page.draw(
     edit frame,
-    app.verse.document,
+    app.poem_file.document,
     side,
     (line, text) => shown_block(app, line, text, width, side),
   )
@@ -235,10 +235,10 @@ fn draw_verse(edit frame: Frame, app: App) {
 
 fn shown_block(app: App, line: Size, text: Str, width: Size, side: Size) -> Block {
   // Just the lines that fit are folded, apart from the cursor's, and only while the poem is.
-  spec in_full = verse_block(app, line, text, width)
+  spec in_full = full_block(app, line, text, width)
   claim if app.is_folded
       and app.poem.fits(line).size > 0
-      and line != app.verse.document.line_index() {
+      and line != app.poem_file.document.line_index() {
     result.below.is_empty()
   } else {
     result == in_full
@@ -248,20 +248,20 @@ fn shown_block(app: App, line: Size, text: Str, width: Size, side: Size) -> Bloc
   claim result.beside == in_full.beside
     or result.beside == [Entry { text: in_full.beside.flat_map(entry => entry.label + entry.text) }]
 
-  block = verse_block(app, line, text, width)
+  block = full_block(app, line, text, width)
   if not app.is_line_folded(line) { return block }
   block.folded(side, gap: max(width - tui.display_width(text), 0))
 }
 
 // What's drawn below and beside one line of the poem, in full.
-fn verse_block(app: App, line: Size, text: Str, width: Size) -> Block {
-  // A line of verse always has its meters and then its marks, whichever reading Tab has come to.
-  spec verse = syllables.scan_line(text)
+fn full_block(app: App, line: Size, text: Str, width: Size) -> Block {
+  // A half-line always has its meters and then its marks, whichever reading Tab has come to.
+  spec scan = syllables.scan_line(text)
   claim if app.poem.texts.get(line) == text
-      and verse.slip is none
-      and not verse.syllables.is_empty()
+      and scan.slip is none
+      and not scan.syllables.is_empty()
       and not app.poem.meters.is_empty() {
-    app.shown_reading(line, verse) is some(shown)
+    app.shown_reading(line, scan) is some(shown)
       and result.beside == meter_list(app.poem, line, shown) + mark_list(app.verses.marks[line])
   }
 
@@ -286,24 +286,24 @@ fn mark_list(marks: [Mark]) -> List<Entry> {
 
 // Lists every meter that a line fits, and points at the one whose feet are drawn. Those that the
 // other lines speak against are in parentheses.
-fn meter_list(analysis: Poem, line: Size, shown: Reading) -> List<Entry> {
+fn meter_list(poem: Poem, line: Size, shown: Reading) -> List<Entry> {
   // There's an entry for each of them, and no other unless the reading that's shown doesn't fit.
-  spec ranked = analysis.ranked_fits(line)
+  spec ranked = poem.ranked_fits(line)
   claim if shown.standing is :fit and not ranked.is_empty() { result.size == ranked.size }
   claim every at, meter in ranked {
     at < result.size
       and is_entry(
         result[at],
-        analysis.meters[meter].name,
+        poem.meters[meter].name,
         is_shown: meter == shown.meter,
-        is_favored: analysis.narrow(analysis.fits(line)).has(meter),
+        is_favored: poem.narrow(poem.fits(line)).has(meter),
       )
   }
 
-  favored = analysis.narrow(analysis.fits(line))
-  var entries = analysis.ranked_fits(line).map(meter => {
+  favored = poem.narrow(poem.fits(line))
+  var entries = poem.ranked_fits(line).map(meter => {
     pointer = if meter == shown.meter { "▸ " } else { "  " }
-    name = analysis.meters[meter].name
+    name = poem.meters[meter].name
     if favored.has(meter) {
       named(pointer, name, good)
     } else {
@@ -314,7 +314,7 @@ fn meter_list(analysis: Poem, line: Size, shown: Reading) -> List<Entry> {
   if entries.is_empty() { entries.push(page.entry("  no fit", caution)) }
   if shown.standing is not :fit {
     relation = if shown.standing is :nearest { "near" } else { "not" }
-    entries.push(named("▸ {relation} ", analysis.names([shown.meter]), caution))
+    entries.push(named("▸ {relation} ", poem.names([shown.meter]), caution))
   }
 
   entries

@@ -57,7 +57,7 @@ pub fn screen_after(keys: Str, size: (Int, Int) = (80, 24)) -> Text {
   editor.press(keys)
 }
 
-pub fn Editor.document(self) -> read Document { @app.verse.document }
+pub fn Editor.document(self) -> read Document { @app.poem_file.document }
 
 // Moves to a line, and returns the screen.
 pub fn Editor.visit(edit self, number: Int) -> Text {

@@ -81,7 +81,7 @@ test "the key for folding does nothing in the table, the guide or a question" {
   before = editor.press(start + opening)
   expect before.contains(shown) and editor.press(each(ctrl_v, f2)) == before
   expect heights(editor.press(closing), 3) == [3, height, height]
-  expect editor.app.table.document.text() == meter_table.starter_text()
+  expect editor.app.table_file.document.text() == meter_table.starter_text()
 }
 
 test "folding keeps the notices, and the meter that Tab chose" {
