@@ -55,7 +55,7 @@ fn fit_verdict(poem: Poem, line: Size, shown: Reading) -> Row {
   }
 
   favored = poem.narrow(poem.fits(line))
-  rivals = if favored.has(shown.meter) { poem.leading() } else { favored }
+  rivals = if favored.has(shown.meter) { poem.own_meters() } else { favored }
   if not rivals.has(shown.meter) {
     runs.push(Run { text: " More of the poem fits {poem.names(rivals)}.", style: caution })
   }
@@ -132,8 +132,8 @@ pub fn of_verse(poem: Poem, found: Verses, line: Size) -> List<Row> {
 
   var rows: List<Row> = [page.row(place, Style {})]
   if poem.fits(line).is_empty() { return rows }
-  kept = found.scheme else return rows + [why_unchecked(poem, found.meters)]
-  ending = verses.ending_of(poem, found.meters[0], line, half) else return rows
+  kept = found.scheme else return rows + [why_unchecked(poem, found.own_meters)]
+  ending = verses.ending_of(poem, found.own_meters[0], line, half) else return rows
 
   pattern = syllables.marks(ending.pattern)
   if kept.is_tasri(ending) {
@@ -153,11 +153,11 @@ pub fn of_verse(poem: Poem, found: Verses, line: Size) -> List<Row> {
   rows
 }
 
-fn why_unchecked(poem: Poem, meters: [Size]) -> Row {
-  reason: Text = if meters.size > 1 {
+fn why_unchecked(poem: Poem, own_meters: [Size]) -> Row {
+  reason: Text = if own_meters.size > 1 {
     "the poem has more than one meter"
   } else {
-    "the table has no verse rows for {poem.names(meters)}"
+    "the table has no verse rows for {poem.names(own_meters)}"
   }
 
   page.row("Endings and rhyme aren't checked, since {reason}.", muted)

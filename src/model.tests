@@ -159,7 +159,7 @@ fn Model.most_supported(self, meters: [Size]) -> List<Size> {
   meters.filter(meter => @support(meter) > 0 and @support(meter) == most)
 }
 
-pub fn Model.leading(self) -> List<Size> { @most_supported(@indexes()) }
+pub fn Model.own_meters(self) -> List<Size> { @most_supported(@indexes()) }
 
 pub fn Model.favored(self, line: Size) -> List<Size> { @most_supported(@fits(line)) }
 
@@ -167,11 +167,13 @@ pub fn Model.favored(self, line: Size) -> List<Size> { @most_supported(@fits(lin
 pub fn Model.begins_own(self, line: Size, meter: Size) -> Bool {
   typed = @lines[line]
   last = typed.size - 1
-  @fits(line).is_empty() and @leading().has(meter) and every_pattern(@table[meter]).any(pattern => {
-    pattern.size > typed.size
-      and pattern[..last] == typed[..last]
-      and (pattern[last] is :long or typed[last] is :short)
-  })
+  @fits(line).is_empty()
+    and @own_meters().has(meter)
+    and every_pattern(@table[meter]).any(pattern => {
+      pattern.size > typed.size
+        and pattern[..last] == typed[..last]
+        and (pattern[last] is :long or typed[last] is :short)
+    })
 }
 
 // The meters that Tab goes through, in order, each with "fit", "nearest" or "miss".
@@ -192,8 +194,8 @@ pub fn Model.turns(self, line: Size) -> List<(Size, Text)> {
       + by_cost.filter(meter => not nearest.has(meter)).map(meter => (meter, "miss"))
   }
 
-  own = @leading()
-  others = if own.any(meter => fits.has(meter)) { [] } else { own }
+  own_meters = @own_meters()
+  others = if own_meters.any(meter => fits.has(meter)) { [] } else { own_meters }
   fits.sorted_by(meter => not favored.has(meter)).map(meter => (meter, "fit"))
     + others.map(meter => (meter, "miss"))
 }
@@ -247,21 +249,21 @@ fn poem_row(rows: [VerseRow], checked: [Checked], rhyme: Str?) -> VerseRow {
 
 // The marks that stand beside each line.
 pub fn Model.line_marks(self) -> List<List<Text>> {
-  own = @leading()
+  own_meters = @own_meters()
   var found = List.filled(@lines.size, List<Text>())
   for line in 0..@lines.size {
     fits = @fits(line)
-    if fits.size > 0 and own.all(meter => not fits.has(meter)) { found[line].push("meter?") }
+    if fits.size > 0 and own_meters.all(meter => not fits.has(meter)) { found[line].push("meter?") }
   }
 
-  if own.size != 1 or @table[own[0]].verse_rows.is_empty() { return found }
-  checked = @checked(@table[own[0]])
+  if own_meters.size != 1 or @table[own_meters[0]].verse_rows.is_empty() { return found }
+  checked = @checked(@table[own_meters[0]])
   rhymes = checked.filter(half => not half.is_first).map(half => half.rhyme)
   rhyme = rhymes.first_where(one => {
     rhymes.all(other => rhymes.count(it => it == one) >= rhymes.count(it => it == other))
   })
 
-  row = poem_row(@table[own[0]].verse_rows, checked, rhyme)
+  row = poem_row(@table[own_meters[0]].verse_rows, checked, rhyme)
   for half in checked {
     if not half.keeps(row, rhyme) { found[half.line].push("ending?") }
     if not half.is_first and half.rhyme != rhyme { found[half.line].push("rhyme?") }

@@ -148,8 +148,8 @@ pub fn Poem.ranked_fits(self, line: Size) -> List<Size> {
   favored + @fits(line).filter(meter => not favored.has(meter))
 }
 
-// The meters that the most half-lines fit, or none if no half-line fits any.
-pub fn Poem.leading(self) -> List<Size> {
+// The poem's own meters are those that the most half-lines fit. It has none if no line fits any.
+pub fn Poem.own_meters(self) -> List<Size> {
   most = @supports.max()
   @meter_indexes().filter(meter => @support(meter) > 0 and @support(meter) == most)
 }

@@ -26,7 +26,7 @@ test "one stray line doesn't outweigh the rest, and keeps its own meter" {
 
 test "a note or a line with a slip fits nothing, even if its start would" {
   expect choice([each("# {tawil_line}", "{tawil_line} lae")]) == ""
-  expect Poem.new(starter_meters(), ["laa"]).leading().is_empty()
+  expect Poem.new(starter_meters(), ["laa"]).own_meters().is_empty()
 }
 
 test "changing one line leaves the poem as a fresh look would find it" {

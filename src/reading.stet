@@ -35,9 +35,9 @@ pub fn readings(poem: Poem, line: Size, scanned: Scan) -> List<Reading> {
   if fits.is_empty() { return by_nearness(poem, scanned) }
 
   found = fits.map(meter => fit(poem, meter, scanned))
-  leading = poem.leading()
-  if leading.any(meter => fits.has(meter)) { return found }
-  found + leading.map(meter => miss(poem, meter, scanned, prefers_stopping: false))
+  own_meters = poem.own_meters()
+  if own_meters.any(meter => fits.has(meter)) { return found }
+  found + own_meters.map(meter => miss(poem, meter, scanned, prefers_stopping: false))
 }
 
 // Each foot is unbroken and has a form that's permitted there, and together they spell the weights.
@@ -71,7 +71,7 @@ pub spec fn is_by_nearness(poem: Poem, scanned: Scan, found: [Reading]) -> Bool 
 pub spec fn is_lined_up(poem: Poem, scanned: Scan, reading: Reading) -> Bool {
   meter = poem.meters[reading.meter]
   start = alignment.sound_start(meter, scanned)
-  if poem.leading().has(reading.meter) and start is not none {
+  if poem.own_meters().has(reading.meter) and start is not none {
     reading.alignment == start
   } else {
     reading.alignment == alignment.nearest(meter, scanned)
@@ -79,7 +79,7 @@ pub spec fn is_lined_up(poem: Poem, scanned: Scan, reading: Reading) -> Bool {
 }
 
 pub spec fn is_own_start(poem: Poem, reading: Reading) -> Bool {
-  poem.leading().has(reading.meter) and not reading.alignment.is_broken()
+  poem.own_meters().has(reading.meter) and not reading.alignment.is_broken()
 }
 
 pub spec fn is_as_near(poem: Poem, a: Reading, b: Reading) -> Bool {
@@ -98,7 +98,7 @@ pub spec fn is_nearer(poem: Poem, a: Reading, b: Reading) -> Bool {
 // In that order, a line that's a sound start in one of the poem's meters is first shown in one of
 // them, with no break.
 pub proof fn sound_start_is_first(poem: Poem, scanned: Scan, found: [Reading], meter: Size) {
-  require is_by_nearness(poem, scanned, found) and poem.leading().has(meter)
+  require is_by_nearness(poem, scanned, found) and poem.own_meters().has(meter)
   claim if alignment.sound_start(poem.meters[meter], scanned) is not none {
     found[0].standing is :nearest and is_own_start(poem, found[0])
   }
@@ -109,22 +109,23 @@ fn by_nearness(poem: Poem, scanned: Scan) -> List<Reading> {
 
   // In one of the poem's own meters, a line that fits nothing stops early if that spares it a
   // break.
-  own = poem.leading()
-  var found = poem.meter_indexes()
-    .map(meter => { miss(poem, meter, scanned, prefers_stopping: own.has(meter)) })
+  own_meters = poem.own_meters()
+  var found = poem.meter_indexes().map(meter => {
+    miss(poem, meter, scanned, prefers_stopping: own_meters.has(meter))
+  })
 
-  found.sort_by(reading => (reading.distance(own), -poem.support(reading.meter)))
-  least = found.first()?.distance(own)
+  found.sort_by(reading => (reading.distance(own_meters), -poem.support(reading.meter)))
+  least = found.first()?.distance(own_meters)
   for edit reading in found {
-    if reading.distance(own) == least { reading.standing = :nearest }
+    if reading.distance(own_meters) == least { reading.standing = :nearest }
   }
 
   found
 }
 
-// The least is the nearest. `own` has the poem's meters.
-fn Reading.distance(self, own: [Size]) -> (Bool, Int) {
-  (not own.has(@meter) or @alignment.is_broken(), @alignment.cost)
+// The least is the nearest. `own_meters` has the poem's meters.
+fn Reading.distance(self, own_meters: [Size]) -> (Bool, Int) {
+  (not own_meters.has(@meter) or @alignment.is_broken(), @alignment.cost)
 }
 
 fn fit(poem: Poem, meter: Size, scanned: Scan) -> Reading {

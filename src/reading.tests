@@ -78,11 +78,11 @@ test "a line that can be finished in its poem's meter is first shown so, and doe
     model.spelled(patterns[rng.below(patterns.size)])
   })
 
-  own = Poem.new(table, others).leading()
+  own_meters = Poem.new(table, others).own_meters()
   for text in short_starts() {
     scanned = syllables.scan_line(text)
     if table.any(meter => model.every_pattern(meter).has(scanned.weights())) { continue }
-    begun = own.filter(meter => can_be_finished(table[meter], text))
+    begun = own_meters.filter(meter => can_be_finished(table[meter], text))
     if begun.is_empty() { continue }
 
     poem = Poem.new(table, [text] + others)
@@ -97,14 +97,15 @@ test "no start of a line that the starter table permits is shown broken in a poe
   table = starter_meters()
   meter = each(0..5)
   patterns = model.every_pattern(table[meter])
-  own = patterns.first_where(pattern => table.count(other => other.fit(pattern) is not none) == 1)
-    else panic("each meter has a line of its own")
+  sample = patterns.first_where(
+    pattern => table.count(other => other.fit(pattern) is not none) == 1
+  ) else panic("each meter has a line of its own")
   starts = Set.of(patterns.flat_map(pattern => {
     List.filled_by(pattern.size - 1, last => model.spelled(pattern[..=last]))
   }))
 
   for text in starts {
-    poem = Poem.new(table, [text, model.spelled(own)])
+    poem = Poem.new(table, [text, model.spelled(sample)])
     shown = readings(poem, 0, syllables.scan_line(text))[0]
     expect shown.standing is :fit or shown.meter == meter
     expect not shown.alignment.is_broken()

@@ -7,7 +7,7 @@ pub type Mark = meter | ending | rhyme
 
 // `halves` and `marks` have an item for each line. A note or a blank line is no half.
 pub data Verses {
-  meters: List<Size>,  // the poem's own, which the title bar names
+  own_meters: List<Size>,  // those that the title bar names
   halves: List<Half?>,
   scheme: Scheme?,  // none if endings and rhyme aren't checked
   marks: List<List<Mark>>,
@@ -16,17 +16,18 @@ pub data Verses {
 
 pub fn check(poem: Poem) -> Verses {
   spec count = poem.texts.size
-  claim result.meters == poem.leading()
+  claim result.own_meters == poem.own_meters()
   claim result.halves.size == count and result.marks.size == count
   claim every line in 0..count { result.halves[line] == half_at(poem.outlines, line) }
 
   // Endings and rhyme are checked just when the poem has one meter, and that has verse rows.
   claim (result.scheme is not none)
-    == (result.meters.size == 1 and not poem.meters[result.meters[0]].verse_rows.is_empty())
-  claim result.scheme == scheme_of(poem, result.meters, result.halves)
+    == (result.own_meters.size == 1 and not poem.meters[result.own_meters[0]].verse_rows.is_empty())
+  claim result.scheme == scheme_of(poem, result.own_meters, result.halves)
 
   claim every line in 0..count {
-    result.marks[line] == marks_of(poem, result.meters, result.scheme, line, result.halves[line])
+    result.marks[line]
+      == marks_of(poem, result.own_meters, result.scheme, line, result.halves[line])
   }
 
   claim result.problems.is_sorted()
@@ -38,15 +39,15 @@ pub fn check(poem: Poem) -> Verses {
           or (poem.outlines[line].is_half_line and poem.fits(line).is_empty())))
   }
 
-  (meters, halves) = (poem.leading(), pair_off(poem.outlines))
-  kept = scheme_of(poem, meters, halves)
-  marks = List.filled_by(halves.size, line => marks_of(poem, meters, kept, line, halves[line]))
+  (own_meters, halves) = (poem.own_meters(), pair_off(poem.outlines))
+  kept = scheme_of(poem, own_meters, halves)
+  marks = List.filled_by(halves.size, line => marks_of(poem, own_meters, kept, line, halves[line]))
   problems = poem.line_indexes().filter(line => {
     fits_nothing = halves[line] is not none and poem.fits(line).is_empty()
     not poem.meters.is_empty() and (fits_nothing or not marks[line].is_empty())
   })
 
-  Verses { meters, halves, scheme: kept, marks, problems }
+  Verses { own_meters, halves, scheme: kept, marks, problems }
 }
 
 // The first problem below a line, or else the first in the poem.
@@ -63,8 +64,8 @@ pub fn Verses.problem_after(self, line: Size) -> Size? {
   @problems.first_where(problem => problem > line) else @problems.first()
 }
 
-fn scheme_of(poem: Poem, meters: [Size], halves: [Half?]) -> Scheme? {
-  [meter] = meters else return none
+fn scheme_of(poem: Poem, own_meters: [Size], halves: [Half?]) -> Scheme? {
+  [meter] = own_meters else return none
   endings = poem.line_indexes().filter_map(line => ending_of(poem, meter, line, halves[line]))
   scheme.find(endings, poem.meters[meter].verse_rows)
 }
@@ -79,13 +80,13 @@ pub fn ending_of(poem: Poem, meter: Size, line: Size, half: Half?) -> Ending? {
   Ending { is_second: half == :second, rhyme: poem.outlines[line].rhyme, pattern }
 }
 
-fn marks_of(poem: Poem, meters: [Size], kept: Scheme?, line: Size, half: Half?) -> List<Mark> {
+fn marks_of(poem: Poem, own_meters: [Size], kept: Scheme?, line: Size, half: Half?) -> List<Mark> {
   claim result.has(:meter)
-    == (poem.fits(line).size > 0 and every meter in meters { not poem.fits(line).has(meter) })
-  claim if kept is some(own) and ending_of(poem, meters[0], line, half) is some(ending) {
-    result.has(:ending) == (not scheme.keeps(ending, own.row, own.rhyme))
+    == (poem.fits(line).size > 0 and every meter in own_meters { not poem.fits(line).has(meter) })
+  claim if kept is some(found) and ending_of(poem, own_meters[0], line, half) is some(ending) {
+    result.has(:ending) == (not scheme.keeps(ending, found.row, found.rhyme))
       and result.has(:rhyme)
-        == (half == :second and own.rhyme is some(rhyme) and rhyme != ending.rhyme)
+        == (half == :second and found.rhyme is some(rhyme) and rhyme != ending.rhyme)
   } else {
     not result.has(:ending) and not result.has(:rhyme)
   }
@@ -96,10 +97,10 @@ fn marks_of(poem: Poem, meters: [Size], kept: Scheme?, line: Size, half: Half?) 
 
   fits = poem.fits(line)
   var marks = List<Mark>()
-  if not fits.is_empty() and not fits.any(meter => meters.has(meter)) { marks.push(:meter) }
-  if kept is some(own) and ending_of(poem, meters[0], line, half) is some(ending) {
-    if not own.admits_pattern(ending) { marks.push(:ending) }
-    if ending.is_second and not own.admits_rhyme(ending.rhyme) { marks.push(:rhyme) }
+  if not fits.is_empty() and not fits.any(meter => own_meters.has(meter)) { marks.push(:meter) }
+  if kept is some(found) and ending_of(poem, own_meters[0], line, half) is some(ending) {
+    if not found.admits_pattern(ending) { marks.push(:ending) }
+    if ending.is_second and not found.admits_rhyme(ending.rhyme) { marks.push(:rhyme) }
   }
 
   marks

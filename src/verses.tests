@@ -43,7 +43,7 @@ test "verse rows never change which meters fit, are listed or are nearest" (seed
   lines = plain.lines.map(model.spelled)
   with_rows = Poem.new(plain.table, lines)
   without = Poem.new(plain.table.map(meter => Meter { ..meter, verse_rows: [] }), lines)
-  expect with_rows.outlines == without.outlines and with_rows.leading() == without.leading()
+  expect with_rows.outlines == without.outlines and with_rows.own_meters() == without.own_meters()
   for line, text in lines {
     scanned = syllables.scan_line(text)
     expect reading.readings(with_rows, line, scanned) == reading.readings(without, line, scanned)

@@ -140,9 +140,9 @@ fn title_bar(app: App) {
 }
 
 fn poem_summary(poem: Poem) -> Text {
-  leading = poem.leading()
-  count = poem.support(leading.first() else return "")
-  var names = leading.map(meter => poem.meters[meter].name)
+  own_meters = poem.own_meters()
+  count = poem.support(own_meters.first() else return "")
+  var names = own_meters.map(meter => poem.meters[meter].name)
   last = names.remove(names.size - 1)
   if names.is_empty() {
     return "{count.with_noun("half-line fits", "half-lines fit")} {last}"

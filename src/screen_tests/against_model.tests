@@ -143,11 +143,11 @@ fn check_broken_feet(verdict: Str, rows: [Text]) {
 // The title bar names just the meters that the most half-lines fit, with the count for each.
 fn check_title(title: Str, poem: Model) {
   words = title.replace(",", "").words().map(word => "{word}")
-  leading = poem.leading()
-  expect words.filter(word => word.starts_with("m")) == leading.map(meter => "m{meter}")
+  own_meters = poem.own_meters()
+  expect words.filter(word => word.starts_with("m")) == own_meters.map(meter => "m{meter}")
   expect words.filter_map(word => word.to_int()).first()
-    == leading.first().map(meter => poem.support(meter))
-  expect words.has("each") == (leading.size > 1)
+    == own_meters.first().map(meter => poem.support(meter))
+  expect words.has("each") == (own_meters.size > 1)
 }
 
 // A folded line has just its text, and all of `side` on the same row if there's room.
