@@ -15,8 +15,8 @@ fn scan_of(typed: [Weight]) -> Scan {
 fn nearest_to(meter: Meter, typed: [Weight]) -> Alignment { nearest(meter, scan_of(typed)) }
 
 // Writes a foot's steps as . kept, x swapped, + extra, _ missing and ! stop.
-fn steps_for(feet: [Str], marks: Str) -> Text {
-  aligned = nearest_to(meter_of("test", feet), weights_of(marks))
+fn steps_for(feet: [Str], signs: Str) -> Text {
+  aligned = nearest_to(meter_of("test", feet), weights_of(signs))
   aligned.feet
     .map(foot => {
       foot.steps

@@ -3,19 +3,19 @@ import extra/tui { Editor, Event }
 
 const page_lines = 8
 
-// `mark` is the text's byte-order mark, if it has one. It's kept out of the cursor's reach, since
-// it can't be seen and has to stay first.
-pub type Document { mark: Text, editor: Editor }
+// `byte_order_mark` is empty if the text has none. It's kept out of the cursor's reach, since it
+// can't be seen and has to stay first.
+pub type Document { byte_order_mark: Text, editor: Editor }
 
 // The cursor starts at the top.
 pub fn Document.new(text: Str) -> Document {
   body = text.strip_prefix("\u{feff}") else text
   var editor = Editor.with_text(body, [])
   editor.set_cursor(0)
-  Document { mark: text[..text.size - body.size], editor }
+  Document { byte_order_mark: text[..text.size - body.size], editor }
 }
 
-pub fn Document.text(self) -> Text { @mark + @editor.text() }
+pub fn Document.text(self) -> Text { @byte_order_mark + @editor.text() }
 
 // There's always at least one line. The CR of a CR LF stays in the text, but isn't part of a line.
 pub fn Document.lines(self) -> List<Text> { lines_of(@editor.text()) }

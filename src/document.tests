@@ -53,7 +53,7 @@ test "a byte-order mark stays at the start, and makes no difference to any key" 
   moves: [Key] = [:left, :right, :up, :down, :home, :end]
   edits: [Key] = [:char('a'), :enter, :backspace, :delete]
   keys = choices.map(choice => (moves + edits)[choice % 10])
-  (plain, marked) = (after_keys("# ab\ncd", keys), after_keys("\u{feff}# ab\ncd", keys))
-  expect marked.text() == "\u{feff}{plain.text()}"
-  expect marked.lines() == plain.lines() and marked.line_head() == plain.line_head()
+  (plain, prefixed) = (after_keys("# ab\ncd", keys), after_keys("\u{feff}# ab\ncd", keys))
+  expect prefixed.text() == "\u{feff}{plain.text()}"
+  expect prefixed.lines() == plain.lines() and prefixed.line_head() == plain.line_head()
 }

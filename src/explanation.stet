@@ -34,7 +34,7 @@ pub fn of_reading(poem: Poem, line: Size, scanned: Scan, shown: Reading) -> List
   }
 
   for index, foot in feet {
-    pattern = syllables.marks(foot.form.pattern)
+    pattern = syllables.signs(foot.form.pattern)
     text: Row = [
       Run { text: pattern.pad_end(pattern_width + 2), style: Style { color: :cyan } },
       Run { text: foot.form.name.pad_end(name_width + 2), style: Style { italic: true } },
@@ -135,13 +135,13 @@ pub fn of_verse(poem: Poem, found: Verses, line: Size) -> List<Row> {
   kept = found.scheme else return rows + [why_unchecked(poem, found.own_meters)]
   ending = verses.ending_of(poem, found.own_meters[0], line, half) else return rows
 
-  pattern = syllables.marks(ending.pattern)
+  pattern = syllables.signs(ending.pattern)
   if kept.is_tasri(ending) {
     rows[0].push(Run { text: " Its ending {pattern} is taSrii`: it ends as the verses do." })
   }
 
   if found.marks[line].has(:ending) {
-    expected = kept.expected(ending).map(syllables.marks).join(" or ")
+    expected = kept.expected(ending).map(syllables.signs).join(" or ")
     rows.push(page.row("Its ending is {pattern} where {expected} is expected.", caution))
   }
 

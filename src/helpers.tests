@@ -3,9 +3,9 @@ import ./meters { Form, Meter }
 import ./model
 import ./syllables { Weight }
 
-// Reads marks such as "u-- u---", in which spaces are only for the reader.
-pub fn weights_of(marks: Str) -> List<Weight> {
-  marks.chars.filter_map(mark => Weight.all.first_where(weight => weight.mark == "{mark}"))
+// Reads signs such as "u-- u---", in which spaces are only for the reader.
+pub fn weights_of(signs: Str) -> List<Weight> {
+  signs.chars.filter_map(sign => Weight.all.first_where(weight => weight.sign == "{sign}"))
 }
 
 // Each foot lists its patterns, with spaces between them.
@@ -13,7 +13,7 @@ pub fn meter_of(name: Str, feet: [Str]) -> Meter {
   Meter {
     name,
     feet: feet.map(foot => {
-      foot.words().map(marks => Form { pattern: weights_of(marks), name: marks, explanation: "" })
+      foot.words().map(signs => Form { pattern: weights_of(signs), name: signs, explanation: "" })
     }),
   }
 }

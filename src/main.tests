@@ -265,7 +265,7 @@ test "no control key but the answer to discard puts away an editor with unsaved 
   })
 }
 
-test "a file's own marks and line endings survive an edit" with scenarios {
+test "a file's byte-order mark and line endings survive an edit" with scenarios {
   scene(() => {
     text = "\u{feff}# قصيدة \r\n{tawil_line}\t\r\n\r\nlaa\rlii\0\n"
     write_file("a.txt", text)

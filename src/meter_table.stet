@@ -60,7 +60,7 @@ pub fn parse(text: Str) -> List<Meter> fails Mistake {
 
 fn parse_row(line_index: Size, line: Str) -> Row {
   cells = line.split('|').map(cell => cell.trim())
-  [numbers, marks, name, explanation] = cells else fail Mistake { line_index, kind: :bad_row }
+  [numbers, signs, name, explanation] = cells else fail Mistake { line_index, kind: :bad_row }
   if name.is_empty() or explanation.is_empty() { fail Mistake { line_index, kind: :bad_row } }
 
   feet =
@@ -70,23 +70,23 @@ fn parse_row(line_index: Size, line: Str) -> Row {
   Row {
     line_index,
     feet,
-    form: Form { pattern: parse_pattern(line_index, marks), name, explanation },
+    form: Form { pattern: parse_pattern(line_index, signs), name, explanation },
   }
 }
 
 fn parse_verse_row(line_index: Size, line: Str) -> VerseRow {
   sides = line.trim_prefix("verse").split('|').map(side => {
     if side.is_blank() { fail Mistake { line_index, kind: :bad_verse_row } }
-    side.split(',').map(marks => parse_pattern(line_index, marks.trim()))
+    side.split(',').map(signs => parse_pattern(line_index, signs.trim()))
   })
 
   [first, second] = sides else fail Mistake { line_index, kind: :bad_verse_row }
   VerseRow { first, second }
 }
 
-fn parse_pattern(line_index: Size, marks: Str) -> List<Weight> {
-  pattern = marks.chars.filter(mark => mark != ' ').map(mark => {
-    Weight.all.first_where(weight => weight.mark == "{mark}")
+fn parse_pattern(line_index: Size, signs: Str) -> List<Weight> {
+  pattern = signs.chars.filter(sign => sign != ' ').map(sign => {
+    Weight.all.first_where(weight => weight.sign == "{sign}")
       else fail Mistake { line_index, kind: :bad_pattern }
   })
 

@@ -30,7 +30,7 @@ test "a table reads back as it was written, however its rows are laid out" (seed
       for foot in feet { meter.feet[foot].push(form) }
       cells: List<Text> = [
         feet.map(foot => "{foot + 1}").join(" "),
-        model.marks(form.pattern),
+        model.signs(form.pattern),
         form.name,
         form.explanation,
       ]

@@ -1,7 +1,7 @@
 import ./helpers { meter_of, weights_of }
 
-fn division(feet: [Str], marks: Str) -> Text? {
-  forms = try meter_of("test", feet).fit(weights_of(marks))
+fn division(feet: [Str], signs: Str) -> Text? {
+  forms = try meter_of("test", feet).fit(weights_of(signs))
   forms.map(form => form.name).join(" ")
 }
 

@@ -115,7 +115,7 @@ pub fn random_table(edit rng: Rng) -> List<Meter> {
   table
 }
 
-pub fn marks(weights: [Weight]) -> Text {
+pub fn signs(weights: [Weight]) -> Text {
   weights.map(weight => if weight is :short { "u" } else { "-" }).join("")
 }
 
@@ -124,12 +124,12 @@ pub fn written(meter: Meter) -> Text {
   var text = "meter {meter.name}\n"
   for foot, forms in meter.feet {
     for form in forms {
-      text.add("{foot + 1} | {marks(form.pattern)} | {form.name} | {form.explanation}\n")
+      text.add("{foot + 1} | {signs(form.pattern)} | {form.name} | {form.explanation}\n")
     }
   }
 
   for row in meter.verse_rows {
-    text.add("verse {row.first.map(marks).join(", ")} | {row.second.map(marks).join(", ")}\n")
+    text.add("verse {row.first.map(signs).join(", ")} | {row.second.map(signs).join(", ")}\n")
   }
 
   text
@@ -248,7 +248,7 @@ fn poem_row(rows: [VerseRow], checked: [Checked], rhyme: Str?) -> VerseRow {
 }
 
 // The marks that stand beside each line.
-pub fn Model.line_marks(self) -> List<List<Text>> {
+pub fn Model.marks_by_line(self) -> List<List<Text>> {
   own_meters = @own_meters()
   var found = List.filled(@lines.size, List<Text>())
   for line in 0..@lines.size {
@@ -273,7 +273,7 @@ pub fn Model.line_marks(self) -> List<List<Text>> {
 }
 
 pub fn Model.problems(self) -> List<Size> {
-  found = @line_marks()
+  found = @marks_by_line()
   List.filled_by(@lines.size, line => Size(line)).filter(line => {
     found[line].size > 0 or (@lines[line].size > 0 and @fits(line).is_empty())
   })

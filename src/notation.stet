@@ -1,14 +1,14 @@
-// Lays out the rows that go under a half-line: its syllables, their marks, bars between feet, and
+// Lays out the rows that go under a half-line: its syllables, their signs, bars between feet, and
 // a ^ under each break.
 import extra/tui { Run, Style }
 import ./alignment { Alignment }
 import ./page { Row, muted, wrong }
 import ./syllables { Scan }
 
-const mark_style = Style { color: :cyan, bold: true }
+const sign_style = Style { color: :cyan, bold: true }
 
 // One column of the notation.
-type Cell { syllable: Text, mark: Text, is_break: Bool = false, ends_foot: Bool = false }
+type Cell { syllable: Text, sign: Text, is_break: Bool = false, ends_foot: Bool = false }
 
 // The rows wrap if they don't fit the width. With no alignment, there are no bars.
 pub fn rows(scanned: Scan, aligned: Alignment?, width: Size) -> List<Row> {
@@ -34,12 +34,12 @@ fn band(part: [Cell], bar: Str) -> List<Row> {
   var upper = Row(), lower = Row(), pointers = ""
   for cell in part {
     gap = Run { text: if cell.ends_foot { bar } else { " " }, style: muted }
-    mark = cell.mark.pad_end(cell.syllable.size)
+    sign = cell.sign.pad_end(cell.syllable.size)
     upper.extend([
       Run { text: cell.syllable, style: if cell.is_break { wrong } else { Style {} } },
       gap,
     ])
-    lower.extend([Run { text: mark, style: if cell.is_break { wrong } else { mark_style } }, gap])
+    lower.extend([Run { text: sign, style: if cell.is_break { wrong } else { sign_style } }, gap])
     pointer = if cell.is_break { "^" } else { " " }
     pointers.add(pointer.pad_end(cell.syllable.size + gap.text.char_count()))
   }
@@ -50,7 +50,7 @@ fn band(part: [Cell], bar: Str) -> List<Row> {
 fn cells(scanned: Scan, aligned: Alignment?) -> List<Cell> {
   weights = scanned.weights()
   typed = List.filled_by(weights.size, at => {
-    Cell { syllable: scanned.syllables[at].text, mark: weights[at].mark }
+    Cell { syllable: scanned.syllables[at].text, sign: weights[at].sign }
   })
 
   division = aligned else return typed
@@ -62,9 +62,9 @@ fn cells(scanned: Scan, aligned: Alignment?) -> List<Cell> {
         :kept => found.push(typed[at])
         :swapped | :extra => found.push(Cell { ..typed[at], is_break: true })
         :missing(weight) =>
-          found.push(Cell { syllable: "(?)", mark: "({weight.mark})", is_break: true })
+          found.push(Cell { syllable: "(?)", sign: "({weight.sign})", is_break: true })
         :stop if scanned.is_dead_end => {}
-        :stop => found.push(Cell { syllable: "...", mark: "" })
+        :stop => found.push(Cell { syllable: "...", sign: "" })
       }
 
       if step.takes_syllable() { at += 1 }

@@ -8,7 +8,7 @@ fn drawn_syllables(drawn: [Row], width: Size) -> List<Text> {
   var found = List<Text>()
   for at, line in lines {
     expect line.trim_end().size <= width
-    if not line.contains("a") and not line.contains("i") { continue }  // It's a row of marks.
+    if not line.contains("a") and not line.contains("i") { continue }  // It's a row of signs.
     for column in 0..line.size {
       if line[column] == ' ' or (column > 0 and line[column - 1] != ' ') { continue }
       pointer = if lines.get(at + 2)?.get(column) == '^' { "^" } else { "" }
@@ -19,7 +19,7 @@ fn drawn_syllables(drawn: [Row], width: Size) -> List<Text> {
   found
 }
 
-test "at any width, every syllable is drawn once, over its own mark" {
+test "at any width, every syllable is drawn once, over its own sign" {
   scanned = syllables.scan_line(tawil_line.replace("nabki", "nabkii"))
   aligned = alignment.nearest(starter_meters()[0], scanned)
   width = each(4..70)

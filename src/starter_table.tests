@@ -91,7 +91,7 @@ fn places(meter: Str) -> List<Place> {
   }
 }
 
-fn marks_after(basic: Str, variations: [Variation]) -> Text {
+fn signs_after(basic: Str, variations: [Variation]) -> Text {
   var letters = "{basic}"
   for variation in variations { letters = variation.apply(letters) }
   letters.replace("10", "-").replace("1", "u")
@@ -105,14 +105,14 @@ test "each foot permits just the forms that its variations make, and names those
   for foot, place in places(meter.name) {
     expected = place.forms.map(variations => {
       (
-        marks_after(place.basic, variations),
+        signs_after(place.basic, variations),
         variations.map(variation => "{variation.term}").sorted(),
       )
     })
 
     found = meter.feet[foot].map(form => {
       (
-        syllables.marks(form.pattern),
+        syllables.signs(form.pattern),
         named_in(form.explanation).map(named => "{named.term}").sorted(),
       )
     })
@@ -159,7 +159,7 @@ test "a line isn't called sound if one of its feet has a form from another place
 
 test "the verse rows are the owner's, in order" {
   found = starter_meters().flat_map(meter => meter.verse_rows.map(row => {
-    sides = [row.first, row.second].map(side => side.map(syllables.marks).join(", "))
+    sides = [row.first, row.second].map(side => side.map(syllables.signs).join(", "))
     "{meter.name} {sides.join(" | ")}"
   }))
 

@@ -3,7 +3,8 @@ part syllables_proof
 
 import ./unseen
 
-pub table Weight | mark: Str {
+// A weight's sign is what's drawn under a syllable, and typed in a pattern.
+pub table Weight | sign: Str {
   short          | "u"
   long           | "-"
 }
@@ -282,7 +283,7 @@ pub fn Scan.weights(self) -> List<Weight> {
   weights
 }
 
-pub fn marks(weights: [Weight]) -> Text { weights.map(weight => weight.mark).join("") }
+pub fn signs(weights: [Weight]) -> Text { weights.map(weight => weight.sign).join("") }
 
 // The last consonant of a half-line that has no slip, with any vowel after it, counted long. A
 // rhyme has one spelling, however it was typed. It isn't read from the last syllable's text, in

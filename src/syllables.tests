@@ -2,7 +2,7 @@ fn split(text: Str) -> Text {
   scan(text).syllables.map(syllable => syllable.text).join(".")
 }
 
-fn marks_of(text: Str) -> Text { marks(scan(text).weights()) }
+fn signs_of(text: Str) -> Text { signs(scan(text).weights()) }
 
 fn rhyme(text: Str) -> Text { scan(text).rhyme }
 
@@ -15,11 +15,11 @@ fn slip_in(text: Str) -> (SlipKind, Text)? {
 test "syllables run across words" {
   line = "bi-siqTi l-liwaa bayna d-dakhuuli fa-Hawmali"
   expect split(line) == "bi.siq.Til.li.waa.bay.nad.da.khuu.li.fa.Haw.ma.li"
-  expect marks_of(line) == "u--u---u-uu-u-"
+  expect signs_of(line) == "u--u---u-uu-u-"
 }
 
 test "the final syllable is long, whatever it has" {
-  expect marks_of(each("kataba", "katabaa", "katabat", "katabakt", "katabaan", "kataba! ")) == "uu-"
+  expect signs_of(each("kataba", "katabaa", "katabat", "katabakt", "katabaan", "kataba! ")) == "uu-"
 }
 
 test "a pair of letters is one consonant, unless something comes between them" {
@@ -28,8 +28,8 @@ test "a pair of letters is one consonant, unless something comes between them" {
   expect split("yadhhabu") == "yadh.ha.bu" and split("ash-shi`ru") == "ash.shi`.ru"
 }
 
-expect marks_of("Daalliina") == "---"
-expect marks_of("3alima") == marks_of("`alima")
+expect signs_of("Daalliina") == "---"
+expect signs_of("3alima") == signs_of("`alima")
 expect scan(each("", "  ", "...")) == Scan { syllables: [] }
 expect scan(each("sh", " b-")) == Scan { syllables: [], lacks_vowel: true }
 
@@ -51,7 +51,7 @@ test "a slip's letters leave out unseen characters, and its place in the line co
 }
 
 test "only the syllables that a slip can't change are weighed, and none of them is final" {
-  expect split("katabe") == "ka" and marks_of("katabe") == "u"
+  expect split("katabe") == "ka" and signs_of("katabe") == "u"
 }
 
 const consonant_spellings = "' b t th j H kh d dh r z s sh S D T Z ` 3 gh f q k l m n h w y"
@@ -62,7 +62,7 @@ data Drawn { onset: u8, vowel: u8, coda: u8?, gap_before: u8, gap_inside: u8 }
 
 test "syllables that are written out are read back, wherever the words divide" (drawn: [Drawn]) {
   consonants = consonant_spellings.words().list()
-  var text = "", expected = List<Text>(), expected_marks = ""
+  var text = "", expected = List<Text>(), expected_signs = ""
   for at, part in drawn {
     onset = consonants[Int(part.onset) % consonants.size]
     vowel = vowel_spellings[part.vowel % 6]
@@ -71,7 +71,7 @@ test "syllables that are written out are read back, wherever the words divide" (
     text.add("{gap}{onset}{vowel}{gaps[part.gap_inside % 4]}{coda}")
     expected.push("{onset}{vowel}{coda}")
     is_short = vowel.size == 1 and coda == "" and at < drawn.size - 1
-    expected_marks.add(if is_short { "u" } else { "-" })
+    expected_signs.add(if is_short { "u" } else { "-" })
   }
 
   // A 3 that closes a syllable may have been drawn with a space on each side.
@@ -82,7 +82,7 @@ test "syllables that are written out are read back, wherever the words divide" (
   }
 
   expect scan(text).slip is none
-  expect split(text) == expected.join(".") and marks_of(text) == expected_marks
+  expect split(text) == expected.join(".") and signs_of(text) == expected_signs
 }
 
 test "any text has a slip, lacks a vowel or keeps all of its letters" (text: Text) {

@@ -3,6 +3,8 @@ import ./poem { Outline, Poem }
 import ./scheme { Ending, Scheme }
 
 pub type Half = first | second | unpaired
+
+// A warning that stands beside a line, after its meters.
 pub type Mark = meter | ending | rhyme
 
 // `halves` and `marks` have an item for each line. A note or a blank line is no half.

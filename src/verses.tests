@@ -32,7 +32,7 @@ test "with any table, the halves, the marks and the problems are the slow model'
     plain = random_poem(edit rng)
     found = check(Poem.new(plain.table, plain.lines.map(model.spelled)))
     for line, half in found.halves { expect (half?.name else "") == plain.half(line) }
-    expect found.marks.map(marks => marks.map(mark => "{mark.name}?")) == plain.line_marks()
+    expect found.marks.map(marks => marks.map(mark => "{mark.name}?")) == plain.marks_by_line()
     expect found.problems == plain.problems()
   }
 }

@@ -24,7 +24,7 @@ const scansion_rows = 5
 // The panel is at least this tall, so that the poem doesn't jump about as it's typed.
 const panel_rows = scansion_rows + 1
 
-const unsaved_mark = "(unsaved)"
+const unsaved_label = "(unsaved)"
 
 pub fn show(edit app: App) {
   // The editor quits only if everything is saved, or if the student chooses to discard their work.
@@ -127,12 +127,12 @@ fn overwrite_dialog(edit app: App) {
   })
 }
 
-// If there isn't room, the meters are cut off first and then the name, but never the unsaved mark.
+// If there isn't room, the meters are cut off first and then the name, but never the unsaved label.
 fn title_bar(app: App) {
   ui.row(gap: 1, padding: (1, 0), style: Style { reverse: true }, () => {
     file = app.file(app.screen)
     ui.label(file.name())
-    if file.is_unsaved() { ui.label(unsaved_mark, width: :fixed(unsaved_mark.size)) }
+    if file.is_unsaved() { ui.label(unsaved_label, width: :fixed(unsaved_label.size)) }
     if app.screen is :poem {
       ui.label(poem_summary(app.poem), align: :right, width: :fill)
     }

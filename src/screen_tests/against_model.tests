@@ -80,7 +80,7 @@ fn expected_side(poem: Model, line: Size, shown: Size, standing: Str) -> List<Te
   if rows.is_empty() { rows.push("no fit") }
   if standing == "nearest" { rows.push("▸ near m{shown}") }
   if standing == "miss" { rows.push("▸ not m{shown}") }
-  rows + poem.line_marks()[line]
+  rows + poem.marks_by_line()[line]
 }
 
 fn first_division(meter: Meter, weights: [Weight]) -> List<Form> {
@@ -88,16 +88,16 @@ fn first_division(meter: Meter, weights: [Weight]) -> List<Form> {
     else panic("it doesn't fit")
 }
 
-// `rows` are the text, its syllables, their marks and any pointers, all without spaces.
+// `rows` are the text, its syllables, their signs and any pointers, all without spaces.
 fn check_notation(rows: [Text], poem: Model, line: Size, shown: Size, is_fit: Bool) {
   (meter, typed) = (poem.table[shown], poem.lines[line])
   weights = model.heard(typed)
   expect rows[1].replace("│", "").replace("(?)", "").trim_suffix("...") == rows[0]
   if is_fit {
-    feet = first_division(meter, weights).map(form => model.marks(form.pattern))
+    feet = first_division(meter, weights).map(form => model.signs(form.pattern))
     expect rows[2..] == [feet.join("│")]
   } else {
-    expect rows[2].replace("│", "").replace("(u)", "").replace("(-)", "") == model.marks(weights)
+    expect rows[2].replace("│", "").replace("(u)", "").replace("(-)", "") == model.signs(weights)
     breaks = rows.get(3)?.size else 0
     stops = rows[1].count("...")
     if poem.begins_own(line, shown) {
@@ -117,7 +117,7 @@ fn check_panel(rows: [Text], meter: Meter, weights: [Weight], standing: Str) {
       feet = rows.filter(row => row.starts_with(" foot ")).map(row => row.words().list().join(" "))
       for at, form in first_division(meter, weights) {
         expect feet[at]
-          == "foot {at + 1} {model.marks(form.pattern)} {form.name} {form.explanation}"
+          == "foot {at + 1} {model.signs(form.pattern)} {form.name} {form.explanation}"
       }
     }
   }
@@ -125,11 +125,11 @@ fn check_panel(rows: [Text], meter: Meter, weights: [Weight], standing: Str) {
 
 // The panel names just the feet that have a ^ under them. `rows` are as they were drawn.
 fn check_broken_feet(verdict: Str, rows: [Text]) {
-  (marks, pointers) = (rows[2].char_list(), rows.get(3)?.char_list() else [])
+  (signs, pointers) = (rows[2].char_list(), rows.get(3)?.char_list() else [])
   var broken = List<Text>()
   for column, pointer in pointers {
     if pointer == '^' {
-      broken.push_unique("{1 + marks[..column].count(mark => mark == '│')}")
+      broken.push_unique("{1 + signs[..column].count(sign => sign == '│')}")
     }
   }
 

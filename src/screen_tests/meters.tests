@@ -6,7 +6,7 @@ import ./driver { screen_after }
 
 with Fs, Disk, FileInfo, FileControl = FakeDisk.new()
 
-test "each key updates the syllables and the marks under them" {
+test "each key updates the syllables and the signs under them" {
   before = screen_after("qifaa nab")
   expect before.lines()[2].starts_with("    qi faa nab ...") and before.lines()[3] == "    u  -   -"
 

@@ -54,7 +54,10 @@ test "on the only problem, Ctrl-X does what Home does, for Tab and for undo too"
 
 fn check_against(edit editor: Editor, plain: Model) {
   var expected = List<Text>()
-  for line, marks in plain.line_marks() { expected.append(marks.map(mark => "{line + 1} {mark}")) }
+  for line, marks in plain.marks_by_line() {
+    expected.append(marks.map(mark => "{line + 1} {mark}"))
+  }
+
   expect editor.marks() == expected
 
   // The cursor is now on the last line, so Ctrl-X begins by wrapping around.
@@ -77,7 +80,7 @@ test "after edits of the poem and the table, the marks and Ctrl-X follow the mod
     if rng.below(3) == 0 {
       ending = model.random_side(edit rng, table[0].feet[table[0].feet.size - 1])[0]
       plain.table[0].verse_rows.insert(0, VerseRow { first: [ending], second: [ending] })
-      row = "verse {model.marks(ending)} | {model.marks(ending)}"
+      row = "verse {model.signs(ending)} | {model.signs(ending)}"
       _ = editor.press("{ctrl_t}{up}{ctrl_e}\r{pasted(row)}{ctrl_t}")
     } else {
       (line, typed) = (rng.below(6), model.random_line(edit rng, table))

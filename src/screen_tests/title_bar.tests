@@ -15,13 +15,13 @@ fn title_after_edit(name: Str, lines: [Text], columns: Int) -> Text {
   editor.press("\r").lines()[0]
 }
 
-test "the poem's meters don't crowd its name or its unsaved mark out of the title bar" {
+test "the poem's meters don't crowd its name or its unsaved label out of the title bar" {
   title =
     title_after_edit("exercises-for-the-third-week.txt", [tawil_line, kamil_line, rajaz_line], 80)
   expect title.starts_with(" exercises-for-the-third-week.txt (unsaved)")
 }
 
-test "unsaved work is marked whatever the name, the meters and the width" {
+test "unsaved work is labeled whatever the name, the meters and the width" {
   name = "n".repeat(each(1, 30, 70, 200))
   lines: List<Text> = [tawil_line, kamil_line, rajaz_line]
   title = title_after_edit(name, lines[..each(0..=3)], each(16, 40, 80, 120))
