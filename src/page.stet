@@ -18,6 +18,9 @@ pub data Block {
   flagged: (Size, Size)? = none,
 }
 
+// The blank columns at the left of the column that's beside the lines.
+pub const side_margin = 1
+
 pub const muted = Style { dim: true }
 pub const good = Style { color: :green, bold: true }
 pub const caution = Style { color: :yellow }
@@ -55,7 +58,7 @@ fn Entry.rows_beside(self, width: Size) -> List<Row> {
 // the text or wrap. `side` is the column's width, and `gap` is the room between it and the text.
 pub fn Block.folded(self, side: Size, gap: Size) -> Block {
   joined = Entry { text: @beside.flat_map(part => part.label + part.text) }
-  overhang = max(1 + tui.row_width(joined.text) - side, 0)
+  overhang = max(side_margin + tui.row_width(joined.text) - side, 0)
   one_row = Block { ..self, below: [], beside: [joined], overhang }
   if overhang > gap or one_row.rows_beside(side).size > 1 {
     Block { ..self, below: [] }
@@ -66,7 +69,7 @@ pub fn Block.folded(self, side: Size, gap: Size) -> Block {
 
 // Two names that were cut off could look alike, so nothing beside a line is ever cut off.
 fn Block.rows_beside(self, side: Size) -> List<Row> {
-  @beside.flat_map(part => part.rows_beside(max(side + @overhang - 1, 1)))
+  @beside.flat_map(part => part.rows_beside(max(side + @overhang - side_margin, 1)))
 }
 
 fn Block.height(self, side: Size) -> Int { max(1 + @below.size, @rows_beside(side).size) }
@@ -115,7 +118,7 @@ pub fn draw(edit frame: Frame, document: Document, side: Size, block_of: fn(Size
   // What's beside the lines goes on last, since it may overhang `left`.
   top = 0
   for block in blocks {
-    column = left.columns + 1 - block.overhang
+    column = left.columns + side_margin - block.overhang
     for at, runs in block.rows_beside(side) { frame.put_row(column, top + at, runs) }
     top += block.height(side)
   }

@@ -5,18 +5,10 @@ import ./app { App }
 import ./copies { Copies }
 import ./explanation
 import ./help
-import ./notation
+import ./line_block
 import ./page { Block, Entry, Row, caution, good, muted }
 import ./poem { Poem }
-import ./reading { Reading }
 import ./syllables
-import ./verses { Mark }
-
-// The column of meters is at least this wide, if the screen has room.
-const side_width = 14
-
-// The columns that "▸ near " and the margin take, beside a meter's name.
-const name_margin = 8
 
 // The panel keeps this many rows for a line's meter and its feet, whatever else it has to say.
 const scansion_rows = 5
@@ -222,112 +214,12 @@ fn explain(app: App) -> List<Entry> {
 }
 
 fn draw_poem(edit frame: Frame, app: App) {
-  longest = app.poem.meters.map(meter => tui.display_width(meter.name)).max() else 0
-  side = min(max(side_width, longest + name_margin), frame.columns / 4)
+  side = line_block.side_width(app.poem, frame.columns)
   width = max(frame.columns - side - page.gutter_width(app.poem.texts.size), 0)
   page.draw(
     edit frame,
     app.poem_file.document,
     side,
-    (line, text) => shown_block(app, line, text, width, side),
+    (line, text) => line_block.shown_block(app, line, text, width, side),
   )
-}
-
-fn shown_block(app: App, line: Size, text: Str, width: Size, side: Size) -> Block {
-  // Just the lines that fit are folded, apart from the cursor's, and only while the poem is.
-  spec in_full = full_block(app, line, text, width)
-  claim if app.is_folded
-      and app.poem.fits(line).size > 0
-      and line != app.poem_file.document.line_index() {
-    result.below.is_empty()
-  } else {
-    result == in_full
-  }
-
-  // Folding never hides a meter or a mark.
-  claim result.beside == in_full.beside
-    or result.beside == [Entry { text: in_full.beside.flat_map(entry => entry.label + entry.text) }]
-
-  block = full_block(app, line, text, width)
-  if not app.is_line_folded(line) { return block }
-  block.folded(side, gap: max(width - tui.display_width(text), 0))
-}
-
-// What's drawn below and beside one line of the poem, in full.
-fn full_block(app: App, line: Size, text: Str, width: Size) -> Block {
-  // A half-line always has its meters and then its marks, whichever reading Tab has come to.
-  spec scan = syllables.scan_line(text)
-  claim if app.poem.texts.get(line) == text
-      and scan.slip is none
-      and not scan.syllables.is_empty()
-      and not app.poem.meters.is_empty() {
-    app.shown_reading(line, scan) is some(shown)
-      and result.beside == meter_list(app.poem, line, shown) + mark_list(app.verses.marks[line])
-  }
-
-  scanned = syllables.scan_line(text)
-  shown = app.shown_reading(line, scanned)
-  var block = Block { below: notation.rows(scanned, shown?.alignment, width) }
-  if shown is some(current) {
-    block.beside = meter_list(app.poem, line, current) + mark_list(app.verses.marks[line])
-  }
-
-  if scanned.slip is some(slip) {
-    block.beside = [page.entry("  spelling?", page.wrong)]
-    block.flagged = slip.range_in(text)
-  }
-
-  block
-}
-
-fn mark_list(marks: [Mark]) -> List<Entry> {
-  marks.map(mark => page.entry("  {mark.name}?", caution))
-}
-
-// Lists every meter that a line fits, and points at the one whose feet are drawn. Those that the
-// other lines speak against are in parentheses.
-fn meter_list(poem: Poem, line: Size, shown: Reading) -> List<Entry> {
-  // There's an entry for each of them, and no other unless the reading that's shown doesn't fit.
-  spec ranked = poem.ranked_fits(line)
-  claim if shown.standing is :fit and not ranked.is_empty() { result.size == ranked.size }
-  claim every at, meter in ranked {
-    at < result.size
-      and is_entry(
-        result[at],
-        poem.meters[meter].name,
-        is_shown: meter == shown.meter,
-        is_favored: poem.narrow(poem.fits(line)).has(meter),
-      )
-  }
-
-  favored = poem.narrow(poem.fits(line))
-  var entries = poem.ranked_fits(line).map(meter => {
-    pointer = if meter == shown.meter { "▸ " } else { "  " }
-    name = poem.meters[meter].name
-    if favored.has(meter) {
-      named(pointer, name, good)
-    } else {
-      named("{pointer}(", "{name})", muted)
-    }
-  })
-
-  if entries.is_empty() { entries.push(page.entry("  no fit", caution)) }
-  if shown.standing is not :fit {
-    relation = if shown.standing is :nearest { "near" } else { "not" }
-    entries.push(named("▸ {relation} ", poem.names([shown.meter]), caution))
-  }
-
-  entries
-}
-
-fn named(label: Str, name: Str, style: Style) -> Entry {
-  Entry { label: page.row(label, style), text: page.row(name, style) }
-}
-
-spec fn is_entry(entry: Entry, name: Str, is_shown: Bool, is_favored: Bool) -> Bool {
-  pointer = if is_shown { "▸ " } else { "  " }
-  entry.label.size == 1
-    and entry.text.size == 1
-    and entry.label[0].text + entry.text[0].text
-      == pointer + if is_favored { name } else { "(" + name + ")" }
 }
