@@ -1,16 +1,46 @@
-// Puts into words how the cursor's half-line scans.
+// All that the panel says of the cursor's line: how it scans, and how it stands in its verse.
 import extra/tui { Run, Style }
 import ./alignment { Foot }
+import ./app { App }
 import ./page { Entry, Row, caution, good, muted, wrong }
 import ./poem { Poem }
 import ./reading { Reading }
 import ./syllables { Scan, Slip }
 import ./verses { Verses }
 
+const example = "qifaa nabki min dhikraa Habiibin wa-manzili"
+
 const vowel_advice =
   "A vowel is needed before the line can go on. Type it after the last consonant."
 
-pub fn of_slip(slip: Slip) -> List<Entry> {
+// How the cursor's line scans, or else why there's nothing to say of that.
+pub fn of_scansion(app: App) -> List<Entry> {
+  if app.mistake is some(mistake) {
+    problem =
+      "Line {mistake.line_index + 1} of the meter table has a mistake, so nothing is matched."
+    return [page.entry(problem, wrong)]
+  }
+
+  if app.poem.meters.is_empty() { return [page.entry("The meter table is empty.", caution)] }
+
+  line = app.poem_file.document.line_index()
+  scanned = syllables.scan_line(app.poem.texts[line])
+  if scanned.slip is some(slip) { return of_slip(slip) }
+  if scanned.lacks_vowel { return [page.entry("There's no vowel yet.", muted)] }
+  shown = app.shown_reading(line, scanned) else return invitation()
+  of_reading(app.poem, line, scanned, shown)
+}
+
+// For a note or a blank line.
+fn invitation() -> List<Entry> {
+  [
+    page.entry("Type a half-line as it's recited, such as:", muted),
+    page.entry("  {example}", Style {}),
+    page.entry("Long vowels are aa ii uu, ' is hamza, ` is `ayn, and H S D T Z are dotted.", muted),
+  ]
+}
+
+fn of_slip(slip: Slip) -> List<Entry> {
   var opening = "Check the spelling at \"{slip.letters}\"."
   if slip.kind is :unknown_letter and slip.letters.char_list() is [char] and char is not ' '..='~' {
     opening.add(" Its code is U+{Int(char).hex(4).upper_ascii()}.")
@@ -20,7 +50,7 @@ pub fn of_slip(slip: Slip) -> List<Entry> {
 }
 
 // What there is to say about the meter, and then an entry for each foot.
-pub fn of_reading(poem: Poem, line: Size, scanned: Scan, shown: Reading) -> List<Entry> {
+fn of_reading(poem: Poem, line: Size, scanned: Scan, shown: Reading) -> List<Entry> {
   feet = shown.alignment.feet
   pattern_width = feet.map(foot => foot.form.pattern.size).max() else panic("a meter has feet")
   name_width = feet.map(foot => foot.form.name.char_count()).max() else panic("a meter has feet")
@@ -122,7 +152,7 @@ fn remark(foot: Foot, scanned: Scan, start: Int) -> Run {
 }
 
 // How a line stands in its verse. There's nothing to say of a note or a blank line.
-pub fn of_verse(poem: Poem, found: Verses, line: Size) -> List<Row> {
+pub fn of_verse(poem: Poem, found: Verses, line: Size) -> List<Entry> {
   half = found.halves[line] else return []
   place = match half {
     :first => "This is a first half."
@@ -130,35 +160,37 @@ pub fn of_verse(poem: Poem, found: Verses, line: Size) -> List<Row> {
     :unpaired => "This half-line has no partner."
   }
 
-  var rows: List<Row> = [page.row(place, Style {})]
-  if poem.fits(line).is_empty() { return rows }
-  kept = found.scheme else return rows + [why_unchecked(poem, found.own_meters)]
-  ending = verses.ending_of(poem, found.own_meters[0], line, half) else return rows
+  var entries: List<Entry> = [page.entry(place, Style {})]
+  if poem.fits(line).is_empty() { return entries }
+  kept = found.scheme else return entries + [why_unchecked(poem, found.own_meters)]
+  ending = verses.ending_of(poem, found.own_meters[0], line, half) else return entries
 
   pattern = syllables.signs(ending.pattern)
   if kept.is_tasri(ending) {
-    rows[0].push(Run { text: " Its ending {pattern} is taSrii`: it ends as the verses do." })
+    entries[0].text.push(Run {
+      text: " Its ending {pattern} is taSrii`: it ends as the verses do.",
+    })
   }
 
   if found.marks[line].has(:ending) {
     expected = kept.expected(ending).map(syllables.signs).join(" or ")
-    rows.push(page.row("Its ending is {pattern} where {expected} is expected.", caution))
+    entries.push(page.entry("Its ending is {pattern} where {expected} is expected.", caution))
   }
 
   if found.marks[line].has(:rhyme) {
     rhyme = kept.rhyme else panic("a second half gives the poem a rhyme")
-    rows.push(page.row("Its rhyme is {ending.rhyme}, but the poem's is {rhyme}.", caution))
+    entries.push(page.entry("Its rhyme is {ending.rhyme}, but the poem's is {rhyme}.", caution))
   }
 
-  rows
+  entries
 }
 
-fn why_unchecked(poem: Poem, own_meters: [Size]) -> Row {
+fn why_unchecked(poem: Poem, own_meters: [Size]) -> Entry {
   reason: Text = if own_meters.size > 1 {
     "the poem has more than one meter"
   } else {
     "the table has no verse rows for {poem.names(own_meters)}"
   }
 
-  page.row("Endings and rhyme aren't checked, since {reason}.", muted)
+  page.entry("Endings and rhyme aren't checked, since {reason}.", muted)
 }

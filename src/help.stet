@@ -1,8 +1,6 @@
-// What the student is told about the transliteration and the keys.
+// The guide, which tells the student about the transliteration and the keys.
 import extra/tui { Run, Style }
-import ./page { Entry, Row, muted }
-
-const example = "qifaa nabki min dhikraa Habiibin wa-manzili"
+import ./page { Row }
 
 const topics = [
   ("Consonants", "' b t th j H kh d dh r z s sh S D T Z ` gh f q k l m n h w y"),
@@ -29,13 +27,4 @@ pub fn guide() -> List<Row> {
   topics.map(((title, text)) => {
     page.row(title.pad_end(12), Style { color: :cyan, bold: true }) + [Run { text }]
   })
-}
-
-// For a line that has no syllables yet.
-pub fn invitation() -> List<Entry> {
-  [
-    page.entry("Type a half-line as it's recited, such as:", muted),
-    page.entry("  {example}", Style {}),
-    page.entry("Long vowels are aa ii uu, ' is hamza, ` is `ayn, and H S D T Z are dotted.", muted),
-  ]
 }

@@ -8,13 +8,15 @@ import ./help
 import ./line_block
 import ./page { Block, Entry, Row, caution, good, muted }
 import ./poem { Poem }
-import ./syllables
 
 // The panel keeps this many rows for a line's meter and its feet, whatever else it has to say.
 const scansion_rows = 5
 
 // The panel is at least this tall, so that the poem doesn't jump about as it's typed.
 const panel_rows = scansion_rows + 1
+
+// The blank columns on each side of the panel.
+const panel_padding = 1
 
 const unsaved_label = "(unsaved)"
 
@@ -147,10 +149,9 @@ fn poem_summary(poem: Poem) -> Text {
 // A line may have any number of breaks, so those are cut off to leave room for its verse.
 fn poem_screen(app: App) {
   ui.with_size((columns, height) => {
-    width = max(columns - 2, 1)
-    scansion = explain(app).flat_map(entry => entry.rows(width))
-    verse = explanation.of_verse(app.poem, app.verses, app.poem_file.document.line_index())
-      .flat_map(runs => tui.wrap(runs, width))
+    line = app.poem_file.document.line_index()
+    scansion = wrap_for_panel(explanation.of_scansion(app), columns)
+    verse = wrap_for_panel(explanation.of_verse(app.poem, app.verses, line), columns)
     room = min(max(scansion.size + verse.size, panel_rows), height / 2)
     upper = min(min(scansion.size, room), max(room - verse.size, scansion_rows))
 
@@ -176,8 +177,12 @@ fn problem_rule(count: Size) {
   })
 }
 
+fn wrap_for_panel(entries: [Entry], columns: Size) -> List<Row> {
+  entries.flat_map(entry => entry.rows(max(columns - 2 * panel_padding, 1)))
+}
+
 fn panel_part(rows: [Row], height: Size) {
-  ui.column(height: :fixed(height), padding: (1, 0), () => {
+  ui.column(height: :fixed(height), padding: (panel_padding, 0), () => {
     for runs in rows { ui.styled_text(runs, wraps: false) }
   })
 }
@@ -193,24 +198,6 @@ fn table_screen(app: App) {
   } else {
     ui.label(" The table has no mistakes.", style: good)
   }
-}
-
-fn explain(app: App) -> List<Entry> {
-  if app.mistake is some(mistake) {
-    problem =
-      "Line {mistake.line_index + 1} of the meter table has a mistake, so nothing is matched."
-    return [page.entry(problem, page.wrong)]
-  }
-
-  if app.poem.meters.is_empty() { return [page.entry("The meter table is empty.", caution)] }
-
-  line = app.poem_file.document.line_index()
-  text = app.poem_file.document.lines()[line]
-  scanned = syllables.scan_line(text)
-  if scanned.slip is some(slip) { return explanation.of_slip(slip) }
-  if scanned.lacks_vowel { return [page.entry("There's no vowel yet.", muted)] }
-  shown = app.shown_reading(line, scanned) else return help.invitation()
-  explanation.of_reading(app.poem, line, scanned, shown)
 }
 
 fn draw_poem(edit frame: Frame, app: App) {
