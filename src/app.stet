@@ -127,6 +127,8 @@ pub spec fn is_at_same_place(a: Document, b: Document) -> Bool {
   a.lines() == b.lines() and a.line_index() == b.line_index()
 }
 
+// Ctrl-X is here, and not in keys.stet, because it's a move like any other. So it takes the notices
+// away and goes back to the first reading just as they do, and the claims on `handle` cover it.
 fn App.edit_poem(edit self, event: Event) -> Bool {
   (line, before) = (@poem_file.document.line_index(), @poem_file.document.lines())
   if event is :key(:char('x'), :ctrl) {

@@ -50,6 +50,8 @@ pub fn Document.handle(edit self, event: Event) -> Bool {
   }
 
   match event {
+    // tui's Editor leaves Enter to its caller, for submitting a prompt, and breaks a line at
+    // Ctrl-J.
     :key(:enter, :plain) => return @editor.handle_event(:key(:char('j'), :ctrl))
     :key(:up, :plain) => @go_to_line(@line_index() - 1)
     :key(:down, :plain) => @go_to_line(@line_index() + 1)

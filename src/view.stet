@@ -1,13 +1,14 @@
-// What the screen shows, and what each key does.
+// Lays the screen out, and puts it together with the keys and the dialogs.
 import extra/term_ui as ui
-import extra/tui { Frame, Style }
+import extra/tui { Frame }
 import ./app { App }
 import ./copies { Copies }
+import ./dialogs
 import ./explanation
-import ./help
+import ./keys
 import ./line_block
 import ./page { Block, Entry, Row, caution, good, muted }
-import ./poem { Poem }
+import ./title_bar
 
 // The panel keeps this many rows for a line's meter and its feet, whatever else it has to say.
 const scansion_rows = 5
@@ -18,18 +19,23 @@ const panel_rows = scansion_rows + 1
 // The blank columns on each side of the panel.
 const panel_padding = 1
 
-const unsaved_label = "(unsaved)"
-
 pub fn show(edit app: App) {
   // The editor quits only if everything is saved, or if the student chooses to discard their work.
   claim before ui.quit() {
     last App.ask_to_quit returned true
       or last App.save_all returned true
-      or last wants_to_discard returned true
+      or last dialogs.wants_to_discard returned true
   }
 
-  title_bar(app)
+  title_bar.draw(app)
   if app.screen is :poem { poem_screen(app) } else { table_screen(app) }
+  notices(app)
+  keys.handle(edit app)
+  ui.row(padding: (1, 0), ui.key_help)
+  dialogs.show(edit app)
+}
+
+fn notices(app: App) {
   if app.rescued is some(rescued) { rescued_notice(rescued) }
   match app.notice {
     some(:saved) => ui.label(" Saved.", style: good)
@@ -38,42 +44,6 @@ pub fn show(edit app: App) {
   }
 
   ui.text(" The meter table is partial: sound verse may still fit nothing in it.", style: muted)
-  if app.screen is :poem {
-    if ui.is_pressed(:tab, help: "next meter") { app.cycle(1) }
-    if ui.is_pressed(:tab, mods: :shift) { app.cycle(-1) }
-    if ui.is_pressed(:char('v'), mods: :ctrl) or ui.is_pressed(:function(2)) { app.toggle_fold() }
-    if ui.is_pressed(:char('t'), mods: :ctrl, help: "meter table") { app.show(:table) }
-  } else if ui.is_pressed(:char('t'), mods: :ctrl, help: "back to the poem")
-      or ui.is_pressed(:escape) {
-    app.show(:poem)
-  }
-
-  if ui.is_pressed(:char('g'), mods: :ctrl, help: "guide") or ui.is_pressed(:function(1)) {
-    app.shows_help = true
-  }
-
-  if ui.is_pressed(:char('s'), mods: :ctrl, help: "save") { _ = app.save() }
-  if ui.is_pressed(:char('q'), mods: :ctrl, help: "quit")
-      or ui.is_pressed(:char('c'), mods: :ctrl) {
-    if app.ask_to_quit() { ui.quit() }
-  }
-
-  ui.on_event(event => app.handle(event))
-  ui.row(padding: (1, 0), ui.key_help)
-
-  // A dialog keeps Ctrl-Z from the text, and term_ui would then suspend the editor.
-  if app.shows_help or app.question is not none {
-    ui.intercept_keys(event => event is :key(:char('z'), :ctrl))
-  }
-
-  if app.shows_help { help_dialog(edit app) }
-
-  // The student may not expect a question and may type on, so no key for the text answers one.
-  match app.question {
-    some(:save_before_quitting) => quit_dialog(edit app)
-    some(:overwrite) => overwrite_dialog(edit app)
-    none => {}
-  }
 }
 
 // The path begins a row, so that it wraps only if it's wider than the screen.
@@ -87,62 +57,6 @@ fn rescued_notice(rescued: Copies) {
   ui.column(padding: (1, 0), () => {
     ui.text("{opening}\n{rescued.newest}\nDeleting the copies ends this notice.", style: caution)
   })
-}
-
-fn help_dialog(edit app: App) {
-  ui.dialog("help", "Guide", width: :at_most(78), () => {
-    for runs in help.guide() { ui.styled_text(runs) }
-    if ui.is_pressed(:escape, help: "close") or ui.is_pressed(:char('g'), mods: :ctrl) {
-      app.shows_help = false
-    }
-
-    ui.key_help()
-  })
-}
-
-fn quit_dialog(edit app: App) {
-  ui.dialog("quit", "Save before quitting?", () => {
-    for screen in app.unsaved() { ui.text("{app.file(screen).name()} has unsaved changes.") }
-    if ui.is_pressed(:char('s'), mods: :ctrl, help: "save") and app.save_all() { ui.quit() }
-    if wants_to_discard() { ui.quit() }
-    if ui.is_pressed(:escape, help: "go back") { app.cancel_question() }
-    ui.key_help()
-  })
-}
-
-fn wants_to_discard() -> Bool { ui.is_pressed(:char('d'), mods: :ctrl, help: "discard") }
-
-fn overwrite_dialog(edit app: App) {
-  ui.dialog("overwrite", "Overwrite the other changes?", () => {
-    ui.text("Another program has changed {app.file(app.screen).name()}.")
-    if ui.is_pressed(:char('o'), mods: :ctrl, help: "overwrite") { _ = app.save(overwrites: true) }
-    if ui.is_pressed(:escape, help: "go back") { app.cancel_question() }
-    ui.key_help()
-  })
-}
-
-// If there isn't room, the meters are cut off first and then the name, but never the unsaved label.
-fn title_bar(app: App) {
-  ui.row(gap: 1, padding: (1, 0), style: Style { reverse: true }, () => {
-    file = app.file(app.screen)
-    ui.label(file.name())
-    if file.is_unsaved() { ui.label(unsaved_label, width: :fixed(unsaved_label.size)) }
-    if app.screen is :poem {
-      ui.label(poem_summary(app.poem), align: :right, width: :fill)
-    }
-  })
-}
-
-fn poem_summary(poem: Poem) -> Text {
-  own_meters = poem.own_meters()
-  count = poem.support(own_meters.first() else return "")
-  var names = own_meters.map(meter => poem.meters[meter].name)
-  last = names.remove(names.size - 1)
-  if names.is_empty() {
-    return "{count.with_noun("half-line fits", "half-lines fit")} {last}"
-  }
-
-  "{names.join(", ")} and {last} each fit {count.with_noun("half-line", "half-lines")}"
 }
 
 // The poem, and below it a panel about the cursor's line, which takes at most half of the height.
