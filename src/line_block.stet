@@ -106,7 +106,12 @@ fn meter_list(poem: Poem, line: Size, shown: Reading) -> List<Entry> {
   if entries.is_empty() { entries.push(page.entry("  no fit", caution)) }
   if shown.standing is not :fit {
     label = if shown.standing is :nearest { near_label } else { not_label }
-    entries.push(named(label, poem.names([shown.meter]), caution))
+
+    // These labels take much of a narrow column, which mustn't split a word of the name.
+    entries.push(Entry {
+      ..named(label, poem.names([shown.meter]), caution),
+      may_start_below: true,
+    })
   }
 
   entries

@@ -6,8 +6,9 @@ import ./document { Document }
 pub type Row = List<Run>
 
 // Something to say, which may take several rows. After a label, each further row starts to the
-// right of where the text does, so that it can't be taken for a new entry.
-pub data Entry { label: Row = [], text: Row }
+// right of where the text does, so that it can't be taken for a new entry. With `may_start_below`,
+// the text starts on the row below the label if a word of it has no room after that.
+pub data Entry { label: Row = [], text: Row, may_start_below: Bool = false }
 
 // What's drawn with a line. `beside` goes in a column on the right, and starts level with the line.
 // `flagged` is the range of the line's bytes to draw as a mistake.
@@ -21,6 +22,16 @@ pub data Block {
 // The blank columns at the left of the column that's beside the lines.
 pub const side_margin = 1
 
+// How much further right than an entry's text its further rows start.
+const hang = 1
+
+// A text that starts below its label starts this far in, as it would after a short label like "▸
+// (".
+const indent_below_label = 3
+
+// The columns that one character may take.
+const widest_char = 2
+
 pub const muted = Style { dim: true }
 pub const good = Style { color: :green, bold: true }
 pub const caution = Style { color: :yellow }
@@ -31,28 +42,34 @@ pub fn row(text: Str, style: Style) -> Row { [Run { text, style }] }
 pub fn entry(text: Str, style: Style) -> Entry { Entry { text: row(text, style) } }
 
 pub fn Entry.rows(self, width: Size) -> List<Row> {
-  // The indent gives way if it leaves no room for a wide character.
-  indent = tui.row_width(@label) + 1
-  if @label.is_empty() or width - indent < 2 { return tui.wrap(@label + @text, width) }
-
-  parts = tui.wrap(@text, width - indent + 1)
-  rest = tui.wrap(parts[1..].flat_map(runs => runs), width - indent)
-  [@label + parts[0]] + rest.map(runs => row(" ".repeat(indent), Style {}) + runs)
-}
-
-// The column beside a line is narrow, so a long label there takes a row of its own sooner than
-// split a word.
-fn Entry.rows_beside(self, width: Size) -> List<Row> {
-  below_label = Entry { label: row("   ", Style {}), text: @text }
-  room = width - tui.row_width(@label)
-  splits_word = @text.any(run => run.text.words().any(word => tui.display_width(word) >= room))
-  is_long = tui.row_width(@label) > tui.row_width(below_label.label)
-  if is_long and splits_word and tui.row_width(@text) > room {
-    tui.wrap(@label, width) + below_label.rows(width)
+  if @may_start_below and would_split_word(@text, width - tui.row_width(@label)) {
+    tui.wrap(@label, width) + hanging_rows(blank(indent_below_label), @text, width)
   } else {
-    @rows(width)
+    hanging_rows(@label, @text, width)
   }
 }
+
+// Whether the text has to wrap if it starts with this much room, and then has a word that's too
+// wide for its further rows.
+fn would_split_word(text: Row, room: Int) -> Bool {
+  tui.row_width(text) > room
+    and text.any(run => run.text.words().any(word => tui.display_width(word) > room - hang))
+}
+
+fn hanging_rows(label: Row, text: Row, width: Size) -> List<Row> {
+  // The indent gives way if it would leave no room for a character.
+  start = tui.row_width(label)
+  indent = start + hang
+  if label.is_empty() or width - indent < widest_char { return tui.wrap(label + text, width) }
+
+  // The first row has more room than the others, and `tui.wrap` takes just one width. So it's asked
+  // once for the first row, and again for what's left over.
+  parts = tui.wrap(text, width - start)
+  rest = tui.wrap(parts[1..].flat_map(runs => runs), width - indent)
+  [label + parts[0]] + rest.map(runs => blank(indent) + runs)
+}
+
+fn blank(columns: Size) -> Row { row(" ".repeat(columns), Style {}) }
 
 // Leaves out the rows below the line, and puts what's beside it on one row, unless that would touch
 // the text or wrap. `side` is the column's width, and `gap` is the room between it and the text.
@@ -60,18 +77,21 @@ pub fn Block.folded(self, side: Size, gap: Size) -> Block {
   joined = Entry { text: @beside.flat_map(part => part.label + part.text) }
   overhang = max(side_margin + tui.row_width(joined.text) - side, 0)
   one_row = Block { ..self, below: [], beside: [joined], overhang }
-  if overhang > gap or one_row.rows_beside(side).size > 1 {
-    Block { ..self, below: [] }
-  } else {
-    one_row
-  }
+
+  // The overhang makes room for the whole row, but `tui.wrap` allows more for a tab in a name than
+  // `tui.row_width` does, so it may still wrap.
+  fits_one_row = overhang <= gap and one_row.rows_beside(side).size <= 1
+  if fits_one_row { one_row } else { Block { ..self, below: [] } }
 }
 
-// Two names that were cut off could look alike, so nothing beside a line is ever cut off.
+// Two names that were cut off could look alike, so nothing beside a line is ever cut off. Even a
+// column that has no room is wrapped, as if it had room for one letter.
 fn Block.rows_beside(self, side: Size) -> List<Row> {
-  @beside.flat_map(part => part.rows_beside(max(side + @overhang - side_margin, 1)))
+  width = max(side + @overhang - side_margin, 1)
+  @beside.flat_map(part => part.rows(width))
 }
 
+// The line's own row and those below it, unless what's beside it takes more.
 fn Block.height(self, side: Size) -> Int { max(1 + @below.size, @rows_beside(side).size) }
 
 // The columns that the line numbers take.
