@@ -92,7 +92,7 @@ test "any text has a slip, lacks a vowel or keeps all of its letters" (text: Tex
   }
 }
 
-// NOTES.md's rule for a slip, for the few letters that the test below uses.
+// README.md's rule for a slip, for the few letters that the test below uses.
 fn can_be_recited(text: Str) -> Bool {
   var shape = text.replace("sh", "C").replace("s", "C").replace("h", "C")
   for vowel in ["aa", "ii", "a", "i"] { shape = shape.replace(vowel, "V") }

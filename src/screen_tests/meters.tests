@@ -78,3 +78,15 @@ test "a line in another meter than its poem's is pointed out" {
   screen = screen_after("{tawil_line}\r{tawil_line}\r{kamil_line}")
   expect screen.contains("Fits kamil. More of the poem fits tawil.")
 }
+
+test "the example in README.md is drawn as it's shown there" {
+  rows = screen_after("{kamil_line}\r{kamil_or_rajaz_line}").lines().map(row => "{row}")
+  expect rows[1..7] == [
+    "  1 hal ghaadara sh-shu`araa'u min mutaraddami                     ▸ kamil",
+    "    hal ghaa da rash │ shu `a raa 'u min │ mu ta rad da mi",
+    "    -   -    u  -    │ u   u  -   u  -   │ u  u  -   u  -",
+    "  2 'inni mru'un min khayri `absin manSiban                        ▸ kamil",
+    "    'in nim ru 'un │ min khay ri `ab │ sin man Si ban                (rajaz)",
+    "    -   -   u  -   │ -   -    u  -   │ -   -   u  -",
+  ]
+}
