@@ -1,5 +1,4 @@
-// What's drawn with one line of the poem: its notation below it, and its meters and marks beside
-// it.
+// What's drawn with a line of the poem: its notation below, and its meters and marks beside it.
 import extra/tui { Style }
 import ./app { App }
 import ./notation
@@ -47,7 +46,7 @@ pub fn shown_block(app: App, line: Size, text: Str, width: Size, side: Size) -> 
 
 // What's drawn below and beside one line of the poem, in full.
 fn full_block(app: App, line: Size, text: Str, width: Size) -> Block {
-  // A half-line always has its meters and then its marks, whichever reading Tab has come to.
+  // A line that scans always has its meters and then its marks, whichever reading Tab has come to.
   spec scan = syllables.scan_line(text)
   claim if app.poem.texts.get(line) == text
       and scan.slip is none

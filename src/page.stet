@@ -25,8 +25,7 @@ pub const side_margin = 1
 // How much further right than an entry's text its further rows start.
 const hang = 1
 
-// A text that starts below its label starts this far in, as it would after a short label like "▸
-// (".
+// A text that's below its label starts this far in, as it would after a short label like "▸ (".
 const indent_below_label = 3
 
 // The columns that one character may take.

@@ -66,8 +66,8 @@ fn count_supports(outlines: [Outline], meter_count: Size) -> List<Size> {
   List.filled_by(meter_count, meter => outlines.count(line => line.fits.has(meter)))
 }
 
-// Lines that differ only in their unseen characters have the same weights, slip, rhyme,
-// meters and last feet.
+// Lines that differ only in their unseen characters have the same weights, slip, rhyme, meters and
+// last feet.
 pub proof fn unseen_changes_nothing(table: [Meter], a: Str, b: Str) {
   require unseen.strip(a) == unseen.strip(b)
   claim if scan_line(a) returns first {

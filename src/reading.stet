@@ -107,8 +107,7 @@ pub proof fn sound_start_is_first(poem: Poem, scanned: Scan, found: [Reading], m
 fn by_nearness(poem: Poem, scanned: Scan) -> List<Reading> {
   claim is_by_nearness(poem, scanned, result)
 
-  // In one of the poem's own meters, a line that fits nothing stops early if that spares it a
-  // break.
+  // In one of the poem's own meters, the line stops early if that spares it a break.
   own_meters = poem.own_meters()
   var found = poem.meter_indexes().map(meter => {
     miss(poem, meter, scanned, prefers_stopping: own_meters.has(meter))
@@ -139,7 +138,6 @@ fn fit(poem: Poem, meter: Size, scanned: Scan) -> Reading {
 // if it is one, even where a break would cost less.
 fn miss(poem: Poem, meter: Size, scanned: Scan, prefers_stopping: Bool) -> Reading {
   start = if prefers_stopping { alignment.sound_start(poem.meters[meter], scanned) } else { none }
-
   aligned = start else alignment.nearest(poem.meters[meter], scanned)
   Reading { meter, standing: :miss, alignment: aligned }
 }

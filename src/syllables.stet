@@ -24,9 +24,8 @@ pub table SlipKind | advice: Str {
   three_consonants | "Three consonants meet. Type the helping vowel that's recited."
 }
 
-// A spelling that can't be recited. `letters` is the part of the line that's at fault, as it's
-// read. `start` is private because it doesn't count unseen characters, so it's no offset in the
-// line.
+// A spelling that can't be recited. `letters` is the part at fault, without unseen characters.
+// `start` doesn't count those either, so it's private, and other modules ask `range_in`.
 pub type Slip { pub readonly kind: SlipKind, pub readonly letters: Text, start: Size }
 
 fn Slip.new(kind: SlipKind, text: Str, start: Size, end: Size) -> Slip {
