@@ -140,6 +140,8 @@ pub fn Poem.ranked_fits(self, line: Size) -> List<Size> {
   claim @narrow(@fits(line)).is_prefix_of(result)
 
   favored = @narrow(@fits(line))
+
+  // Those that are favored and those that aren't make up the whole.
   proof permutation_partition(
     @fits(line),
     meter => favored.has(meter),
